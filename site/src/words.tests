@@ -1,0 +1,29 @@
+expect is_listed("HEM") and is_listed("WEFT") and is_listed("KENTE") and is_listed("ROBES")
+expect not is_listed("WEF") and not is_listed("W_FT") and not is_listed("")
+
+// ACE and ACT are stored side by side.
+expect not is_listed("CEA")
+
+// These are CHAT and COAT, and then QUIZ alone.
+expect count_fits("C_AT") == 2
+expect count_fits("_UIZ") == 1
+expect count_fits("X_QT") == 0
+
+expect reach("COAT") == 4 and reach("C_AT") == 4
+expect reach("COAZ") == 3 and reach("CXAT") == 1
+
+// SQUID begins this way, but no word of three letters does.
+expect reach("SQUZZ") == 3 and reach("SQU") == 1
+
+test "every word is three to five capitals, and is listed once" {
+  all = (common_text + other_text).words().map(word => Text(word))
+  expect all.all(word => 3 <= word.size <= 5 and word.bytes.all(letter => letter is 'A'..='Z'))
+  expect Set.of(all).size == all.size
+  expect listed(3).size + listed(4).size + listed(5).size == all.size
+}
+
+test "every motto is a common word" {
+  size = each(3..=5)
+  everyday = Set.of(common(size))
+  expect mottoes(size).size >= 10 and mottoes(size).all(motto => everyday.has(motto))
+}
