@@ -1,0 +1,88 @@
+// Proposes puzzles at random. Nothing here has to be trusted, since `Puzzle.checked` decides.
+import random { Rng }
+import ./puzzle { Puzzle, Strip }
+import ./words { Letters }
+
+// A row such as _ILL takes so many letters that it's no help in finding the missing word.
+const most_fits = 6
+
+const attempts_per_motto = 40
+const most_rounds = 50
+
+// A supplied strip has `slack` more letters than the panel has rows, so it can slide that far.
+pub data Shape { width: Size, height: Size, slack: Size }
+
+// Makes a puzzle whose missing strip reads one of the mottoes. The earlier ones are tried first.
+pub fn generate(shape: Shape, mottoes: [Letters], edit rng: Rng) -> Puzzle {
+  for _ in 0..most_rounds {
+    gap = rng.below(shape.width)
+    choices = row_choices(shape.width, gap)
+    for motto in mottoes {
+      if build_around(motto, gap, choices, shape, edit rng) is some(found) { return found }
+    }
+  }
+
+  panic("none of these mottoes can be woven")
+}
+
+// A word that could be a row, with all the letters that would fit its gap.
+data RowChoice { word: Letters, fits: Letters }
+
+fn row_choices(width: Size, gap: Size) -> List<RowChoice> {
+  var fits = Map<Letters, Letters>()
+  for word in words.listed(width) {
+    fits.get_or_insert(puzzle.without(word, gap), []).push(word[gap])
+  }
+
+  choices =
+    words.common(width).map(word => RowChoice { word, fits: fits[puzzle.without(word, gap)] })
+  choices.filter(choice => 2 <= choice.fits.size <= most_fits)
+}
+
+fn build_around(
+  motto: Letters,
+  gap: Size,
+  choices: [RowChoice],
+  shape: Shape,
+  edit rng: Rng,
+) -> Puzzle? {
+  crossing = motto.map(letter => choices.filter(choice => choice.word[gap] == letter))
+  rivals = words.listed(motto.size).filter(word => word != motto)
+
+  for _ in 0..attempts_per_motto {
+    var picked = List<RowChoice>()
+    for options in crossing { picked.push(try rng.choice(options)) }
+
+    // Though no row settles the missing word alone, all of them together should.
+    if rivals.any(rival => fits_every_row(rival, picked)) { continue }
+    rows = picked.map(choice => choice.word)
+    if Set.of(rows).size < rows.size { continue }
+
+    strips = cut_strips(rows, gap, shape, edit rng)
+    if Puzzle.checked(rows, strips, gap) is some(found) { return found }
+  }
+
+  none
+}
+
+fn fits_every_row(word: [u8], rows: [RowChoice]) -> Bool {
+  for down, row in rows {
+    if not row.fits.has(word[down]) { return false }
+  }
+
+  true
+}
+
+// The spare letters come from the same column of other words, so that they look as if they belong.
+fn cut_strips(rows: [Letters], gap: Size, shape: Shape, edit rng: Rng) -> List<Strip> {
+  decoys = words.common(shape.width)
+  var strips = List<Strip>()
+  for across in 0..shape.width {
+    spare = rng.sample(decoys, if across == gap { 0 } else { shape.slack })
+    start = rng.between(0, spare.size)
+    stacked = spare[..start] + rows + spare[start..]
+    strips.push(Strip { letters: stacked.map(word => word[across]), start })
+  }
+
+  strips
+}

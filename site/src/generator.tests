@@ -1,0 +1,37 @@
+// These work from the word list alone, and share no code with the puzzle's own checks.
+fn fillings(row: [u8], gap: Int) -> List<u8> {
+  same_but_for_gap = words.listed(row.size).filter(word => {
+    word[..gap] == row[..gap] and word[gap + 1..] == row[gap + 1..]
+  })
+
+  same_but_for_gap.map(word => word[gap])
+}
+
+test "no one row settles the missing strip, and all the rows together do" {
+  shape = Shape { width: each(3..=5), height: each(3..=5), slack: 2 }
+  var rng = random.new(each(0..3))
+  made = generate(shape, rng.sample(words.mottoes(shape.height), 10), edit rng)
+  missing = made.strips[made.gap].letters
+  expect made.width() == shape.width and made.height() == shape.height
+
+  var candidates = words.listed(shape.height)
+  for down, row in made.rows {
+    fits = fillings(row, made.gap)
+    expect 2 <= fits.size <= 6
+    expect words.listed(shape.height).count(word => word[down] == row[made.gap]) >= 10
+    expect missing.count(letter => row.has(letter)) <= missing.size - 2
+    candidates.retain(word => fits.has(word[down]))
+  }
+
+  expect candidates == [missing]
+}
+
+test "the rows are different common words, and only supplied strips have spare letters" {
+  shape = Shape { width: 4, height: 5, slack: each(1, 2) }
+  var rng = random.new(each(0..5))
+  made = generate(shape, words.mottoes(5), edit rng)
+  expect Set.of(made.rows).size == 5 and made.rows.all(row => words.common(4).has(row))
+  for across, strip in made.strips {
+    expect strip.letters.size == if across == made.gap { 5 } else { 5 + shape.slack }
+  }
+}

@@ -1,0 +1,42 @@
+// A robe's parts, in the order that they're woven, and the puzzle that goes with each.
+import random
+import ./generator { Shape }
+import ./puzzle { Puzzle }
+import ./words { Letters }
+
+pub table Part | title: Str     | width: Size | height: Size | slack: Size {
+  pocket       | "Pocket"       | 3           | 3            | 1
+  left_sleeve  | "Left sleeve"  | 4           | 4            | 1
+  right_sleeve | "Right sleeve" | 4           | 4            | 2
+  left_side    | "Left side"    | 4           | 5            | 2
+  right_side   | "Right side"   | 5           | 4            | 1
+  skirt        | "Skirt"        | 5           | 5            | 1
+  chest        | "Chest"        | 5           | 5            | 2
+}
+
+pub const part_count = Part.all.size
+
+// Panels are numbered from 0, and the numbers run on from one robe to the next.
+pub fn part_of(panel: Size) -> Part { Part.all[panel % part_count] }
+pub fn robe_of(panel: Size) -> Size { panel / part_count }
+
+// A panel's number is its seed, so everyone gets the same puzzles and can compare notes.
+pub fn puzzle_for(panel: Size) -> Puzzle {
+  part = part_of(panel)
+  shape = Shape { width: part.width, height: part.height, slack: part.slack }
+  var rng = random.stream(robe_of(panel), Int(part))
+  generator.generate(shape, mottoes_for(panel), edit rng)
+}
+
+// The mottoes are dealt out among a robe's parts like cards, so that no two parts share one.
+fn mottoes_for(panel: Size) -> List<Letters> {
+  part = part_of(panel)
+  var rng = random.new(robe_of(panel)), deck = words.mottoes(part.height)
+  rng.shuffle(edit deck)
+
+  players = Part.all.filter(other => other.height == part.height)
+  seat = players.find(part) else panic("a part has its own height")
+  var hand = List<Letters>()
+  for at in seat..deck.size by players.size { hand.push(deck[at]) }
+  hand
+}
