@@ -11,7 +11,7 @@ test "no one row settles the missing strip, and all the rows together do" {
   shape = Shape { width: each(3..=5), height: each(3..=5), slack: 2 }
   var rng = random.new(each(0..3))
   made = generate(shape, rng.sample(words.mottoes(shape.height), 10), edit rng)
-  missing = made.strips[made.gap].letters
+  missing = made.missing()
   expect made.width() == shape.width and made.height() == shape.height
 
   var candidates = words.listed(shape.height)

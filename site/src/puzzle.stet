@@ -29,7 +29,7 @@ pub type Puzzle {
 // Whatever `gives_away` may come to say, the missing word can never be copied out of one row.
 pub proof fn no_row_holds_the_missing_word(puzzle: Puzzle) {
   claim every row in puzzle.rows {
-    any letter in puzzle.strips[puzzle.gap].letters { not row.has(letter) }
+    any letter in puzzle.missing() { not row.has(letter) }
   }
 }
 
@@ -52,6 +52,10 @@ pub fn Puzzle.checked(take rows: List<Letters>, take strips: List<Strip>, gap: S
 
 pub fn Puzzle.width(self) -> Size { @strips.size }
 pub fn Puzzle.height(self) -> Size { @rows.size }
+pub fn Puzzle.missing(self) -> [u8] { @strips[@gap].letters }
+
+// How far a strip can slide and still cross every row.
+pub fn Puzzle.slack(self, strip: Size) -> Size { @strips[strip].letters.size - @rows.size }
 
 // Whether someone who had only this row, which is `down` from the top, could guess the missing
 // word.

@@ -1,20 +1,23 @@
 // A robe's parts, in the order that they're woven, and the puzzle that goes with each.
-import random
+import random { Rng }
 import ./generator { Shape }
+import ./loom { Loom, Position }
 import ./puzzle { Puzzle }
 import ./words { Letters }
 
-pub table Part | title: Str     | width: Size | height: Size | slack: Size {
-  pocket       | "Pocket"       | 3           | 3            | 1
-  left_sleeve  | "Left sleeve"  | 4           | 4            | 1
-  right_sleeve | "Right sleeve" | 4           | 4            | 2
-  left_side    | "Left side"    | 4           | 5            | 2
-  right_side   | "Right side"   | 5           | 4            | 1
-  skirt        | "Skirt"        | 5           | 5            | 1
-  chest        | "Chest"        | 5           | 5            | 2
+// `pins` is how many strips are already pinned in place at the start.
+pub table Part | title: Str     | width: Size | height: Size | slack: Size | pins: Size {
+  pocket       | "Pocket"       | 3           | 3            | 1           | 1
+  left_sleeve  | "Left sleeve"  | 4           | 4            | 1           | 1
+  right_sleeve | "Right sleeve" | 4           | 4            | 2           | 1
+  left_side    | "Left side"    | 4           | 5            | 1           | 0
+  right_side   | "Right side"   | 5           | 4            | 1           | 1
+  skirt        | "Skirt"        | 5           | 5            | 2           | 1
+  chest        | "Chest"        | 5           | 5            | 2           | 0
 }
 
 pub const part_count = Part.all.size
+const most_jumbles = 100
 
 // Panels are numbered from 0, and the numbers run on from one robe to the next.
 pub fn part_of(panel: Size) -> Part { Part.all[panel % part_count] }
@@ -39,4 +42,29 @@ fn mottoes_for(panel: Size) -> List<Letters> {
   var hand = List<Letters>()
   for at in seat..deck.size by players.size { hand.push(deck[at]) }
   hand
+}
+
+// Lays a panel's strips on the loom in a jumble.
+pub fn loom_for(panel: Size) -> Loom {
+  var start = Loom(puzzle_for(panel)), rng = random.new(panel)
+  for _ in 0..part_of(panel).pins { _ = start.pin_next() }
+
+  // Some small puzzles look plausible however they lie, so this can't go on until it succeeds.
+  for _ in 0..most_jumbles {
+    jumble(edit start, edit rng)
+    if is_plainly_wrong(start) { break }
+  }
+
+  start
+}
+
+fn jumble(edit cloth: Loom, edit rng: Rng) {
+  for strip in 0..cloth.puzzle.width() {
+    place = rng.below(cloth.puzzle.width())
+    cloth.move(strip, Position { place, slide: rng.between(0, cloth.puzzle.slack(strip)) })
+  }
+}
+
+fn is_plainly_wrong(cloth: Loom) -> Bool {
+  cloth.order != cloth.order.sorted() and cloth.rows().any(row => words.count_fits(row) == 0)
 }

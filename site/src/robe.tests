@@ -9,8 +9,17 @@ test "each part of a robe has a puzzle of its size, and a motto of its own" {
   for index, part in Part.all {
     made = puzzle_for(robe * 7 + index)
     expect made.width() == part.width and made.height() == part.height
-    mottoes.add(made.strips[made.gap].letters)
+    mottoes.add(made.missing())
   }
 
   expect mottoes.size == 7
+}
+
+test "a panel starts with its pins in, nothing lettered, and a row that can't be a word" {
+  panel = each(0..42)
+  start = loom_for(panel)
+  expect start.puzzle == puzzle_for(panel) and start.pinned == part_of(panel).pins
+  expect start.lettering.all(letter => letter == words.blank)
+  expect start.rows().any(row => words.count_fits(row) == 0)
+  expect start.order != start.order.sorted()
 }

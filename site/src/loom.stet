@@ -1,0 +1,175 @@
+// A panel as it lies on the loom, and the moves that a player can make.
+import ./puzzle { Puzzle }
+import ./words { Letters, blank }
+
+// Where a strip lies. `place` counts from the left, and `slide` is how many of its letters are
+// above the top row.
+pub data Position { place: Int, slide: Int }
+
+// A strip is known by its index in the puzzle. The loom keeps only where each one lies, and never a
+// copy of a supplied strip's letters, so no move can put those out of order.
+pub type Loom {
+  pub readonly puzzle: Puzzle,
+  // The strip that's in each place.
+  pub readonly order: List<Size>,
+  // How far each strip has been slid.
+  pub readonly slides: List<Size>,
+  // What the player has written on the missing strip.
+  pub readonly lettering: Letters,
+  // The tailor helps by pinning strips from the left, and then by stitching letters from the top.
+  pub readonly pinned: Size = 0,
+  pub readonly stitched: Size = 0,
+}
+  // No strip is lost, and none is in two places.
+  claim @order.size == @puzzle.width() and every strip in @order { strip < @puzzle.width() }
+  claim every a, first in @order {
+    every b, second in @order { a == b or first != second }
+  }
+  // Every strip crosses all of the rows.
+  claim @slides.size == @puzzle.width() and @lettering.size == @puzzle.height()
+  claim every strip, slide in @slides { slide <= @puzzle.slack(strip) }
+  // Whatever the tailor has fixed is right, and stays so.
+  claim @pinned <= @puzzle.width() and @stitched <= @puzzle.height()
+  claim every strip in 0..@pinned {
+    @order[strip] == strip and @slides[strip] == @puzzle.strips[strip].start
+  }
+  claim every down in 0..@stitched { @lettering[down] == @puzzle.missing()[down] }
+
+pub fn Loom.new(take puzzle: Puzzle) -> Loom {
+  claim identical(result.puzzle, old puzzle)
+
+  order = List<Size>.filled_by(puzzle.width(), strip => strip)
+  slides = List<Size>.filled(puzzle.width(), 0)
+  lettering = List.filled(puzzle.height(), blank)
+  Loom { puzzle, order, slides, lettering }
+}
+
+pub fn Loom.position(self, strip: Size) -> Position {
+  place = @order.find(strip) else panic("every strip has a place")
+  Position { place, slide: @slides[strip] }
+}
+
+pub fn Loom.is_pinned(self, strip: Size) -> Bool { strip < @pinned }
+
+// What a strip shows, from top to bottom.
+pub fn Loom.letters(self, strip: Size) -> [u8] {
+  if strip == @puzzle.gap { @lettering } else { @puzzle.strips[strip].letters }
+}
+
+// What a full row reads, from left to right.
+pub fn Loom.row(self, down: Size) -> Letters {
+  claim result.size == @order.size
+
+  // Each row further down shows a supplied strip's next letter, so they're never out of order.
+  claim every place, strip in @order {
+    result[place]
+      == if strip == @puzzle.gap {
+        @lettering[down]
+      } else {
+        @puzzle.strips[strip].letters[@slides[strip] + down]
+      }
+  }
+
+  @order.map(strip => @letters(strip)[@slides[strip] + down])
+}
+
+pub fn Loom.rows(self) -> List<Letters> { List.filled_by(@puzzle.height(), down => @row(down)) }
+
+// A row is full if every strip reaches it. Rows above the top one have negative numbers.
+spec fn Loom.is_full(self, down: Int) -> Bool {
+  every strip, slide in @slides { 0 <= slide + down < @letters(strip).size }
+}
+
+pub fn Loom.is_finished(self) -> Bool {
+  spec has_words_across = every down: Int {
+    if @is_full(down) { words.is_listed(@row(down)) }
+  }
+
+  claim result == (has_words_across and words.is_listed(@lettering))
+
+  // Enough hints finish any panel, whatever moves have been made.
+  claim if @is_all_given() { result }
+
+  for down in 0..@puzzle.height() {
+    row = @row(down)
+    prove if @is_all_given() { row == @puzzle.rows[down] }
+    if not words.is_listed(row) { return false }
+  }
+
+  prove if @is_all_given() { @lettering == @puzzle.missing() }
+  words.is_listed(@lettering)
+}
+
+// Moves a strip as near to `to` as it can go. The strips that it passes close up behind it.
+// A pinned strip neither moves nor makes way.
+pub fn Loom.move(edit self, strip: Size, to: Position) {
+  require strip < @puzzle.width()
+  claim identical(self, Loom { ..old self, order: @order, slides: @slides })
+  claim if not @is_pinned(strip) and @pinned <= to.place < @order.size { @order[to.place] == strip }
+  claim if not @is_pinned(strip) and 0 <= to.slide <= @puzzle.slack(strip) {
+    @slides[strip] == to.slide
+  }
+
+  if @is_pinned(strip) { return }
+  var place = @position(strip).place
+  goal = to.place.clamp(@pinned, @order.size - 1)
+  while place != goal {
+    invariant @pinned <= place < @order.size and @order[place] == strip
+
+    next = if place < goal { place + 1 } else { place - 1 }
+    @order.swap(place, next)
+    place = next
+  }
+
+  @slides[strip] = to.slide.clamp(0, @puzzle.slack(strip))
+}
+
+// Writes a letter, or a blank, on the missing strip, unless the tailor has stitched that row.
+pub fn Loom.write(edit self, down: Size, letter: u8) {
+  require down < @puzzle.height()
+  claim identical(self, Loom { ..old self, lettering: @lettering })
+
+  if down >= @stitched { @lettering[down] = letter }
+}
+
+// Pins the next strip where it belongs, and returns true if it had to be moved.
+pub fn Loom.pin_next(edit self) -> Bool {
+  require @pinned < @puzzle.width()
+
+  strip = @pinned
+  home = Position { place: strip, slide: @puzzle.strips[strip].start }
+  was_wrong = @position(strip) != home
+  @move(strip, home)
+  @pinned += 1
+  was_wrong
+}
+
+// Stitches the next letter, and returns true if it wasn't there already.
+fn Loom.stitch_next(edit self) -> Bool {
+  require @stitched < @puzzle.height()
+
+  letter = @puzzle.missing()[@stitched]
+  was_wrong = @lettering[@stitched] != letter
+  @lettering[@stitched] = letter
+  @stitched += 1
+  was_wrong
+}
+
+// The tailor confirms what's right so far and mends the first thing that isn't, so a hint is never
+// spent on something that the player already had.
+pub fn Loom.take_hint(edit self) {
+  claim identical(@puzzle, old @puzzle)
+  claim @is_all_given() or @pinned + @stitched > old @pinned + old @stitched
+
+  while @pinned < @puzzle.width() {
+    if @pin_next() { return }
+  }
+
+  while @stitched < @puzzle.height() {
+    if @stitch_next() { return }
+  }
+}
+
+spec fn Loom.is_all_given(self) -> Bool {
+  @pinned == @puzzle.width() and @stitched == @puzzle.height()
+}

@@ -1,0 +1,97 @@
+import ./robe
+import ./samples { oar_puzzle }
+
+fn shown(loom: Loom) -> List<Text> { loom.rows().map(row => row.utf8_lossy()) }
+
+fn lettered(word: Str) -> Loom {
+  var loom = Loom(oar_puzzle())
+  loom.move(0, Position { place: 0, slide: 1 })
+  for down, letter in word.bytes { loom.write(down, letter) }
+  loom
+}
+
+test "a strip slides, and passes others, which keep their order" {
+  var loom = Loom(oar_puzzle())
+  expect shown(loom) == ["P_G", "D_T", "H_Y"]
+  loom.move(2, Position { place: 2, slide: 1 })
+  expect shown(loom) == ["P_T", "D_Y", "H_E"]
+  loom.move(2, Position { place: 0, slide: 1 })
+  expect shown(loom) == ["TP_", "YD_", "EH_"]
+  loom.move(2, Position { place: 1, slide: 0 })
+  expect shown(loom) == ["PG_", "DT_", "HY_"]
+}
+
+test "a strip stops at the edges, and the missing one can't slide" {
+  var loom = Loom(oar_puzzle())
+  loom.move(2, Position { place: -4, slide: 9 })
+  expect loom.position(2) == Position { place: 0, slide: 2 }
+  loom.move(0, Position { place: 7, slide: -1 })
+  expect loom.position(0) == Position { place: 2, slide: 0 }
+  loom.move(1, Position { place: 0, slide: 1 })
+  expect loom.position(1) == Position { place: 0, slide: 0 }
+}
+
+expect lettered("OAR").is_finished()
+expect not lettered("OA").is_finished()
+
+// DIG, HOT and FLY are words, but IOL isn't.
+expect not lettered("IOL").is_finished()
+
+// OAK is a word, and so are DOG and HAT, but FKY isn't. With EAR, it's the top row that fails.
+expect not lettered("OAK").is_finished() and not lettered("EAR").is_finished()
+
+// Words that the generator didn't think of count too.
+expect lettered("OIL").is_finished()
+
+test "after any moves, each column is an unbroken run of a different strip" (
+  moves: List<(u8, i8, i8)>,
+) {
+  var loom = Loom(largest)
+  for (strip, place, slide) in moves {
+    loom.move(strip % 5, Position { place: place % 7, slide: slide % 4 })
+  }
+
+  expect loom.order.sorted() == [0, 1, 2, 3, 4]
+  for place, strip in loom.order {
+    column = loom.rows().map(row => row[place])
+    expect if strip == largest.gap {
+      column == "_____"
+    } else {
+      largest.strips[strip].letters.contains(column)
+    }
+  }
+}
+
+test "each hint mends the first thing that's wrong" {
+  var loom = Loom(oar_puzzle())
+  loom.move(0, Position { place: 2, slide: 0 })
+  loom.move(2, Position { place: 1, slide: 2 })
+  loom.take_hint()
+  expect shown(loom) == ["D_Y", "H_E", "F_N"] and loom.pinned == 1
+
+  // The missing strip is already in its place, so this hint goes on to the next.
+  loom.take_hint()
+  expect shown(loom) == ["D_G", "H_T", "F_Y"] and loom.pinned == 3
+
+  loom.write(0, 'O')
+  loom.write(1, 'U')
+  loom.take_hint()
+  expect shown(loom) == ["DOG", "HAT", "F_Y"] and loom.stitched == 2
+  loom.take_hint()
+  expect loom.is_finished()
+}
+
+test "pins and stitches hold" {
+  var loom = Loom(oar_puzzle())
+  loom.take_hint()
+  loom.move(0, Position { place: 2, slide: 0 })
+  loom.move(2, Position { place: 0, slide: 0 })
+  expect shown(loom) == ["DG_", "HT_", "FY_"]
+
+  loom.take_hint()
+  loom.take_hint()
+  loom.write(0, 'I')
+  expect shown(loom) == ["DOG", "H_T", "F_Y"]
+}
+
+const largest = robe.puzzle_for(6)
