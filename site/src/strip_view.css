@@ -1,0 +1,20 @@
+.fringe { stroke-width: 13; stroke-dasharray: 2 3 }
+.ground { shape-rendering: crispEdges }
+.patch { fill: var(--cotton) }
+
+.cell { transition: opacity 0.2s }
+.cell.spare { opacity: 0.45 }
+
+.letter {
+  fill: var(--ink);
+  font: 700 31px var(--font-heading);
+  text-anchor: middle;
+}
+
+.warp { stroke-dasharray: 1.5 3.5; filter: brightness(1.25) }
+.vacancy { fill: #14162bd9; stroke: var(--cotton); stroke-dasharray: 4 4; stroke-opacity: 0.7 }
+
+.pin { filter: drop-shadow(0 2px 1px #000a) }
+.pin path { stroke: #eef1f6; stroke-width: 3; stroke-linecap: round }
+.pin circle { fill: #ff5347; stroke: #fff; stroke-width: 1.5 }
+.pin .glint { fill: #fffc; stroke: none }
