@@ -1,0 +1,67 @@
+// A whole game: the panel on the loom, and those that have been sewn onto robes.
+import ./loom { Loom, Position }
+import ./robe
+import ./words { Letters, blank }
+
+pub type Move = shift(strip: Size, to: Position) | write(down: Size, letter: u8) | unpick | hint
+
+// A panel as the player finished it, which needn't be the way that the generator had in mind.
+pub type Panel {
+  pub readonly rows: List<Letters>,
+  pub readonly motto: Letters,
+  pub readonly order: List<Size>,
+  pub readonly hints: Size,
+}
+  // Nothing but listed words ever gets onto a robe.
+  claim words.is_listed(@motto) and every row in @rows { words.is_listed(row) }
+
+pub type Workshop {
+  // The number of the panel that's on the loom, and how many hints it has taken.
+  pub readonly panel: Size = 0,
+  pub readonly hints: Size = 0,
+  pub readonly loom: Loom,
+  pub readonly sewn: List<Panel> = [],
+}
+  // No panel is skipped, and none is sewn on twice.
+  claim @panel <= @sewn.size <= @panel + 1
+
+pub fn Workshop.new() -> Workshop { Workshop { loom: robe.loom_for(0) } }
+
+// A finished panel goes onto the robe at once, and also stays on the loom to be admired.
+pub fn Workshop.is_sewn(self) -> Bool { @sewn.size > @panel }
+
+pub fn Workshop.play(edit self, move: Move) {
+  claim if old @is_sewn() { identical(self, old self) } else { @is_sewn() == @loom.is_finished() }
+  claim identical(@loom.puzzle, old @loom.puzzle) and @panel == old @panel
+  claim every at, panel in old @sewn { @sewn.get(at) == panel }
+
+  if @is_sewn() { return }
+  match move {
+    :shift(strip, to) => @loom.move(strip, to)
+    :write(down, letter) => @loom.write(down, letter)
+    :unpick => for down in 0..@loom.puzzle.height() { @loom.write(down, blank) }
+    :hint => {
+      @loom.take_hint()
+      @hints += 1
+    }
+  }
+
+  if @loom.is_finished() {
+    @sewn.push(Panel {
+      rows: @loom.rows(),
+      motto: @loom.lettering,
+      order: @loom.order,
+      hints: @hints,
+    })
+  }
+}
+
+pub fn Workshop.start_next(edit self) {
+  claim if old @is_sewn() { @panel == old @panel + 1 } else { identical(self, old self) }
+  claim identical(@sewn, old @sewn)
+
+  if not @is_sewn() { return }
+  @panel = @sewn.size
+  @loom = robe.loom_for(@panel)
+  @hints = 0
+}

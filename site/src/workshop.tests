@@ -1,0 +1,46 @@
+// The first panel reads ITS, PEG and NAP across, and TEA down the middle.
+fn first_panel_lettered(word: Str) -> Workshop {
+  var game = Workshop()
+  game.play(:shift(2, Position { place: 2, slide: 1 }))
+  for down, letter in word.bytes { game.play(:write(down, letter)) }
+  game
+}
+
+test "a panel is sewn on by the move that finishes it, and only once" {
+  var game = first_panel_lettered("TE")
+  expect game.sewn.is_empty()
+  game.play(:write(2, 'A'))
+  expect game.sewn.map(panel => panel.motto.utf8_lossy()) == ["TEA"]
+  expect game.sewn[0].rows.map(row => row.utf8_lossy()) == ["ITS", "PEG", "NAP"]
+
+  finished = copy game
+  game.play(each(Move.write(2, 'A'), Move.unpick, Move.hint))
+  expect game == finished
+}
+
+test "an unfinished panel can't be skipped" {
+  var game = first_panel_lettered("TEX")
+  game.start_next()
+  expect game == first_panel_lettered("TEX")
+}
+
+test "unpicking clears the letters and leaves the strips" {
+  var game = first_panel_lettered("TEX")
+  game.play(:unpick)
+  expect game == first_panel_lettered("")
+}
+
+test "hints alone finish two robes, and are counted for each panel" {
+  var game = Workshop()
+  for panel in 0..14 {
+    var asked = 0
+    while not game.is_sewn() {
+      game.play(:hint)
+      asked += 1
+      expect asked <= 10
+    }
+
+    expect game.sewn[panel].hints == asked and game.sewn[panel].rows == robe.puzzle_for(panel).rows
+    game.start_next()
+  }
+}
