@@ -6,3 +6,11 @@
 .wood-grain { fill: none; stroke: #4a2d1755; stroke-dasharray: 70 14 26 9 }
 
 .strip { transition: transform 0.18s ease-out }
+.strip.movable { cursor: grab }
+.strip.held { opacity: 0.25 }
+
+.lifted { pointer-events: none; filter: drop-shadow(0 6px 8px #000c) }
+#loom:has(.lifted), #loom:has(.lifted) .strip { cursor: grabbing }
+
+/* While there are strips to move, a finger drags them and not the page. */
+#loom:has(.movable) { touch-action: pinch-zoom }

@@ -1,14 +1,43 @@
 // The loom: a wooden frame, and the strips that lie across it.
-import ./layout { Area }
+import page
+import extra/sortable/dragging
+import ./layout { Area, Point }
 import ./session
 import ./strip_view { Band, Grain }
 
 pub view LoomView() {
-  live whole = layout.whole(session.loom.puzzle)
+  live whole = layout.whole(session.cloth.puzzle)
 
   // Elements that stay in one order can glide, but that order mustn't be the answer.
   live drawing_order =
-    session.loom.order.sorted_by(strip => Int(session.strip_weaves[strip].ground))
+    session.cloth.order.sorted_by(strip => Int(session.strip_weaves[strip].ground))
+
+  var pressed_at = Point { x: 0.0, y: 0.0 }
+  live gesture = dragging.drag<Size>(
+    on.lift: lift(value),
+    on.follow: follow(),
+    on.drop: session.put_down(),
+    on.cancel: session.put_back(),
+  )
+
+  // In a quick flick, the move that lifts the strip may be the only one.
+  fn lift(strip: Size) {
+    session.lift(strip)
+    follow()
+  }
+
+  fn follow() {
+    box = page.rect("#loom") else return
+    scale = min(box.width / @whole.width, box.height / @whole.height)
+    x = (@gesture.pointer.x - @pressed_at.x) / scale
+    y = (@gesture.pointer.y - @pressed_at.y) / scale
+    session.carry(Point { x, y })
+  }
+
+  fn press(strip: Size, event: PointerEvent) {
+    if not @gesture.begin(strip, event.handle, on_handle: true) { return }
+    @pressed_at = Point { x: event.client_x, y: event.client_y }
+  }
 
   <svg
     id="loom"
@@ -17,21 +46,34 @@ pub view LoomView() {
     aria-label="The strips on the loom"
   >
     <Grain/>
-    <Frame rows={layout.full_rows(session.loom.puzzle)}/>
-    for strip in @drawing_order { <LaidStrip strip={strip}/> }
+    <Frame rows={layout.full_rows(session.cloth.puzzle)}/>
+    for strip in @drawing_order {
+      <LaidStrip strip={strip} on.pointerdown={press(strip, event)}/>
+    }
+    if session.hold is some(held) { <LiftedStrip held={held}/> }
   </svg>
 }
 
-view LaidStrip(strip: Size) {
-  position = session.loom.position(strip)
+view LaidStrip(strip: Size, ...g) {
+  position = session.cloth.position(strip)
   corner = layout.corner(position)
 
   <g
     class="strip"
+    class.movable={not session.game.is_sewn() and not session.cloth.is_pinned(strip)}
+    class.held={session.hold?.strip == strip}
     data-place={position.place}
     style.transform="translate({corner.x}px, {corner.y}px)"
+    ...
   >
-    <Band loom={session.loom} strip={strip} weave={session.strip_weaves[strip]}/>
+    <Band loom={session.cloth} strip={strip} weave={session.strip_weaves[strip]}/>
+  </g>
+}
+
+// SVG has no z-index, so a second copy of the held strip follows the pointer above the rest.
+view LiftedStrip(held: session.Hold) {
+  <g class="lifted" transform="translate({held.corner.x} {held.corner.y})">
+    <Band loom={session.cloth} strip={held.strip} weave={session.strip_weaves[held.strip]}/>
   </g>
 }
 

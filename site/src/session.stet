@@ -1,8 +1,43 @@
 // The page's state, and everything that changes it.
-import ./robe
+import ./layout { Point }
+import ./loom { Loom }
 import ./weaves
+import ./workshop { Move, Workshop }
 
-pub var panel: Size = 0
-pub var loom = robe.loom_for(0)
+// A strip that's being dragged, and where its top left corner is.
+pub data Hold { strip: Size, corner: Point }
 
-pub live strip_weaves = weaves.for_panel(@panel)
+pub var game = Workshop()
+pub var hold: Hold? = none
+
+// The loom as it would be if the held strip were let go. The game only changes when it really is.
+pub live cloth = with_hold(@game.loom, @hold)
+pub live strip_weaves = weaves.for_panel(@game.panel)
+
+fn with_hold(take laid: Loom, held: Hold?) -> Loom {
+  if held is some(Hold { strip, corner }) { laid.move(strip, layout.nearest(corner)) }
+  laid
+}
+
+fn play(move: Move) {
+  @hold = none
+  @game.play(move)
+}
+
+pub fn lift(strip: Size) {
+  if @game.is_sewn() or @game.loom.is_pinned(strip) { return }
+  @hold = Hold { strip, corner: layout.corner(@game.loom.position(strip)) }
+}
+
+// `offset` is how far the pointer has moved since it was pressed.
+pub fn carry(offset: Point) {
+  strip = @hold?.strip else return
+  @hold = Hold { strip, corner: layout.carried(@game.loom, strip, offset) }
+}
+
+pub fn put_down() {
+  held = @hold else return
+  play(:shift(held.strip, layout.nearest(held.corner)))
+}
+
+pub fn put_back() { @hold = none }

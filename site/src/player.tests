@@ -1,0 +1,27 @@
+// What a player does and sees, for the page's tests.
+import test_tabs { BrowserTab, css }
+
+// The full rows as they're drawn, with a _ for each letter that's yet to be woven.
+pub fn rows(tab: BrowserTab) -> Text {
+  var found = List<Text>()
+  for place in 0..tab.count(css("[data-place]")) {
+    for down, letter in tab.texts(css("[data-place='{place}'] .cell:not(.spare)")) {
+      if place == 0 { found.push("") }
+      found[down].add(if letter.is_empty() { "_" } else { letter })
+    }
+  }
+
+  found.join(" ")
+}
+
+// Moves the pointer to the middle of a place and a row.
+pub fn point(tab: BrowserTab, place: F64, down: F64) {
+  tab.point_at(css("#loom"), 38.0 + 80.0 * place, 32.0 + 64.0 * down)
+}
+
+pub fn drag(tab: BrowserTab, from: (F64, F64), to: (F64, F64)) {
+  point(tab, from.0, from.1)
+  tab.pointer_down()
+  point(tab, to.0, to.1)
+  tab.pointer_up()
+}
