@@ -1,3 +1,4 @@
+import ./advice_view { Advice }
 import ./loom_view { LoomView }
 import ./session
 
@@ -6,6 +7,7 @@ view Page() {
     <header><h1>"The Missing Woven Strip"</h1></header>
     <main>
       <section class="bench" aria-label="Loom">
+        <Advice/>
         <div class="loom-room"><LoomView/></div>
       </section>
     </main>

@@ -54,7 +54,8 @@ fn build_around(
     for options in crossing { picked.push(try rng.choice(options)) }
 
     // Though no row settles the missing word alone, all of them together should.
-    if rivals.any(rival => fits_every_row(rival, picked)) { continue }
+    fits = picked.map(choice => choice.fits)
+    if rivals.any(rival => words.is_spelled_from(rival, fits)) { continue }
     rows = picked.map(choice => choice.word)
     if Set.of(rows).size < rows.size { continue }
 
@@ -63,14 +64,6 @@ fn build_around(
   }
 
   none
-}
-
-fn fits_every_row(word: [u8], rows: [RowChoice]) -> Bool {
-  for down, row in rows {
-    if not row.fits.has(word[down]) { return false }
-  }
-
-  true
 }
 
 // The spare letters come from the same column of other words, so that they look as if they belong.

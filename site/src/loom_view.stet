@@ -2,11 +2,14 @@
 import page
 import extra/sortable/dragging
 import ./layout { Area, Point }
+import ./reading
 import ./session
 import ./strip_view { Band, Grain }
+import ./thread_view { Thread }
 
 pub view LoomView() {
   live whole = layout.whole(session.cloth.puzzle)
+  live rows = reading.read_rows(session.cloth)
 
   // Elements that stay in one order can glide, but that order mustn't be the answer.
   live drawing_order =
@@ -51,7 +54,11 @@ pub view LoomView() {
       <LaidStrip strip={strip} on.pointerdown={press(strip, event)}/>
     }
     if session.hold is some(held) { <LiftedStrip held={held}/> }
+    for down, row in @rows key down { <Thread row={row} down={down}/> }
   </svg>
+  <ol id="rows" class="sr-only" aria-label="Rows" aria-live="polite">
+    for down, row in @rows key down { <li>{thread_view.describe(row)}</li> }
+  </ol>
 }
 
 view LaidStrip(strip: Size, ...g) {

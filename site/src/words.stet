@@ -75,3 +75,22 @@ pub fn reach(row: [u8]) -> Int {
   each_word(listed_by_size, row.size, word => { farthest = max(farthest, agreement(row, word)) })
   farthest
 }
+
+// The letters that would make the row a listed word, in place of the one at `gap`.
+pub fn fillings(row: [u8], gap: Size) -> Letters {
+  var found = Letters()
+  each_word(listed_by_size, row.size, word => {
+    if word[..gap] == row[..gap] and word[gap + 1..] == row[gap + 1..] { found.push(word[gap]) }
+  })
+
+  found
+}
+
+// Whether each of the word's letters is among the choices for its position.
+pub fn is_spelled_from(word: [u8], choices: [Letters]) -> Bool {
+  for at, letters in choices {
+    if not letters.has(word[at]) { return false }
+  }
+
+  true
+}

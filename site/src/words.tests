@@ -9,6 +9,8 @@ expect count_fits("C_AT") == 2
 expect count_fits("_UIZ") == 1
 expect count_fits("X_QT") == 0
 
+expect fillings("CZAT", 1).sorted() == "HO"
+
 expect reach("COAT") == 4 and reach("C_AT") == 4
 expect reach("COAZ") == 3 and reach("CXAT") == 1
 

@@ -1,0 +1,40 @@
+// What the tailor says, above the loom.
+import ./reading
+import ./session
+
+pub view Advice() {
+  // This waits for a held strip to be put down, so the words don't flicker during a drag.
+  live stage = reading.stage(session.game.loom)
+  live motto = session.game.loom.lettering.utf8_lossy()
+
+  <div class="advice" role="status">
+    match @stage {
+      :arranging => {
+        <h2>"Drag the strips sideways, and up or down"</h2>
+        <p>"A row’s thread runs as far as its letters could begin a word. Get them all across."</p>
+      }
+      :dead_end => {
+        <h2>"Keep moving the strips"</h2>
+        <p>"Each row could be a word, but then no word would run down the missing strip."</p>
+      }
+      :lettering => {
+        <h2>"Now letter the missing strip"</h2>
+        <p>
+          "Each knot counts the letters that fit its row. Choose so that a word runs down, too."
+        </p>
+      }
+      :wrong_row(row) => {
+        <h2>"{row.utf8_lossy()} isn’t in the tailor’s word list"</h2>
+        <p>"The strips are fine where they are, so try another letter in that row."</p>
+      }
+      :wrong_strip => {
+        <h2>"The rows are words, but {@motto} isn’t listed"</h2>
+        <p>"The new strip has to read as a word too. Which rows would take another letter?"</p>
+      }
+      :finished => {
+        <h2>"You wove {@motto}"</h2>
+        <p>"The panel is finished."</p>
+      }
+    }
+  </div>
+}

@@ -1,0 +1,26 @@
+import test_tabs { BrowserTab, css, open_tab }
+import ./player { advice, drag }
+
+with test_tabs
+
+fn stitches(tab: BrowserTab) -> List<Int> {
+  List.filled_by(3, down => tab.count(css("[data-row='{down}'] .stitch.sewn")))
+}
+
+test "threads run as far as a word could, and knots count the letters that fit" {
+  tab = open_tab("/")
+
+  // The rows could be ITS and PSI, but no word begins with NG.
+  expect stitches(tab) == [4, 4, 1] and tab.texts(css(".knot")) == ["1", "1", ""]
+  expect tab.texts(css("#rows li")) == [
+    "I T blank: 1 letter fits",
+    "P S blank: 1 letter fits",
+    "N G blank: the thread stops after 1 letter",
+  ]
+  expect advice(tab) == "Drag the strips sideways, and up or down"
+
+  // These are IDS, IFS, INS and ITS, then PEG, PIG and PUG, and then NAP and NIP.
+  drag(tab, (1.0, 1.0), (2.0, 0.0))
+  expect stitches(tab) == [4, 4, 4] and tab.texts(css(".knot")) == ["4", "3", "2"]
+  expect advice(tab) == "Now letter the missing strip"
+}
