@@ -64,6 +64,7 @@ pub view LoomView() {
 view LaidStrip(strip: Size, ...g) {
   position = session.cloth.position(strip)
   corner = layout.corner(position)
+  takes_letters = strip == session.cloth.puzzle.gap and not session.game.is_sewn()
 
   <g
     class="strip"
@@ -73,7 +74,13 @@ view LaidStrip(strip: Size, ...g) {
     style.transform="translate({corner.x}px, {corner.y}px)"
     ...
   >
-    <Band loom={session.cloth} strip={strip} weave={session.strip_weaves[strip]}/>
+    <Band
+      loom={session.cloth}
+      strip={strip}
+      weave={session.strip_weaves[strip]}
+      cursor={if takes_letters { session.cursor } else { none }}
+      on.pick={if takes_letters { session.aim_at(value) }}
+    />
   </g>
 }
 

@@ -16,6 +16,10 @@ pub fn rows(tab: BrowserTab) -> Text {
 
 pub fn advice(tab: BrowserTab) -> Text { tab.texts(css(".advice h2")).join("") }
 
+pub fn type_letters(tab: BrowserTab, letters: Str) {
+  for letter in letters.chars { tab.press("{letter}") }
+}
+
 // Moves the pointer to the middle of a place and a row.
 pub fn point(tab: BrowserTab, place: F64, down: F64) {
   tab.point_at(css("#loom"), 38.0 + 80.0 * place, 32.0 + 64.0 * down)

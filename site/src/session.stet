@@ -2,6 +2,7 @@
 import ./layout { Point }
 import ./loom { Loom }
 import ./weaves
+import ./words { blank }
 import ./workshop { Move, Workshop }
 
 // A strip that's being dragged, and where its top left corner is.
@@ -9,6 +10,9 @@ pub data Hold { strip: Size, corner: Point }
 
 pub var game = Workshop()
 pub var hold: Hold? = none
+
+// The row of the missing strip that the next letter goes in.
+pub var cursor: Size = 0
 
 // The loom as it would be if the held strip were let go. The game only changes when it really is.
 pub live cloth = with_hold(@game.loom, @hold)
@@ -41,3 +45,16 @@ pub fn put_down() {
 }
 
 pub fn put_back() { @hold = none }
+
+pub fn aim_at(down: Int) { @cursor = down.clamp(0, @game.loom.puzzle.height() - 1) }
+
+pub fn write(letter: u8) {
+  play(:write(@cursor, letter))
+  aim_at(@cursor + 1)
+}
+
+// Unpicks the letter at the cursor, or if there's none, the one above it.
+pub fn erase() {
+  if @game.loom.lettering[@cursor] == blank { aim_at(@cursor - 1) }
+  play(:write(@cursor, blank))
+}

@@ -14,6 +14,12 @@
 .warp { stroke-dasharray: 1.5 3.5; filter: brightness(1.25) }
 .vacancy { fill: #14162bd9; stroke: var(--cotton); stroke-dasharray: 4 4; stroke-opacity: 0.7 }
 
+.cursor { fill: none; stroke: #fff; stroke-width: 3.5; filter: drop-shadow(0 0 3px #000) }
+
+/* A new letter is woven in from the top, one pass of the shuttle at a time. */
+.woven { animation: weave 0.3s steps(8) }
+@keyframes weave { from { clip-path: inset(0 0 100%) } to { clip-path: inset(0) } }
+
 .pin { filter: drop-shadow(0 2px 1px #000a) }
 .pin path { stroke: #eef1f6; stroke-width: 3; stroke-linecap: round }
 .pin circle { fill: #ff5347; stroke: #fff; stroke-width: 1.5 }

@@ -4,7 +4,8 @@ import ./loom { Loom }
 import ./weaves { Weave }
 import ./words { blank }
 
-pub view Band(loom: Loom, strip: Size, weave: Weave) {
+// `cursor` is a row to outline, and `on.pick` is told which row was pressed.
+pub view Band(loom: Loom, strip: Size, weave: Weave, cursor: Int? = none, on.pick: Int) {
   letters = loom.letters(strip)
   length = F64(letters.size) * row_height
 
@@ -13,6 +14,8 @@ pub view Band(loom: Loom, strip: Size, weave: Weave) {
     down = at - loom.slides[strip]
     <g
       class="cell"
+      data-down={down}
+      on.pointerdown={on.pick(down)}
       class.spare={not 0 <= down < loom.puzzle.height()}
       transform="translate(0 {F64(at) * row_height})"
     >
@@ -20,6 +23,9 @@ pub view Band(loom: Loom, strip: Size, weave: Weave) {
         <BareWarp weave={weave}/>
       } else {
         <WovenLetter letter={letter} weave={weave}/>
+      }
+      if cursor == down {
+        <rect class="cursor" x="13" y="9" width="50" height="46" rx="6"/>
       }
     </g>
   }
