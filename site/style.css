@@ -45,8 +45,6 @@ main { display: grid; grid-template: minmax(0, 1fr) / minmax(0, 1fr) clamp(19rem
 
 .loom-room { flex: 1 1 0; min-height: 0 }
 
-.tools { display: flex; align-items: center; justify-content: center; gap: 0.5rem 2rem; height: 7.2rem }
-
 @media (max-width: 56rem) {
   .workshop { display: block; height: auto }
   .workshop > header { padding-inline: 0.75rem 0.25rem }

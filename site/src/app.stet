@@ -1,24 +1,19 @@
+import widgets/tooltips
 import ./advice_view { Advice }
+import ./commands
 import ./loom_view { LoomView }
-import ./session
-import ./tray_view { LetterTray }
-
-fn press_key(event: KeyEvent) {
-  if event.ctrl or event.meta or event.alt { return }
-  if event.key == "Escape" { session.put_back() }
-  if event.key == "Backspace" { session.erase() }
-  if event.key.upper_ascii().bytes is [letter] and letter is 'A'..='Z' { session.write(letter) }
-}
+import ./tools_view { Tools }
 
 view Page() {
-  <div class="workshop dark" on.keydown={press_key(event)}>
+  <div class="workshop dark" on.keydown={commands.press_key(event)}>
     <header><h1>"The Missing Woven Strip"</h1></header>
     <main>
       <section class="bench" aria-label="Loom">
         <Advice/>
         <div class="loom-room"><LoomView/></div>
-        <div class="tools"><LetterTray/></div>
+        <Tools/>
       </section>
     </main>
+    <tooltips.Tooltips/>
   </div>
 }

@@ -9,6 +9,9 @@
 .strip.movable { cursor: grab }
 .strip.held { opacity: 0.25 }
 
+.halo { fill: #ffffff14; stroke: #fffc; stroke-width: 2; opacity: 0; transition: opacity 0.15s }
+.chosen .halo { opacity: 1 }
+
 .lifted { pointer-events: none; filter: drop-shadow(0 6px 8px #000c) }
 #loom:has(.lifted), #loom:has(.lifted) .strip { cursor: grabbing }
 

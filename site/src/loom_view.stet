@@ -39,6 +39,7 @@ pub view LoomView() {
 
   fn press(strip: Size, event: PointerEvent) {
     if not @gesture.begin(strip, event.handle, on_handle: true) { return }
+    session.choose(strip)
     @pressed_at = Point { x: event.client_x, y: event.client_y }
   }
 
@@ -69,11 +70,14 @@ view LaidStrip(strip: Size, ...g) {
   <g
     class="strip"
     class.movable={not session.game.is_sewn() and not session.cloth.is_pinned(strip)}
+    class.chosen={session.chosen == strip and not session.game.is_sewn()}
     class.held={session.hold?.strip == strip}
     data-place={position.place}
     style.transform="translate({corner.x}px, {corner.y}px)"
     ...
   >
+    length = F64(session.cloth.letters(strip).size) * layout.row_height
+    <rect class="halo" x="-2" y="-16" width={layout.pitch} height={length + 32.0} rx="6"/>
     <Band
       loom={session.cloth}
       strip={strip}

@@ -16,6 +16,10 @@ pub fn rows(tab: BrowserTab) -> Text {
 
 pub fn advice(tab: BrowserTab) -> Text { tab.texts(css(".advice h2")).join("") }
 
+pub fn press_keys(tab: BrowserTab, keys: Str) {
+  for key in keys.words() { tab.press(key) }
+}
+
 pub fn type_letters(tab: BrowserTab, letters: Str) {
   for letter in letters.chars { tab.press("{letter}") }
 }

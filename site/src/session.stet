@@ -1,6 +1,6 @@
 // The page's state, and everything that changes it.
 import ./layout { Point }
-import ./loom { Loom }
+import ./loom { Loom, Position }
 import ./weaves
 import ./words { blank }
 import ./workshop { Move, Workshop }
@@ -10,6 +10,9 @@ pub data Hold { strip: Size, corner: Point }
 
 pub var game = Workshop()
 pub var hold: Hold? = none
+
+// The strip that the arrows move.
+pub var chosen: Size = @game.loom.puzzle.gap
 
 // The row of the missing strip that the next letter goes in.
 pub var cursor: Size = 0
@@ -46,9 +49,28 @@ pub fn put_down() {
 
 pub fn put_back() { @hold = none }
 
+pub fn choose(strip: Size) { @chosen = strip }
+
+pub fn choose_neighbor(step: Int) {
+  @chosen = @game.loom.order.get(@game.loom.position(@chosen).place + step) else @chosen
+}
+
+pub fn move_chosen(step: Int) {
+  at = @game.loom.position(@chosen)
+  play(:shift(@chosen, Position { ..at, place: at.place + step }))
+}
+
+// The missing strip can't slide, so there it's the cursor that moves.
+pub fn slide_chosen(step: Int) {
+  if @chosen == @game.loom.puzzle.gap { return aim_at(@cursor - step) }
+  at = @game.loom.position(@chosen)
+  play(:shift(@chosen, Position { ..at, slide: at.slide + step }))
+}
+
 pub fn aim_at(down: Int) { @cursor = down.clamp(0, @game.loom.puzzle.height() - 1) }
 
 pub fn write(letter: u8) {
+  @chosen = @game.loom.puzzle.gap
   play(:write(@cursor, letter))
   aim_at(@cursor + 1)
 }

@@ -1,4 +1,5 @@
-// The letters to weave with, laid out like a keyboard for those who haven't got one.
+// The letters to weave with, laid out like a keyboard for those who haven't got one. Those who have
+// can type, so Tab skips the letters.
 import icons { Icon }
 import ./session
 
@@ -9,7 +10,7 @@ pub view LetterTray() {
     for keys in key_rows {
       <div>
         for letter in keys.bytes {
-          <button on.click={session.write(letter)}>"{Char(letter)}"</button>
+          <button tabindex="-1" on.click={session.write(letter)}>"{Char(letter)}"</button>
         }
         if key_rows.last() == keys {
           <button class="erase" aria-label="Unpick a letter" on.click={session.erase()}>

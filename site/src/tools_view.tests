@@ -1,0 +1,36 @@
+import test_tabs { css, open_tab }
+import ./player { press_keys, rows, type_letters }
+
+with test_tabs
+
+test "the keys choose a strip, move it and slide it" {
+  tab = open_tab("/")
+  expect tab.texts(css("#chosen")) == ["The missing strip, in place 3"]
+  press_keys(tab, "left up")
+  expect rows(tab) == "IS_ PG_ NP_" and tab.attribute(css(".strip.chosen"), "data-place") == "1"
+  press_keys(tab, "shift+right shift+right up")
+  expect rows(tab) == "I_S P_G N_P" and tab.attribute(css(".strip.chosen"), "data-place") == "2"
+  press_keys(tab, "down shift+left shift+left")
+  expect rows(tab) == "IT_ PS_ NG_"
+
+  press_keys(tab, "left left up shift+right")
+  expect tab.texts(css("#chosen")) == ["A supplied strip, in place 1, pinned"]
+  expect rows(tab) == "IT_ PS_ NG_"
+}
+
+test "the buttons move the strip that was clicked" {
+  tab = open_tab("/")
+  tab.click(css("[data-place='1'] [data-down='1']"))
+  tab.click("Slide up")
+  tab.click("Move right")
+  expect rows(tab) == "I_S P_G N_P"
+  tab.click("Slide down")
+  tab.click("Move left")
+  expect rows(tab) == "IT_ PS_ NG_"
+}
+
+test "typing chooses the missing strip, where up and down choose a row" {
+  tab = open_tab("/")
+  press_keys(tab, "left a down c up b")
+  expect rows(tab) == "ITA PSB NGC"
+}
