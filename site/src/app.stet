@@ -3,6 +3,7 @@ import ./advice_view { Advice }
 import ./commands
 import ./loom_view { LoomView }
 import ./tools_view { Tools }
+import ./session
 
 view Page() {
   <div class="workshop dark" on.keydown={commands.press_key(event)}>
@@ -10,7 +11,7 @@ view Page() {
     <main>
       <section class="bench" aria-label="Loom">
         <Advice/>
-        <div class="loom-room"><LoomView/></div>
+        <div class="loom-room"><LoomView key={session.game.panel}/></div>
         <Tools/>
       </section>
     </main>

@@ -1,5 +1,8 @@
 #loom { width: 100%; height: 100%; user-select: none; -webkit-user-select: none }
+#loom { transition: opacity 0.35s, translate 0.35s ease-in }
+#loom.leaving { opacity: 0; translate: 0 -2rem }
 
+.finished .backing { filter: drop-shadow(0 0 36px #ffcb4dcc); transition: filter 1s }
 .backing { fill: #0c0d1c }
 .beam { fill: #6b4426 }
 .post { fill: #8a5a32; stroke: #4a2d17; stroke-width: 1.5 }

@@ -45,6 +45,8 @@ pub view LoomView() {
 
   <svg
     id="loom"
+    class.finished={session.game.is_sewn()}
+    class.leaving={session.start_next.running}
     viewBox="{@whole.x} {@whole.y} {@whole.width} {@whole.height}"
     role="img"
     aria-label="The strips on the loom"

@@ -67,7 +67,10 @@ pub fn slide_chosen(step: Int) {
   play(:shift(@chosen, Position { ..at, slide: at.slide + step }))
 }
 
-pub fn aim_at(down: Int) { @cursor = down.clamp(0, @game.loom.puzzle.height() - 1) }
+// The cursor keeps off the rows that the tailor has stitched.
+pub fn aim_at(down: Int) {
+  @cursor = min(max(down, @game.loom.stitched), @game.loom.puzzle.height() - 1)
+}
 
 pub fn write(letter: u8) {
   @chosen = @game.loom.puzzle.gap
@@ -79,4 +82,24 @@ pub fn write(letter: u8) {
 pub fn erase() {
   if @game.loom.lettering[@cursor] == blank { aim_at(@cursor - 1) }
   play(:write(@cursor, blank))
+}
+
+pub fn unpick() {
+  play(:unpick)
+  aim_at(0)
+}
+
+pub fn ask_for_hint() {
+  play(:hint)
+  aim_at(@cursor)
+}
+
+// The pause lets the panel fade out, and keeps a double click from landing on the next one's tools.
+pub action start_next() {
+  skip if running
+
+  await sleep(400ms)
+  @game.start_next()
+  @chosen = @game.loom.puzzle.gap
+  aim_at(0)
 }

@@ -24,3 +24,13 @@
 .pin path { stroke: #eef1f6; stroke-width: 3; stroke-linecap: round }
 .pin circle { fill: #ff5347; stroke: #fff; stroke-width: 1.5 }
 .pin .glint { fill: #fffc; stroke: none }
+
+.tacking { fill: none; stroke: #d23327; stroke-width: 1.5; stroke-dasharray: 4 3 }
+
+/* A finished panel is trimmed and unpinned, and its new word is picked out in gold. */
+:global(.finished) .cell.spare, :global(.finished) .fringe, :global(.finished) .pin {
+  opacity: 0;
+  transition: opacity 0.7s 0.3s;
+}
+
+:global(.finished) .new .patch { fill: #ffdd80; transition: fill 0.7s }

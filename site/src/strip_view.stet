@@ -14,6 +14,7 @@ pub view Band(loom: Loom, strip: Size, weave: Weave, cursor: Int? = none, on.pic
     down = at - loom.slides[strip]
     <g
       class="cell"
+      class.new={strip == loom.puzzle.gap}
       data-down={down}
       on.pointerdown={on.pick(down)}
       class.spare={not 0 <= down < loom.puzzle.height()}
@@ -23,6 +24,9 @@ pub view Band(loom: Loom, strip: Size, weave: Weave, cursor: Int? = none, on.pic
         <BareWarp weave={weave}/>
       } else {
         <WovenLetter letter={letter} weave={weave}/>
+      }
+      if strip == loom.puzzle.gap and down < loom.stitched {
+        <rect class="tacking" x="19" y="15" width="38" height="34"/>
       }
       if cursor == down {
         <rect class="cursor" x="13" y="9" width="50" height="46" rx="6"/>

@@ -9,8 +9,8 @@
 
 .letters { grid-area: letters; display: flex; justify-content: center }
 
-.tools button { border-color: #474d80; background: var(--dusk); touch-action: manipulation }
-.tools button:hover { background: #394076 }
+:is(.arrows, .helps) button { border-color: #474d80; background: var(--dusk); touch-action: manipulation }
+:is(.arrows, .helps) button:hover { background: #394076 }
 
 .arrows { grid-area: arrows; display: grid; grid-template-areas: ". up ." "left down right"; gap: 4px }
 .arrows > :nth-child(1) { grid-area: left }
@@ -18,7 +18,12 @@
 .arrows > :nth-child(3) { grid-area: down }
 .arrows > :nth-child(4) { grid-area: right }
 
+.helps { grid-area: help; display: grid; gap: 4px; min-width: 7.25rem }
+
+.onward { grid-area: 1 / 1 / -1 / -1; text-align: center }
+.onward button { height: 3rem; padding-inline: 1.75rem; font-size: 1.1rem }
+
 @media (max-width: 40rem) {
   .tools { grid-template: "arrows help" 2.75rem "letters letters" 7.2rem / 1fr auto; column-gap: 0 }
-  .arrows { display: flex }
+  .arrows, .helps { display: flex }
 }

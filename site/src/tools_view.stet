@@ -1,13 +1,51 @@
 // The controls below the loom.
 import icons { Icon }
 import ./commands { Command }
+import ./robe
 import ./session
 import ./tray_view { LetterTray }
+import ./words
 
 pub view Tools() {
   <div class="tools">
-    <Arrows/>
-    <div class="letters"><LetterTray/></div>
+    if session.game.is_sewn() {
+      <Onward/>
+    } else {
+      <Arrows/>
+      <div class="letters"><LetterTray/></div>
+      <Helps/>
+    }
+  </div>
+}
+
+view Onward() {
+  part = robe.part_of(session.game.panel + 1)
+
+  <div class="onward">
+    <button class="primary" autofocus on.click={session.start_next()}>
+      if part == robe.Part.all[0] {
+        "Begin a new robe"
+      } else {
+        "Weave the {part.title.lower_ascii()}"
+      }
+      <Icon name={icons.arrow_right}/>
+    </button>
+  </div>
+}
+
+view Helps() {
+  has_own_letters =
+    session.cloth.lettering[session.cloth.stitched..].any(letter => letter != words.blank)
+
+  <div class="helps">
+    <button data-tip="The tailor mends one strip or letter" on.click={session.ask_for_hint()}>
+      <Icon name={icons.pin}/>
+      "Hint"
+    </button>
+    <button disabled={not has_own_letters} on.click={session.unpick()}>
+      <Icon name={icons.scissors}/>
+      "Clear"
+    </button>
   </div>
 }
 

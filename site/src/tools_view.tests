@@ -1,5 +1,5 @@
-import test_tabs { css, open_tab }
-import ./player { press_keys, rows, type_letters }
+import test_tabs { css, open_tab, wait }
+import ./player { advice, press_keys, rows, type_letters }
 
 with test_tabs
 
@@ -33,4 +33,33 @@ test "typing chooses the missing strip, where up and down choose a row" {
   tab = open_tab("/")
   press_keys(tab, "left a down c up b")
   expect rows(tab) == "ITA PSB NGC"
+}
+
+test "hints pin strips and then stitch letters, which can't be unpicked" {
+  tab = open_tab("/")
+  tab.click("Hint")
+  expect rows(tab) == "I_T P_S N_G" and tab.count(css("#loom .pin")) == 2
+  tab.click("Hint")
+  tab.click("Hint")
+  expect rows(tab) == "ITS P_G N_P" and tab.count(css(".tacking")) == 1
+  expect tab.is_disabled("Clear")
+
+  type_letters(tab, "ui")
+  expect rows(tab) == "ITS PUG NIP"
+  tab.click("Clear")
+  press_keys(tab, "backspace backspace e")
+  expect rows(tab) == "ITS PEG N_P"
+  tab.click("Hint")
+  expect advice(tab) == "You wove TEA"
+}
+
+test "the next panel starts once, however often it's asked for, with the cursor at the top" {
+  tab = open_tab("/")
+  expect not tab.is_visible("Weave the left sleeve")
+  press_keys(tab, "left up shift+right t e a")
+  expect tab.is_focused("Weave the left sleeve")
+  press_keys(tab, "enter enter")
+  wait(1s)
+  type_letters(tab, "x")
+  expect rows(tab) == "TMXE DP_M SG_A ET_I"
 }
