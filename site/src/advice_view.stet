@@ -1,10 +1,12 @@
 // What the tailor says, above the loom.
 import ./reading
+import ./robe
 import ./session
 
 pub view Advice() {
   // This waits for a held strip to be put down, so the words don't flicker during a drag.
   live stage = reading.stage(session.game.loom)
+  live part = robe.part_of(session.game.panel)
   live motto = session.game.loom.lettering.utf8_lossy()
 
   <div class="advice" role="status">
@@ -31,9 +33,15 @@ pub view Advice() {
         <h2>"The rows are words, but {@motto} isn’t listed"</h2>
         <p>"The new strip has to read as a word too. Which rows would take another letter?"</p>
       }
+      :finished if robe.Part.all.last() == @part => {
+        <h2>"You wove {@motto}, and the robe is finished"</h2>
+        <p>"The tailor has embroidered the collar, and there are fresh dyes for the next one."</p>
+      }
       :finished => {
         <h2>"You wove {@motto}"</h2>
-        <p>"The panel is finished."</p>
+        <p>
+          "The tailor has trimmed the panel, and sewn it on as the robe’s {@part.title.lower_ascii()}."
+        </p>
       }
     }
   </div>

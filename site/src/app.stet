@@ -2,6 +2,8 @@ import widgets/tooltips
 import ./advice_view { Advice }
 import ./commands
 import ./loom_view { LoomView }
+import ./stand_view { StandView }
+import ./textures_view { Textures }
 import ./tools_view { Tools }
 import ./session
 
@@ -14,7 +16,9 @@ view Page() {
         <div class="loom-room"><LoomView key={session.game.panel}/></div>
         <Tools/>
       </section>
+      <StandView/>
     </main>
+    <Textures/>
     <tooltips.Tooltips/>
   </div>
 }

@@ -4,7 +4,7 @@ import extra/sortable/dragging
 import ./layout { Area, Point }
 import ./reading
 import ./session
-import ./strip_view { Band, Grain }
+import ./strip_view { Band }
 import ./thread_view { Thread }
 
 pub view LoomView() {
@@ -51,7 +51,6 @@ pub view LoomView() {
     role="img"
     aria-label="The strips on the loom"
   >
-    <Grain/>
     <Frame rows={layout.full_rows(session.cloth.puzzle)}/>
     for strip in @drawing_order {
       <LaidStrip strip={strip} on.pointerdown={press(strip, event)}/>

@@ -1,5 +1,5 @@
 // What a player does and sees, for the page's tests.
-import test_tabs { BrowserTab, css }
+import test_tabs { BrowserTab, css, wait }
 
 // The full rows as they're drawn, with a _ for each letter that's yet to be woven.
 pub fn rows(tab: BrowserTab) -> Text {
@@ -22,6 +22,15 @@ pub fn press_keys(tab: BrowserTab, keys: Str) {
 
 pub fn type_letters(tab: BrowserTab, letters: Str) {
   for letter in letters.chars { tab.press("{letter}") }
+}
+
+pub fn finish_by_hints(tab: BrowserTab) {
+  while tab.count(css(".onward")) == 0 { tab.click("Hint") }
+}
+
+pub fn go_on(tab: BrowserTab) {
+  tab.click(css(".onward button"))
+  wait(1s)
 }
 
 // Moves the pointer to the middle of a place and a row.

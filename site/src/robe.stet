@@ -22,6 +22,7 @@ const most_jumbles = 100
 // Panels are numbered from 0, and the numbers run on from one robe to the next.
 pub fn part_of(panel: Size) -> Part { Part.all[panel % part_count] }
 pub fn robe_of(panel: Size) -> Size { panel / part_count }
+pub fn panel_of(robe: Size, part: Part) -> Size { robe * part_count + Int(part) }
 
 // A panel's number is its seed, so everyone gets the same puzzles and can compare notes.
 pub fn puzzle_for(panel: Size) -> Puzzle {

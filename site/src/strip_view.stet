@@ -64,13 +64,3 @@ view Pin(y: F64) {
     <circle class="glint" cx="-2.5" cy="-2.5" r="2.5"/>
   </g>
 }
-
-// The over and under of the threads. It's drawn once, and any cloth on the page can refer to it.
-pub view Grain() {
-  <defs>
-    <pattern id="grain" width="4" height="4" patternUnits="userSpaceOnUse">
-      <path d="M0 0h2v1h-2zM2 2h2v1h-2z" fill="#fff" opacity="0.13"/>
-      <path d="M2 1h2v1h-2zM0 3h2v1h-2z" fill="#000" opacity="0.11"/>
-    </pattern>
-  </defs>
-}

@@ -9,6 +9,7 @@ pub type Move = shift(strip: Size, to: Position) | write(down: Size, letter: u8)
 pub type Panel {
   pub readonly rows: List<Letters>,
   pub readonly motto: Letters,
+  pub readonly motto_place: Int,
   pub readonly order: List<Size>,
   pub readonly hints: Size,
 }
@@ -30,6 +31,12 @@ pub fn Workshop.new() -> Workshop { Workshop { loom: robe.loom_for(0) } }
 // A finished panel goes onto the robe at once, and also stays on the loom to be admired.
 pub fn Workshop.is_sewn(self) -> Bool { @sewn.size > @panel }
 
+// The finished panels of a robe that has been begun.
+pub fn Workshop.robe_panels(self, number: Size) -> List<Panel> {
+  first = number * robe.part_count
+  @sewn[first..min(first + robe.part_count, @sewn.size)]
+}
+
 pub fn Workshop.play(edit self, move: Move) {
   claim if old @is_sewn() { identical(self, old self) } else { @is_sewn() == @loom.is_finished() }
   claim identical(@loom.puzzle, old @loom.puzzle) and @panel == old @panel
@@ -50,6 +57,7 @@ pub fn Workshop.play(edit self, move: Move) {
     @sewn.push(Panel {
       rows: @loom.rows(),
       motto: @loom.lettering,
+      motto_place: @loom.position(@loom.puzzle.gap).place,
       order: @loom.order,
       hints: @hints,
     })

@@ -1,0 +1,37 @@
+.stand {
+  display: flex;
+  flex-direction: column;
+  gap: 0.75rem;
+  padding: 1rem;
+  background: radial-gradient(circle at 50% 38%, #f0dcb8, #d9b485);
+  color: var(--ink);
+  text-align: center;
+}
+
+h2 { margin: 0; font: 700 1.3rem var(--font-heading) }
+hgroup p { margin: 0; color: #5d3a1e }
+
+.alcove { flex: 1 1 0; min-height: 0 }
+
+ol { display: flex; flex-wrap: wrap; justify-content: center; gap: 6px; margin: 0; padding: 0 }
+
+li {
+  display: grid;
+  align-content: center;
+  width: calc(25% - 5px);
+  height: 3.7rem;
+  margin: 0;
+  border: 1px dashed #8a5a32;
+  border-radius: 4px;
+  color: #4a2d17;
+  font-size: 0.72rem;
+  line-height: 1.25;
+}
+
+li.current { background: #ffd873 }
+li.sewn { border-color: transparent; background: var(--cotton); box-shadow: 0 1px 2px #0004 }
+.motto { color: var(--ink); font: 700 clamp(0.85rem, 1.3vw, 1.05rem) var(--font-heading) }
+
+@media (max-width: 56rem) {
+  .alcove { flex: none; height: min(105vw, 32rem) }
+}

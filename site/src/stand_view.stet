@@ -1,0 +1,46 @@
+// The corner of the workshop where the robe stands, with the list of its panels.
+import ./robe { Part, part_count }
+import ./robe_view { RobeView }
+import ./session
+import ./workshop { Panel }
+
+pub view StandView() {
+  live number = robe.robe_of(session.game.panel)
+  live panels = session.game.robe_panels(@number)
+  live working_on: Part? = if session.game.is_sewn() {
+    none
+  } else {
+    robe.part_of(session.game.panel)
+  }
+
+  <section class="stand light" aria-label="Robe">
+    <header>
+      <hgroup>
+        <h2>"Robe {@number + 1}"</h2>
+        <p>"{@panels.size} of {part_count} panels sewn"</p>
+      </hgroup>
+    </header>
+    <div class="alcove">
+      <RobeView key={@number} number={@number} panels={@panels} working_on={@working_on}/>
+    </div>
+    <ol aria-label="Panels">
+      for part in Part.all {
+        <Label part={part} panel={@panels.get(Int(part))} is_current={@working_on == part}/>
+      }
+    </ol>
+  </section>
+}
+
+view Label(part: Part, panel: Panel?, is_current: Bool) {
+  <li class.sewn={panel is not none} class.current={is_current}>
+    <div>{part.title}</div>
+    if panel is some(sewn) {
+      <div class="motto">{sewn.motto.utf8_lossy()}</div>
+      <div>
+        if sewn.hints == 0 { "★ unaided" } else { {sewn.hints.with_noun("hint", "hints")} }
+      </div>
+    } else if is_current {
+      <div><strong>"on the loom"</strong></div>
+    }
+  </li>
+}
