@@ -1,4 +1,5 @@
 // A panel as it lies on the loom, and the moves that a player can make.
+import json { Json }
 import ./puzzle { Puzzle }
 import ./words { Letters, blank }
 
@@ -22,6 +23,7 @@ pub type Loom {
 }
   // No strip is lost, and none is in two places.
   claim @order.size == @puzzle.width() and every strip in @order { strip < @puzzle.width() }
+  // allow(slow-guard): a panel is only as wide as a listed word.
   claim every a, first in @order {
     every b, second in @order { a == b or first != second }
   }
@@ -34,6 +36,8 @@ pub type Loom {
     @order[strip] == strip and @slides[strip] == @puzzle.strips[strip].start
   }
   claim every down in 0..@stitched { @lettering[down] == @puzzle.missing()[down] }
+
+pub Loom is Json
 
 pub fn Loom.new(take puzzle: Puzzle) -> Loom {
   claim identical(result.puzzle, old puzzle)

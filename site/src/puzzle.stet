@@ -1,4 +1,5 @@
 // A puzzle, and what makes one fair. The only way to get one is to pass these checks.
+import json { Json }
 import ./words { Letters }
 
 // A row's answer has to leave at least this many words that the missing strip could be.
@@ -6,6 +7,7 @@ const fewest_candidates = 10
 
 // In the finished panel, the letter at `start` lies in the top row.
 pub data Strip { letters: Letters, start: Size }
+pub Strip is Json
 
 // The strips are in their finished order. The one at `gap` is the missing one, so its letters are
 // the answer and are never supplied.
@@ -18,6 +20,7 @@ pub type Puzzle {
   claim every strip in @strips { strip.start + @rows.size <= strip.letters.size }
   claim every row in @rows { row.size == @strips.size }
   // It has a solution: the strips spell the rows, and the rows and the missing strip are words.
+  // allow(slow-guard): this looks at each letter once.
   claim every down, row in @rows {
     every across, strip in @strips { strip.letters[strip.start + down] == row[across] }
   }
@@ -25,6 +28,8 @@ pub type Puzzle {
   claim words.is_listed(@strips[@gap].letters)
   // No single row gives the missing strip away.
   claim every down, row in @rows { not gives_away(row, down, @gap, @strips[@gap].letters) }
+
+pub Puzzle is Json
 
 // Whatever `gives_away` may come to say, the missing word can never be copied out of one row.
 pub proof fn no_row_holds_the_missing_word(puzzle: Puzzle) {

@@ -1,4 +1,5 @@
 // The page's state, and everything that changes it.
+import storage
 import ./layout { Point }
 import ./loom { Loom, Position }
 import ./weaves
@@ -8,14 +9,16 @@ import ./workshop { Move, Workshop }
 // A strip that's being dragged, and where its top left corner is.
 pub data Hold { strip: Size, corner: Point }
 
-pub var game = Workshop()
+live saved = storage.slot("workshop", Workshop(), on.outside_change: reset_hands())
+pub live game = @saved.value
+
 pub var hold: Hold? = none
 
 // The strip that the arrows move.
 pub var chosen: Size = @game.loom.puzzle.gap
 
 // The row of the missing strip that the next letter goes in.
-pub var cursor: Size = 0
+pub var cursor: Size = min(@game.loom.stitched, @game.loom.puzzle.height() - 1)
 
 // The loom as it would be if the held strip were let go. The game only changes when it really is.
 pub live cloth = with_hold(@game.loom, @hold)
@@ -28,10 +31,29 @@ fn with_hold(take laid: Loom, held: Hold?) -> Loom {
 
 fn play(move: Move) {
   @hold = none
-  @game.play(move)
+  change(it => it.play(move))
+}
+
+// Another tab may have gone on to a new panel, which a move that was meant for this one mustn't
+// touch.
+fn change(make_change: pure fn(edit Workshop)) {
+  seen = @game.panel
+  @saved.change(it => {
+    if it.panel == seen { make_change(edit it) }
+  })
+
+  if @game.panel != seen { reset_hands() }
+}
+
+fn reset_hands() {
+  @hold = none
+  @chosen = @game.loom.puzzle.gap
+  aim_at(0)
 }
 
 pub fn lift(strip: Size) {
+  // The press chose this strip, but another tab may have changed the panel since.
+  if strip != @chosen { return }
   if @game.is_sewn() or @game.loom.is_pinned(strip) { return }
   @hold = Hold { strip, corner: layout.corner(@game.loom.position(strip)) }
 }
@@ -99,7 +121,5 @@ pub action start_next() {
   skip if running
 
   await sleep(400ms)
-  @game.start_next()
-  @chosen = @game.loom.puzzle.gap
-  aim_at(0)
+  change(it => it.start_next())
 }

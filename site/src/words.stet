@@ -23,7 +23,8 @@ fn by_size(text: Str) -> Map<Int, Text> {
 
 fn each_word(runs: Map<Int, Text>, size: Int, visit: fn([u8])) {
   run = runs.get(size) else return
-  for start in 0..run.size by size { visit(run.bytes[start..start + size]) }
+  if size < 1 { return }
+  for start in 0..=run.size - size by size { visit(run.bytes[start..start + size]) }
 }
 
 fn of_size(runs: Map<Int, Text>, size: Int) -> List<Letters> {

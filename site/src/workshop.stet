@@ -1,4 +1,5 @@
 // A whole game: the panel on the loom, and those that have been sewn onto robes.
+import json { Json }
 import ./loom { Loom, Position }
 import ./robe
 import ./words { Letters, blank }
@@ -15,6 +16,9 @@ pub type Panel {
 }
   // Nothing but listed words ever gets onto a robe.
   claim words.is_listed(@motto) and every row in @rows { words.is_listed(row) }
+  claim every strip in @order { strip < @order.size }
+
+pub Panel is Json
 
 pub type Workshop {
   // The number of the panel that's on the loom, and how many hints it has taken.
@@ -25,6 +29,8 @@ pub type Workshop {
 }
   // No panel is skipped, and none is sewn on twice.
   claim @panel <= @sewn.size <= @panel + 1
+
+pub Workshop is Json
 
 pub fn Workshop.new() -> Workshop { Workshop { loom: robe.loom_for(0) } }
 

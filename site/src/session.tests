@@ -1,0 +1,83 @@
+import test_tabs { BrowserTab, css, open_tab, wait }
+import ./player { advice, go_on, point, press_keys, rows }
+
+with test_tabs
+
+fn saved_text(tab: BrowserTab) -> Text {
+  tab.stored(:local, "workshop") else panic("nothing is saved")
+}
+
+// A game that has reached the second panel, in another browser.
+fn second_panel_save() -> Text {
+  tab = open_tab("/", browser: "elsewhere")
+  press_keys(tab, "left up shift+right t e a")
+  go_on(tab)
+  saved_text(tab)
+}
+
+test "a reload keeps the strips, the letters, the hints and the robe" {
+  tab = open_tab("/")
+  press_keys(tab, "left up shift+right")
+  tab.click("Hint")
+  tab.reload()
+  press_keys(tab, "e")
+  tab.reload()
+  expect rows(tab) == "ITS PEG N_P" and tab.count(css("#loom .pin")) == 3
+
+  press_keys(tab, "down a")
+  tab.reload()
+  expect advice(tab) == "You wove TEA" and tab.is_visible("1 of 7 panels sewn")
+  go_on(tab)
+  tab.reload()
+  expect rows(tab) == "TM_E DP_M SG_A ET_I"
+    and tab.texts(css(".stand li"))[0] == "Pocket TEA 1 hint"
+}
+
+test "two tabs work on one panel, and both asking for the next skips nothing" {
+  (first, second) = (open_tab("/"), open_tab("/"))
+  press_keys(first, "left up shift+right")
+  press_keys(second, "t e a")
+  first.click("Weave the left sleeve")
+  second.click("Weave the left sleeve")
+  wait(1s)
+  for tab in [first, second] {
+    expect rows(tab) == "TM_E DP_M SG_A ET_I" and tab.is_visible("1 of 7 panels sewn")
+  }
+}
+
+test "a tab that has fallen behind catches up, and its move is dropped" {
+  tab = open_tab("/")
+  tab.store(:local, "workshop", second_panel_save(), is_heard: false)
+  tab.click("Hint")
+  expect rows(tab) == "TM_E DP_M SG_A ET_I" and tab.count(css("#loom .pin")) == 1
+}
+
+test "a strip that's held when the save is erased is let go" {
+  tab = open_tab("/")
+  tab.store(:local, "workshop", second_panel_save())
+
+  // The first panel has no fourth strip, which is the one that's pressed here.
+  point(tab, 1.0, 1.0)
+  tab.pointer_down()
+  if each(true, false) { point(tab, 2.0, 1.0) }
+  tab.store(:local, "workshop", none)
+  point(tab, 2.0, 0.0)
+  tab.pointer_up()
+  expect rows(tab) == "IT_ PS_ NG_"
+}
+
+test "a save that breaks the rules is set aside for a new game" {
+  (right, wrong) = each(
+    (`"panel":1`, `"panel":5`),
+    (`"pinned":1`, `"pinned":3`),
+    (`"order":[0,3,1,2]`, `"order":[0,3,3,2]`),
+    (`"order":[0,1,2]`, `"order":[0,1,9]`),
+  )
+  text = second_panel_save()
+  expect text.contains(right)
+
+  tab = open_tab("/")
+  tab.store(:local, "workshop", text.replace(right, wrong))
+  tab.reload()
+  expect rows(tab) == "IT_ PS_ NG_"
+}
