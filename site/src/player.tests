@@ -1,5 +1,7 @@
 // What a player does and sees, for the page's tests.
+import json
 import test_tabs { BrowserTab, css, wait }
+import ./workshop { Workshop }
 
 // The full rows as they're drawn, with a _ for each letter that's yet to be woven.
 pub fn rows(tab: BrowserTab) -> Text {
@@ -31,6 +33,17 @@ pub fn finish_by_hints(tab: BrowserTab) {
 pub fn go_on(tab: BrowserTab) {
   tab.click(css(".onward button"))
   wait(1s)
+}
+
+// Gives the tab a saved game that has just reached this panel.
+pub fn skip_to(tab: BrowserTab, panel: Size) {
+  var game = Workshop()
+  while game.panel < panel {
+    game.play(:hint)
+    game.start_next()
+  }
+
+  tab.store(:local, "workshop", json.encode(game))
 }
 
 // Moves the pointer to the middle of a place and a row.

@@ -8,6 +8,7 @@
   text-align: center;
 }
 
+header { display: flex; align-items: center; justify-content: center; gap: 1.5rem }
 h2 { margin: 0; font: 700 1.3rem var(--font-heading) }
 hgroup p { margin: 0; color: #5d3a1e }
 

@@ -1,24 +1,55 @@
 // The corner of the workshop where the robe stands, with the list of its panels.
+import icons { Icon }
 import ./robe { Part, part_count }
 import ./robe_view { RobeView }
 import ./session
 import ./workshop { Panel }
 
 pub view StandView() {
-  live number = robe.robe_of(session.game.panel)
+  // The player can look back through the robes that they've finished.
+  var robes_back = 0
+
+  live newest = robe.robe_of(session.game.panel)
+  live number: Size = max(@newest - @robes_back, 0)
   live panels = session.game.robe_panels(@number)
-  live working_on: Part? = if session.game.is_sewn() {
+  live working_on: Part? = if session.game.is_sewn() or @number != @newest {
     none
   } else {
     robe.part_of(session.game.panel)
   }
 
+  task return_to_newest {
+    restart on session.game.sewn.size, session.game.panel
+
+    @robes_back = 0
+  }
+
   <section class="stand light" aria-label="Robe">
     <header>
+      if @newest > 0 {
+        <button
+          class="ghost icon"
+          aria-label="Earlier robe"
+          disabled={@number == 0}
+          on.click={@robes_back += 1}
+        >
+          <Icon name={icons.chevron_left}/>
+        </button>
+      }
       <hgroup>
         <h2>"Robe {@number + 1}"</h2>
         <p>"{@panels.size} of {part_count} panels sewn"</p>
       </hgroup>
+      if @newest > 0 {
+        <button
+          class="ghost icon"
+          aria-label="Later robe"
+          disabled={@number == @newest}
+          on.click={@robes_back -= 1}
+        >
+          <Icon name={icons.chevron_right}/>
+        </button>
+      }
     </header>
     <div class="alcove">
       <RobeView key={@number} number={@number} panels={@panels} working_on={@working_on}/>

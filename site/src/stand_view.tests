@@ -1,5 +1,5 @@
 import test_tabs { BrowserTab, css, open_tab, wait }
-import ./player { advice, finish_by_hints, go_on, press_keys }
+import ./player { advice, finish_by_hints, go_on, press_keys, skip_to }
 
 with test_tabs
 
@@ -47,4 +47,24 @@ test "seven panels finish a robe, and then a bare one takes its place" {
   finish_by_hints(tab)
   on_loom = fill(tab, "[data-place='0'] [data-down='0'] .ground")
   expect fill(tab, ".band:nth-of-type(1) .length") == on_loom
+}
+
+test "a finished robe can be looked at again, until the next panel is sewn on" {
+  set_time_limit(120s)
+  tab = open_tab("/")
+  expect not tab.is_visible("Earlier robe")
+  skip_to(tab, 7)
+  expect tab.is_disabled("Later robe") and tab.count(css("li.current")) == 1
+
+  tab.click("Earlier robe")
+  expect tab.is_visible("Robe 1") and tab.is_disabled("Earlier robe")
+  expect tab.count(css(".robe .band")) == 30 and tab.count(css(".current")) == 0
+  tab.click("Later robe")
+  expect tab.is_visible("Robe 2")
+
+  tab.click("Earlier robe")
+  finish_by_hints(tab)
+  expect tab.is_visible("Robe 2") and tab.is_visible("1 of 7 panels sewn")
+  tab.click("Earlier robe")
+  expect tab.is_visible("7 of 7 panels sewn")
 }
