@@ -1,6 +1,7 @@
 import widgets/tooltips
 import ./advice_view { Advice }
 import ./commands
+import ./help_view { Help }
 import ./loom_view { LoomView }
 import ./stand_view { StandView }
 import ./textures_view { Textures }
@@ -9,7 +10,7 @@ import ./session
 
 view Page() {
   <div class="workshop dark" on.keydown={commands.press_key(event)}>
-    <header><h1>"The Missing Woven Strip"</h1></header>
+    <header><h1>"The Missing Woven Strip"</h1><Help/></header>
     <main>
       <section class="bench" aria-label="Loom">
         <Advice/>

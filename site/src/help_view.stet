@@ -1,0 +1,50 @@
+// The "How to play" button, and the sheet that it opens.
+import icons { Icon }
+import widgets/dialog
+import widgets/shortcuts
+import ./commands
+
+pub view Help() {
+  var is_open = false
+
+  <button class="ghost" aria-label="How to play" on.click={@is_open = true}>
+    <Icon name={icons.circle_help}/>
+    <span class="wide-only">"How to play"</span>
+  </button>
+  if @is_open {
+    <dialog.Dialog class="help" aria-label="The rules" on.close={@is_open = false}>
+      <h2>"How to play"</h2>
+      <p>
+        "The tailor is joining handwoven strips into a robe, but every bundle comes one strip short."
+      </p>
+      <Steps/>
+      <details>
+        <summary>"Keys"</summary>
+        <shortcuts.Sheet commands={commands.all}/>
+        <p>"On the missing strip, up and down choose the row to letter."</p>
+      </details>
+      <button class="primary" on.click={@is_open = false}>"Back to the loom"</button>
+    </dialog.Dialog>
+  }
+}
+
+view Steps() {
+  <ol>
+    <li>
+      <strong>"Lay out the strips. "</strong>
+      "Drag them sideways to reorder them, and up or down to slide them. The bare threads are "
+      "the missing strip, which needs its place too. A pinned strip is already right."
+    </li>
+    <li>
+      <strong>"Follow the threads. "</strong>
+      "Each runs from the left for as long as its row could still begin a word, so work from left "
+      "to right. When one gets across, its knot counts the letters that would fill the gap."
+    </li>
+    <li>
+      <strong>"Weave the missing strip. "</strong>
+      "Type or tap its letters, so that every row is a word and the strip reads downward as a word "
+      "too. No single row will tell you which."
+    </li>
+  </ol>
+  <p>"If you’re stuck, a hint mends one strip or one letter. A panel that needs none earns a ★."</p>
+}
