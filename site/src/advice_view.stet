@@ -13,7 +13,11 @@ pub view Advice() {
     match @stage {
       :arranging => {
         <h2>"Drag the strips sideways, and up or down"</h2>
-        <p>"A row’s thread runs as far as its letters could begin a word. Get them all across."</p>
+        if session.game.loom.has_guesses() {
+          <p>"The letters that you’ve woven can stop a thread too. Clear them to see what could fit."</p>
+        } else {
+          <p>"A row’s thread runs as far as its letters could begin a word. Get them all across."</p>
+        }
       }
       :dead_end => {
         <h2>"Keep moving the strips"</h2>

@@ -55,6 +55,9 @@ pub fn Loom.position(self, strip: Size) -> Position {
 
 pub fn Loom.is_pinned(self, strip: Size) -> Bool { strip < @pinned }
 
+// Whether there are any letters that the player could unpick.
+pub fn Loom.has_guesses(self) -> Bool { @lettering[@stitched..].any(letter => letter != blank) }
+
 // What a strip shows, from top to bottom.
 pub fn Loom.letters(self, strip: Size) -> [u8] {
   if strip == @puzzle.gap { @lettering } else { @puzzle.strips[strip].letters }

@@ -24,3 +24,11 @@ test "threads run as far as a word could, and knots count the letters that fit" 
   expect stitches(tab) == [4, 4, 4] and tab.texts(css(".knot")) == ["4", "3", "2"]
   expect advice(tab) == "Now letter the missing strip"
 }
+
+test "a guess that stops a thread is pointed out" {
+  tab = open_tab("/")
+  tab.press("x")
+  expect stitches(tab) == [2, 4, 1] and tab.has_text(css(".advice"), "Clear them")
+  tab.click("Clear")
+  expect stitches(tab) == [4, 4, 1] and not tab.has_text(css(".advice"), "Clear them")
+}

@@ -4,7 +4,6 @@ import ./commands { Command }
 import ./robe
 import ./session
 import ./tray_view { LetterTray }
-import ./words
 
 pub view Tools() {
   <div class="tools">
@@ -34,15 +33,12 @@ view Onward() {
 }
 
 view Helps() {
-  has_own_letters =
-    session.cloth.lettering[session.cloth.stitched..].any(letter => letter != words.blank)
-
   <div class="helps">
     <button data-tip="The tailor mends one strip or letter" on.click={session.ask_for_hint()}>
       <Icon name={icons.pin}/>
       "Hint"
     </button>
-    <button disabled={not has_own_letters} on.click={session.unpick()}>
+    <button disabled={not session.cloth.has_guesses()} on.click={session.unpick()}>
       <Icon name={icons.scissors}/>
       "Clear"
     </button>
