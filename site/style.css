@@ -33,7 +33,10 @@
 
 h1 { margin: 0 auto 0 0; font-size: clamp(1rem, 4vw, 1.45rem) }
 
-main { display: grid; grid-template: minmax(0, 1fr) / minmax(0, 1fr) clamp(19rem, 32vw, 34rem) }
+main {
+  display: grid;
+  grid-template: minmax(0, 1fr) / minmax(0, 1fr) clamp(19rem, 100vw - 44rem, 38vw);
+}
 
 .bench {
   display: flex;

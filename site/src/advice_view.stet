@@ -14,9 +14,13 @@ pub view Advice() {
       :arranging => {
         <h2>"Drag the strips sideways, and up or down"</h2>
         if session.game.loom.has_guesses() {
-          <p>"The letters that you’ve woven can stop a thread too. Clear them to see what could fit."</p>
+          <p>
+            "The letters that you’ve woven can stop a thread too. Clear them to see what could fit."
+          </p>
         } else {
-          <p>"A row’s thread runs as far as its letters could begin a word. Get them all across."</p>
+          <p>
+            "A row’s thread runs as far as its letters could begin a word. Get them all across."
+          </p>
         }
       }
       :dead_end => {
@@ -37,7 +41,7 @@ pub view Advice() {
         <h2>"The rows are words, but {@motto} isn’t listed"</h2>
         <p>"The new strip has to read as a word too. Which rows would take another letter?"</p>
       }
-      :finished if robe.Part.all.last() == @part => {
+      :finished if session.is_robe_finished => {
         <h2>"You wove {@motto}, and the robe is finished"</h2>
         <p>"The tailor has embroidered the collar, and there are fresh dyes for the next one."</p>
       }

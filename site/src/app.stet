@@ -1,3 +1,4 @@
+import widgets/floating
 import widgets/tooltips
 import ./advice_view { Advice }
 import ./commands
@@ -20,6 +21,6 @@ view Page() {
       <StandView/>
     </main>
     <Textures/>
-    <tooltips.Tooltips/>
+    <tooltips.Tooltips placement={floating.Placement { side: :top, align: :center }}/>
   </div>
 }

@@ -32,7 +32,7 @@ view Steps() {
   <ol>
     <li>
       <strong>"Lay out the strips. "</strong>
-      "Drag them sideways to reorder them, and up or down to slide them. The bare threads are "
+      "Drag them sideways to reorder them, and up or down to slide them. The one marked ? is "
       "the missing strip, which needs its place too. A pinned strip is already right."
     </li>
     <li>
@@ -46,5 +46,5 @@ view Steps() {
       "too. No single row will tell you which."
     </li>
   </ol>
-  <p>"If you’re stuck, a hint mends one strip or one letter. A panel that needs none earns a ★."</p>
+  <p>"If you’re stuck, a hint mends a strip or a letter. Finish without one to earn a star."</p>
 }

@@ -1,5 +1,12 @@
-#loom { width: 100%; height: 100%; user-select: none; -webkit-user-select: none }
-#loom { transition: opacity 0.35s, translate 0.35s ease-in }
+#loom {
+  width: 100%;
+  height: 100%;
+  overflow: visible;
+  transition: opacity 0.35s, translate 0.35s ease-in;
+  -webkit-user-select: none;
+  user-select: none;
+}
+
 #loom.leaving { opacity: 0; translate: 0 -2rem }
 
 .finished .backing { filter: drop-shadow(0 0 36px #ffcb4dcc); transition: filter 1s }

@@ -55,8 +55,8 @@ pub view LoomView() {
     for strip in @drawing_order {
       <LaidStrip strip={strip} on.pointerdown={press(strip, event)}/>
     }
-    if session.hold is some(held) { <LiftedStrip held={held}/> }
     for down, row in @rows key down { <Thread row={row} down={down}/> }
+    if session.hold is some(held) { <LiftedStrip held={held}/> }
   </svg>
   <ol id="rows" class="sr-only" aria-label="Rows" aria-live="polite">
     for down, row in @rows key down { <li>{thread_view.describe(row)}</li> }

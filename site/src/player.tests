@@ -9,7 +9,7 @@ pub fn rows(tab: BrowserTab) -> Text {
   for place in 0..tab.count(css("[data-place]")) {
     for down, letter in tab.texts(css("[data-place='{place}'] .cell:not(.spare)")) {
       if place == 0 { found.push("") }
-      found[down].add(if letter.is_empty() { "_" } else { letter })
+      found[down].add(if letter == "?" { "_" } else { letter })
     }
   }
 

@@ -6,7 +6,7 @@
 .calico.current { fill: #ffd873; stroke: #8a5a32 }
 .seam { stroke: #2a1a1299; stroke-width: 1.2; stroke-linejoin: round }
 [data-part="pocket"] { filter: drop-shadow(0 1px 2px #0007) }
-[data-part="pocket"] .seam { stroke: var(--cotton); stroke-width: 2 }
+[data-part="pocket"] .seam { stroke: var(--night); stroke-width: 4 }
 
 .patch { fill: var(--cotton) }
 text { fill: var(--ink); font: 700 13px var(--font-heading); text-anchor: middle }

@@ -48,7 +48,7 @@ view Collar(is_embroidered: Bool) {
     <path class="facing" d="M176 48C176 128 264 128 264 48z"/>
     <path class="needlework" d="M184 50C184 115 256 115 256 50"/>
     <path class="opening" d="M193 48C193 102 247 102 247 48z"/>
-    <rect class="wood" x="212" y="40" width="16" height="46"/>
+    <rect class="wood" x="212" y="33" width="16" height="54"/>
   </g>
 }
 

@@ -2,6 +2,7 @@
 import storage
 import ./layout { Point }
 import ./loom { Loom, Position }
+import ./robe
 import ./weaves
 import ./words { blank }
 import ./workshop { Move, Workshop }
@@ -22,6 +23,7 @@ pub var cursor: Size = min(@game.loom.stitched, @game.loom.puzzle.height() - 1)
 
 // The loom as it would be if the held strip were let go. The game only changes when it really is.
 pub live cloth = with_hold(@game.loom, @hold)
+pub live is_robe_finished = @game.is_sewn() and @game.sewn.size % robe.part_count == 0
 pub live strip_weaves = weaves.for_panel(@game.panel)
 
 fn with_hold(take laid: Loom, held: Hold?) -> Loom {

@@ -12,7 +12,20 @@ header { display: flex; align-items: center; justify-content: center; gap: 1.5re
 h2 { margin: 0; font: 700 1.3rem var(--font-heading) }
 hgroup p { margin: 0; color: #5d3a1e }
 
-.alcove { flex: 1 1 0; min-height: 0 }
+.alcove { position: relative; isolation: isolate; flex: 1 1 0; min-height: 0 }
+
+/* The sun comes out behind a finished robe. */
+.alcove.complete::before {
+  content: "";
+  position: absolute;
+  inset: 0 -1rem;
+  z-index: -1;
+  background: repeating-conic-gradient(#fffbe8 0 5deg, var(--gold) 0 10deg);
+  mask: radial-gradient(closest-side, #000 70%, transparent);
+  animation: sunrise 1.6s 0.6s ease-out backwards;
+}
+
+@keyframes sunrise { from { opacity: 0; scale: 0.4 } }
 
 ol { display: flex; flex-wrap: wrap; justify-content: center; gap: 6px; margin: 0; padding: 0 }
 
@@ -25,8 +38,9 @@ li {
   border: 1px dashed #8a5a32;
   border-radius: 4px;
   color: #4a2d17;
-  font-size: 0.72rem;
+  font-size: clamp(0.66rem, 1vw, 0.8rem);
   line-height: 1.25;
+  white-space: nowrap;
 }
 
 li.current { background: #ffd873 }

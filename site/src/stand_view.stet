@@ -51,7 +51,7 @@ pub view StandView() {
         </button>
       }
     </header>
-    <div class="alcove">
+    <div class="alcove" class.complete={@panels.size == part_count}>
       <RobeView key={@number} number={@number} panels={@panels} working_on={@working_on}/>
     </div>
     <ol aria-label="Panels">

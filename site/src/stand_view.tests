@@ -9,20 +9,20 @@ fn fill(tab: BrowserTab, selector: Str) -> Text {
 
 test "a finished panel goes onto the robe, with its colors in the same order" {
   tab = open_tab("/")
-  expect tab.count(css(".robe .band")) == 0 and tab.is_visible("0 of 7 panels sewn")
+  expect tab.count(css(".stand .band")) == 0 and tab.is_visible("0 of 7 panels sewn")
   expect tab.texts(css(".stand li"))[..2] == ["Pocket on the loom", "Left sleeve"]
 
   press_keys(tab, "left up shift+right t e a")
-  expect tab.count(css(".robe .band")) == 3 and tab.is_visible("1 of 7 panels sewn")
-  expect tab.texts(css("[data-part=pocket] .band:nth-of-type(2) text")) == ["T", "E", "A"]
+  expect tab.count(css(".stand .band")) == 3 and tab.is_visible("1 of 7 panels sewn")
+  expect tab.texts(css(".stand [data-part=pocket] .band:nth-of-type(2) text")) == ["T", "E", "A"]
   for place in 0..3 {
     on_loom = fill(tab, "[data-place='{place}'] [data-down='0'] .ground")
-    expect fill(tab, "[data-part=pocket] .band:nth-of-type({place + 1}) .length") == on_loom
+    expect fill(tab, ".stand [data-part=pocket] .band:nth-of-type({place + 1}) .length") == on_loom
   }
 
   go_on(tab)
   expect tab.texts(css(".stand li"))[..2] == ["Pocket TEA ★ unaided", "Left sleeve on the loom"]
-  expect tab.count(css("[data-part=left_sleeve] .current")) == 1
+  expect tab.count(css(".stand [data-part=left_sleeve] .current")) == 1
 }
 
 test "seven panels finish a robe, and then a bare one takes its place" {
@@ -37,16 +37,16 @@ test "seven panels finish a robe, and then a bare one takes its place" {
   expect advice(tab) == "You wove CORAL, and the robe is finished"
   expect tab.texts(css(".motto")) == ["TEA", "HAND", "SNOW", "GRACE", "SOUL", "GLEAM", "CORAL"]
   expect tab.texts(css(".stand li"))[0] == "Pocket TEA 5 hints"
-  expect tab.count(css(".robe .band")) == 30 and tab.count(css(".embroidered")) == 1
+  expect tab.count(css(".stand .band")) == 30 and tab.count(css(".stand .embroidered")) == 1
 
   tab.click("Begin a new robe")
   wait(1s)
   expect tab.is_visible("Robe 2") and tab.is_visible("0 of 7 panels sewn")
-  expect tab.count(css(".robe .band")) == 0 and tab.count(css(".embroidered")) == 0
+  expect tab.count(css(".stand .band")) == 0 and tab.count(css(".stand .embroidered")) == 0
 
   finish_by_hints(tab)
   on_loom = fill(tab, "[data-place='0'] [data-down='0'] .ground")
-  expect fill(tab, ".band:nth-of-type(1) .length") == on_loom
+  expect fill(tab, ".stand .band:nth-of-type(1) .length") == on_loom
 }
 
 test "a finished robe can be looked at again, until the next panel is sewn on" {
@@ -58,7 +58,7 @@ test "a finished robe can be looked at again, until the next panel is sewn on" {
 
   tab.click("Earlier robe")
   expect tab.is_visible("Robe 1") and tab.is_disabled("Earlier robe")
-  expect tab.count(css(".robe .band")) == 30 and tab.count(css(".current")) == 0
+  expect tab.count(css(".stand .band")) == 30 and tab.count(css(".current")) == 0
   tab.click("Later robe")
   expect tab.is_visible("Robe 2")
 

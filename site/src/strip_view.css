@@ -1,5 +1,4 @@
 .fringe { stroke-width: 13; stroke-dasharray: 2 3 }
-.ground { shape-rendering: crispEdges }
 .patch { fill: var(--cotton) }
 
 .cell { transition: opacity 0.2s }
@@ -10,6 +9,8 @@
   font: 700 31px var(--font-heading);
   text-anchor: middle;
 }
+
+.letter.unknown { fill: #fbf1da80; font-size: 24px }
 
 .warp { stroke-dasharray: 1.5 3.5; filter: brightness(1.25) }
 .vacancy { fill: #14162bd9; stroke: var(--cotton); stroke-dasharray: 4 4; stroke-opacity: 0.7 }

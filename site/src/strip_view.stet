@@ -41,6 +41,7 @@ view BareWarp(weave: Weave) {
   <rect width={strip_width} height={row_height} fill="transparent"/>
   <path class="warp" d="M2 32h73" stroke={weave.ground.color} stroke-width={row_height}/>
   <rect class="vacancy" x="16" y="12" width="44" height="40" rx="4"/>
+  <text class="letter unknown" x="38" y="41">"?"</text>
 }
 
 view WovenLetter(letter: u8, weave: Weave) {

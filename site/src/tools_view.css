@@ -20,8 +20,12 @@
 
 .helps { grid-area: help; display: grid; gap: 4px; min-width: 7.25rem }
 
-.onward { grid-area: 1 / 1 / -1 / -1; text-align: center }
-.onward button { height: 3rem; padding-inline: 1.75rem; font-size: 1.1rem }
+.onward { grid-area: 1 / 1 / -1 / -1; display: flex; align-items: center; gap: 0.75rem; margin: auto }
+.onward button { height: 3rem; font-size: min(1rem, 3.8vw); font-weight: 600 }
+
+/* On a narrow screen the stand is out of sight, so a small robe shows the new panel going on. */
+.glimpse { width: 6.4rem; height: 7rem; padding: 0.3rem; border-radius: 8px; background: #e8cda3 }
+@media (width > 56rem) { .glimpse { display: none } }
 
 @media (max-width: 40rem) {
   .tools { grid-template: "arrows help" 2.75rem "letters letters" 7.2rem / 1fr auto; column-gap: 0 }

@@ -2,6 +2,7 @@
 import icons { Icon }
 import ./commands { Command }
 import ./robe
+import ./robe_view { RobeView }
 import ./session
 import ./tray_view { LetterTray }
 
@@ -20,9 +21,12 @@ pub view Tools() {
 view Onward() {
   part = robe.part_of(session.game.panel + 1)
 
+  number = robe.robe_of(session.game.panel)
+
   <div class="onward">
+    <div class="glimpse"><RobeView number={number} panels={session.game.robe_panels(number)}/></div>
     <button class="primary" autofocus on.click={session.start_next()}>
-      if part == robe.Part.all[0] {
+      if session.is_robe_finished {
         "Begin a new robe"
       } else {
         "Weave the {part.title.lower_ascii()}"
