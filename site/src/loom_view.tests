@@ -1,5 +1,5 @@
-import test_tabs { css, open_tab }
-import ./player { drag, point, rows }
+import test_tabs { BoundingBox, css, open_tab }
+import ./player { drag, point, press_keys, rows }
 
 with test_tabs
 
@@ -54,3 +54,17 @@ test "a finger drags a strip, unless it's interrupted" {
 
   expect tab.count(css(".lifted")) == 0
 }
+
+test "each letter is drawn beside its row's knot, and the cursor is where the next one goes" {
+  tab = open_tab("/")
+  tab.set_reduced_motion(true)
+  press_keys(tab, "left up shift+right t")
+  middle_of_row = middle(tab.bounding_box(css("[data-row='1'] .knot")))
+  left = middle(tab.bounding_box(css("[data-place='0'] .cell", text: "P")))
+  cursor = middle(tab.bounding_box(css(".cursor")))
+  right = middle(tab.bounding_box(css(".cell", text: "G")))
+  expect left.0 < cursor.0 < right.0 < middle_of_row.0
+  expect [left, cursor, right].all(at => (at.1 - middle_of_row.1).abs() < 1.0)
+}
+
+fn middle(box: BoundingBox) -> (F64, F64) { (box.x + box.width / 2.0, box.y + box.height / 2.0) }

@@ -21,7 +21,7 @@ expect stage(laid(1, 0, lettering: "O_Z")) == :wrong_row(letters("FZY"))
 expect stage(laid(1, 0, lettering: "IOL")) == :wrong_strip
 expect stage(laid(1, 0, lettering: "OAR")) == :finished
 
-// Only vowels fit D_Y, H_E and F_N, apart from the R of DRY, and ROE would make FEN.
+// This isn't the planned way, but DRY, HOE and FEN would do, with ROE down them.
 expect stage(laid(1, 2)) == :lettering
 
 // P_T, D_Y and H_E can each be a word, but the nearest thing to one down them is ARE, and HEE

@@ -81,3 +81,10 @@ test "a save that breaks the rules is set aside for a new game" {
   tab.reload()
   expect rows(tab) == "IT_ PS_ NG_"
 }
+
+test "the game can still be played when it can't be saved" {
+  tab = open_tab("/")
+  tab.set_storage_full(true)
+  press_keys(tab, "left up shift+right t e a")
+  expect advice(tab) == "You wove TEA"
+}

@@ -1,5 +1,5 @@
 import test_tabs { BrowserTab, css, open_tab, wait }
-import ./player { advice, finish_by_hints, go_on, press_keys, skip_to }
+import ./player { advice, finish_by_hints, go_on, press_keys, rows, skip_to }
 
 with test_tabs
 
@@ -23,6 +23,21 @@ test "a finished panel goes onto the robe, with its colors in the same order" {
   go_on(tab)
   expect tab.texts(css(".stand li"))[..2] == ["Pocket TEA ★ unaided", "Left sleeve on the loom"]
   expect tab.count(css(".stand [data-part=left_sleeve] .current")) == 1
+}
+
+test "a solution that the generator didn't plan goes onto the robe as the player laid it" {
+  set_time_limit(120s)
+  tab = open_tab("/")
+
+  // The plan was SIR, EYE and ALL, with the supplied strips the other way round.
+  skip_to(tab, 14)
+  press_keys(tab, "right down right down e l f")
+  expect rows(tab) == "ERA LEI FLY" and tab.texts(css(".motto")) == ["ELF"]
+  expect tab.texts(css(".stand .band:nth-of-type(1) text")) == ["E", "L", "F"]
+  for place in 0..3 {
+    on_loom = fill(tab, "[data-place='{place}'] [data-down='0'] .ground")
+    expect fill(tab, ".stand .band:nth-of-type({place + 1}) .length") == on_loom
+  }
 }
 
 test "seven panels finish a robe, and then a bare one takes its place" {

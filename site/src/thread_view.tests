@@ -1,5 +1,5 @@
 import test_tabs { BrowserTab, css, open_tab }
-import ./player { advice, drag }
+import ./player { advice, drag, press_keys, rows, skip_to }
 
 with test_tabs
 
@@ -31,4 +31,12 @@ test "a guess that stops a thread is pointed out" {
   expect stitches(tab) == [2, 4, 1] and tab.has_text(css(".advice"), "Clear them")
   tab.click("Clear")
   expect stitches(tab) == [4, 4, 1] and not tab.has_text(css(".advice"), "Clear them")
+}
+
+test "the tailor warns when every thread is across but no word can run down" {
+  tab = open_tab("/")
+  skip_to(tab, 1)
+  press_keys(tab, "left up shift+right shift+right left up")
+  expect rows(tab) == "T_MP D_AG S_IT E_GE" and tab.count(css(".thread.whole")) == 4
+  expect advice(tab) == "Keep moving the strips"
 }

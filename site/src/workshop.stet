@@ -47,6 +47,9 @@ pub fn Workshop.play(edit self, move: Move) {
   claim if old @is_sewn() { identical(self, old self) } else { @is_sewn() == @loom.is_finished() }
   claim identical(@loom.puzzle, old @loom.puzzle) and @panel == old @panel
   claim every at, panel in old @sewn { @sewn.get(at) == panel }
+  claim every added in @sewn[old @sewn.size..] {
+    added.motto == @loom.lettering and added.order == @loom.order
+  }
 
   if @is_sewn() { return }
   match move {
