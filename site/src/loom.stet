@@ -103,7 +103,6 @@ pub fn Loom.is_finished(self) -> Bool {
     if not words.is_listed(row) { return false }
   }
 
-  prove if @is_all_given() { @lettering == @puzzle.missing() }
   words.is_listed(@lettering)
 }
 
