@@ -15,6 +15,7 @@ view Page() {
     <main>
       <section class="bench" aria-label="Loom">
         <Advice/>
+        // The key also ends any press that began on an earlier panel.
         <div class="loom-room"><LoomView key={session.game.panel}/></div>
         <Tools/>
       </section>

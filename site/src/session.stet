@@ -54,8 +54,6 @@ fn reset_hands() {
 }
 
 pub fn lift(strip: Size) {
-  // The press chose this strip, but another tab may have changed the panel since.
-  if strip != @chosen { return }
   if @game.is_sewn() or @game.loom.is_pinned(strip) { return }
   @hold = Hold { strip, corner: layout.corner(@game.loom.position(strip)) }
 }
