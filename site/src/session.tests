@@ -33,6 +33,16 @@ test "a reload keeps the strips, the letters, the hints and the robe" {
     and tab.texts(css(".stand li"))[0] == "Pocket TEA 1 hint"
 }
 
+// The first release wrote this, partway through the second panel. Don't write it afresh.
+const first_release_save: Str = embed "first_release.json"
+
+test "a game that the first release saved carries on" {
+  tab = open_tab("/")
+  tab.store(:local, "workshop", first_release_save)
+  tab.reload()
+  expect rows(tab) == "THME D_PM S_GA E_TI" and tab.texts(css(".motto")) == ["TEA"]
+}
+
 test "two tabs work on one panel, and both asking for the next skips nothing" {
   (first, second) = (open_tab("/"), open_tab("/"))
   press_keys(first, "left up shift+right")

@@ -21,19 +21,71 @@ fn by_size(text: Str) -> Map<Int, Text> {
   runs
 }
 
-fn each_word(runs: Map<Int, Text>, size: Int, visit: fn([u8])) {
-  run = runs.get(size) else return
-  if size < 1 { return }
-  for start in 0..=run.size - size by size { visit(run.bytes[start..start + size]) }
+// Goes through a run, a word at a time.
+type Words { run: [u8], size: Int }
+
+Words is Iterator {
+  fn next(edit self) -> [u8]? {
+    claim @size == old @size
+    claim match result {
+      some(word) => (old self).remaining() == [word] + @remaining()
+      none => (old self).remaining().is_empty()
+    }
+
+    if @size < 1 or @run.size < @size { return none }
+    word = @run[..@size]
+    @run = @run[@size..]
+    word
+  }
+}
+
+spec fn Words.remaining(self) -> List<Letters> { cut_up(@run, @size) }
+
+spec fn cut_up(run: [u8], size: Int) -> List<Letters> {
+  claim result.size <= run.size and every word in result { word.size == size }
+
+  if size < 1 or run.size < size { return [] }
+  [run[..size]] + cut_up(run[size..], size)
+}
+
+fn words_in(runs: Map<Int, Text>, size: Int) -> Words {
+  run = runs.get(size) else return Words { run: [], size }
+  Words { run: run.bytes, size }
 }
 
 fn of_size(runs: Map<Int, Text>, size: Int) -> List<Letters> {
+  claim result == words_in(runs, size).remaining()
+
   var found = List<Letters>()
-  each_word(runs, size, word => found.push(word))
+  for word in words_in(runs, size) { found.push(word) }
   found
 }
 
-pub fn listed(size: Int) -> List<Letters> { of_size(listed_by_size, size) }
+// The listed words of one size. The claims below say what each question means in terms of these.
+// That they're the words in the files is a fact about fixed data, which a test checks in full.
+pub spec fn dictionary(size: Int) -> List<Letters> {
+  claim every word in result { word.size == size }
+
+  words_in(listed_by_size, size).remaining()
+}
+
+pub spec fn is_word(letters: [u8]) -> Bool { dictionary(letters.size).has(letters) }
+
+// The row's first `count` letters are the word's too, apart from any blanks.
+pub spec fn agrees(row: [u8], word: [u8], count: Int) -> Bool {
+  word.size == row.size
+    and 0 <= count <= row.size
+    and every at in 0..count { row[at] == blank or row[at] == word[at] }
+}
+
+// Filling the row's blanks could make it this word.
+pub spec fn could_become(row: [u8], word: [u8]) -> Bool { agrees(row, word, row.size) }
+
+pub fn listed(size: Int) -> List<Letters> {
+  claim result == dictionary(size)
+
+  of_size(listed_by_size, size)
+}
 
 // The words that a puzzle's rows are chosen from.
 pub fn common(size: Int) -> List<Letters> { of_size(common_by_size, size) }
@@ -42,16 +94,20 @@ pub fn common(size: Int) -> List<Letters> { of_size(common_by_size, size) }
 pub fn mottoes(size: Int) -> List<Letters> { of_size(mottoes_by_size, size) }
 
 pub fn is_listed(letters: [u8]) -> Bool {
-  var is_found = false
-  each_word(listed_by_size, letters.size, word => {
-    if word == letters { is_found = true }
-  })
+  claim result == is_word(letters)
 
-  is_found
+  for word in words_in(listed_by_size, letters.size) {
+    if word == letters { return true }
+  }
+
+  false
 }
 
 // How many of the row's first letters are the word's too. A blank agrees with any letter.
 fn agreement(row: [u8], word: [u8]) -> Int {
+  require word.size == row.size
+  claim agrees(row, word, result) and not agrees(row, word, result + 1)
+
   for at, letter in row {
     if letter != blank and letter != word[at] { return at }
   }
@@ -61,10 +117,16 @@ fn agreement(row: [u8], word: [u8]) -> Int {
 
 // How many listed words the row could become, once its blanks are filled.
 pub fn count_fits(row: [u8]) -> Int {
+  claim result == dictionary(row.size).count(word => could_become(row, word))
+  claim never panics
+
   var fits = 0
-  each_word(listed_by_size, row.size, word => {
+  for word in words_in(listed_by_size, row.size) {
+    invariant fits + _rest.remaining().count(other => could_become(row, other))
+      == dictionary(row.size).count(other => could_become(row, other))
+
     if agreement(row, word) == row.size { fits += 1 }
-  })
+  }
 
   fits
 }
@@ -72,23 +134,40 @@ pub fn count_fits(row: [u8]) -> Int {
 // How many of the row's first letters could be the start of a listed word that's as long as the
 // row.
 pub fn reach(row: [u8]) -> Int {
+  claim result == 0 or any word in dictionary(row.size) { agrees(row, word, result) }
+  claim every word in dictionary(row.size) { not agrees(row, word, result + 1) }
+
   var farthest = 0
-  each_word(listed_by_size, row.size, word => { farthest = max(farthest, agreement(row, word)) })
+  for word in words_in(listed_by_size, row.size) {
+    invariant farthest == 0 or any other in dictionary(row.size) { agrees(row, other, farthest) }
+    invariant farthest >= 0 and every other in dictionary(row.size) {
+      _rest.remaining().has(other) or not agrees(row, other, farthest + 1)
+    }
+
+    farthest = max(farthest, agreement(row, word))
+  }
+
   farthest
 }
 
 // The letters that would make the row a listed word, in place of the one at `gap`.
 pub fn fillings(row: [u8], gap: Size) -> Letters {
+  require gap < row.size
+  claim every letter: u8 { result.has(letter) == is_word(row.with_item_at(gap, letter)) }
+
   var found = Letters()
-  each_word(listed_by_size, row.size, word => {
+  for word in words_in(listed_by_size, row.size) {
     if word[..gap] == row[..gap] and word[gap + 1..] == row[gap + 1..] { found.push(word[gap]) }
-  })
+  }
 
   found
 }
 
 // Whether each of the word's letters is among the choices for its position.
 pub fn is_spelled_from(word: [u8], choices: [Letters]) -> Bool {
+  require word.size == choices.size
+  claim result == every at, letters in choices { letters.has(word[at]) }
+
   for at, letters in choices {
     if not letters.has(word[at]) { return false }
   }

@@ -24,6 +24,22 @@ test "every word is three to five capitals, and is listed once" {
   expect listed(3).size + listed(4).size + listed(5).size == all.size
 }
 
+// The claims start from `dictionary`, and this is what ties that to the files.
+test "each list has just the words in its file" {
+  size = each(0..=6)
+  expect listed(size) == in_file(common_text, size) + in_file(other_text, size)
+  expect common(size) == in_file(common_text, size) and mottoes(size) == in_file(motto_text, size)
+}
+
+fn in_file(text: Str, size: Int) -> List<Letters> {
+  var found = List<Letters>()
+  for word in text.words() {
+    if word.size == size { found.push(word.bytes) }
+  }
+
+  found
+}
+
 test "every motto is a common word" {
   size = each(3..=5)
   everyday = Set.of(common(size))
