@@ -38,8 +38,23 @@ pub proof fn no_row_holds_the_missing_word(puzzle: Puzzle) {
   }
 }
 
+// Every row of every puzzle passes each of the three tests, as README.md words them.
+pub proof fn no_row_is_a_giveaway(puzzle: Puzzle, down: Size) {
+  require down < puzzle.height()
+
+  spec row = puzzle.rows[down]
+  claim lacks_two_letters(row, puzzle.missing())
+  claim takes_another_letter(row, puzzle.gap)
+  claim leaves_ten_words(puzzle.missing()[down], down, puzzle.height())
+}
+
 // Returns none unless these make a fair puzzle that can be solved.
 pub fn Puzzle.checked(take rows: List<Letters>, take strips: List<Strip>, gap: Size) -> Puzzle? {
+  claim (result is not none) == is_fair_puzzle(old rows, old strips, gap)
+  claim if result is some(made) {
+    made.rows == old rows and made.strips == old strips and made.gap == gap
+  }
+
   missing = try strips.get(gap)
   if missing.letters.size != rows.size or not words.is_listed(missing.letters) { return none }
   if strips.any(strip => strip.start + rows.size > strip.letters.size) { return none }
@@ -55,6 +70,16 @@ pub fn Puzzle.checked(take rows: List<Letters>, take strips: List<Strip>, gap: S
   Puzzle { rows, strips, gap }
 }
 
+spec fn is_fair_puzzle(rows: [Letters], strips: [Strip], gap: Size) -> Bool {
+  missing = strips.get(gap)?.letters else return false
+  missing.size == rows.size and words.is_word(missing) and every down, row in rows {
+    row.size == strips.size
+      and words.is_word(row)
+      and keeps_secret(row, down, gap, missing)
+      and every across, strip in strips { strip.letters.get(strip.start + down) == row[across] }
+  }
+}
+
 pub fn Puzzle.width(self) -> Size { @strips.size }
 pub fn Puzzle.height(self) -> Size { @rows.size }
 pub fn Puzzle.missing(self) -> [u8] { @strips[@gap].letters }
@@ -62,25 +87,64 @@ pub fn Puzzle.missing(self) -> [u8] { @strips[@gap].letters }
 // How far a strip can slide and still cross every row.
 pub fn Puzzle.slack(self, strip: Size) -> Size { @strips[strip].letters.size - @rows.size }
 
+// The test for guessing, as README.md words it. The code below is proved to agree with this.
+pub spec fn keeps_secret(row: [u8], down: Size, gap: Size, missing: [u8]) -> Bool {
+  lacks_two_letters(row, missing)
+    and takes_another_letter(row, gap)
+    and leaves_ten_words(row.get(gap), down, missing.size)
+}
+
+// A letter that the word has twice counts as two.
+spec fn lacks_two_letters(row: [u8], word: [u8]) -> Bool {
+  any second in 0..word.size {
+    not row.has(word[second]) and any first in 0..second { not row.has(word[first]) }
+  }
+}
+
+spec fn takes_another_letter(row: [u8], gap: Size) -> Bool {
+  gap < row.size and any other: u8 {
+    other != row[gap] and words.is_word(row.with_item_at(gap, other))
+  }
+}
+
+spec fn leaves_ten_words(letter: u8?, at: Size, size: Size) -> Bool {
+  words.dictionary(size).count(word => word.get(at) == letter) >= 10
+}
+
 // Whether someone who had only this row, which is `down` from the top, could guess the missing
 // word.
 pub fn gives_away(row: [u8], down: Size, gap: Size, missing: [u8]) -> Bool {
+  require gap < row.size and down < missing.size
+  claim result == not keeps_secret(row, down, gap, missing)
+
   nearly_spells(row, missing)
     or forces_letter(row, gap)
     or leaves_few_words(row[gap], down, missing.size)
 }
 
 // The row has all of the word's letters, or all but one, in any order.
-fn nearly_spells(row: [u8], word: [u8]) -> Bool { word.count(letter => not row.has(letter)) < 2 }
+fn nearly_spells(row: [u8], word: [u8]) -> Bool {
+  claim result == not lacks_two_letters(row, word)
+
+  word.count(letter => not row.has(letter)) < 2
+}
 
 // Only one letter fits the row's gap, so it could be filled in without a look at the other rows.
-fn forces_letter(row: [u8], gap: Size) -> Bool { words.count_fits(without(row, gap)) < 2 }
+fn forces_letter(row: [u8], gap: Size) -> Bool {
+  require gap < row.size
+  claim result == not takes_another_letter(row, gap)
+
+  other = words.fillings(row, gap).first_where(letter => letter != row[gap]) else return true
+  prove words.is_word(row.with_item_at(gap, other))
+  false
+}
 
 // Hardly any words have this letter in this place, as with a J that comes third.
 fn leaves_few_words(letter: u8, at: Size, size: Size) -> Bool {
-  var known = List.filled(size, words.blank)
-  known[at] = letter
-  words.count_fits(known) < fewest_candidates
+  require at < size
+  claim result == not leaves_ten_words(letter, at, size)
+
+  words.count_with(letter, at, size) < fewest_candidates
 }
 
 // The row with a blank at `gap`.

@@ -11,8 +11,11 @@ expect gives_away("LAMP", 1, 1, "PALM")
 expect gives_away("HOLE", 0, 0, "HOME")
 expect not gives_away("HOLD", 0, 0, "HOME")
 
+// ROOF lacks only the T of ROOT, and SEAM lacks both of the Os in MOOS.
+expect nearly_spells("ROOF", "ROOT") and not nearly_spells("SEAM", "MOOS")
+
 // Nothing but an H fits EC_O.
-expect gives_away("ECHO", 0, 2, "HAND")
+expect gives_away("ECHO", 0, 2, "HAND") and forces_letter("ECHO", 2)
 
 // Few words of four letters have J second, though A_AR could be AFAR.
 expect leaves_few_words('J', 1, 4) and not leaves_few_words('A', 1, 4)

@@ -131,6 +131,23 @@ pub fn count_fits(row: [u8]) -> Int {
   fits
 }
 
+// How many listed words of this size have the letter at `at`.
+pub fn count_with(letter: u8, at: Size, size: Size) -> Int {
+  require at < size
+  claim result == dictionary(size).count(word => word.get(at) == letter)
+  claim never panics
+
+  var found = 0
+  for word in words_in(listed_by_size, size) {
+    invariant found + _rest.remaining().count(other => other.get(at) == letter)
+      == dictionary(size).count(other => other.get(at) == letter)
+
+    if word[at] == letter { found += 1 }
+  }
+
+  found
+}
+
 // How many of the row's first letters could be the start of a listed word that's as long as the
 // row.
 pub fn reach(row: [u8]) -> Int {
