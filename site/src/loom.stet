@@ -41,6 +41,7 @@ pub Loom is Json
 
 pub fn Loom.new(take puzzle: Puzzle) -> Loom {
   claim identical(result.puzzle, old puzzle)
+  claim result.is_bare() and result.pinned == 0
 
   order = List<Size>.filled_by(puzzle.width(), strip => strip)
   slides = List<Size>.filled(puzzle.width(), 0)
@@ -48,7 +49,14 @@ pub fn Loom.new(take puzzle: Puzzle) -> Loom {
   Loom { puzzle, order, slides, lettering }
 }
 
+// Nothing has been lettered, by the player or by the tailor.
+pub spec fn Loom.is_bare(self) -> Bool {
+  @stitched == 0 and every letter in @lettering { letter == blank }
+}
+
 pub fn Loom.position(self, strip: Size) -> Position {
+  claim @order.get(result.place) == strip and @slides.get(strip) == result.slide
+
   place = @order.find(strip) else panic("every strip has a place")
   Position { place, slide: @slides[strip] }
 }
@@ -111,29 +119,51 @@ pub fn Loom.is_finished(self) -> Bool {
 pub fn Loom.move(edit self, strip: Size, to: Position) {
   require strip < @puzzle.width()
   claim identical(self, Loom { ..old self, order: @order, slides: @slides })
-  claim if not @is_pinned(strip) and @pinned <= to.place < @order.size { @order[to.place] == strip }
-  claim if not @is_pinned(strip) and 0 <= to.slide <= @puzzle.slack(strip) {
-    @slides[strip] == to.slide
-  }
+  claim if @is_pinned(strip) { identical(self, old self) }
+  claim if not @is_pinned(strip) { @order[to.place.clamp(@pinned, @order.size - 1)] == strip }
+  claim if not @is_pinned(strip) { @slides[strip] == to.slide.clamp(0, @puzzle.slack(strip)) }
+
+  claim if old @order.get(to.place) == strip { @order == old @order }
+
+  // The other strips keep their slides, and their order among themselves.
+  claim every other, slide in old @slides { other == strip or @slides[other] == slide }
+  claim others(@order, strip) == others(old @order, strip)
 
   if @is_pinned(strip) { return }
   var place = @position(strip).place
   goal = to.place.clamp(@pinned, @order.size - 1)
   while place != goal {
     invariant @pinned <= place < @order.size and @order[place] == strip
+    invariant others(@order, strip) == others(old @order, strip)
 
     next = if place < goal { place + 1 } else { place - 1 }
+    spec before = @order
     @order.swap(place, next)
+    proof passing_keeps_others(before, @order, min(place, next), strip)
     place = next
   }
 
   @slides[strip] = to.slide.clamp(0, @puzzle.slack(strip))
 }
 
+// All the strips but one, from left to right.
+spec fn others(order: [Size], strip: Int) -> List<Size> { order.filter(other => other != strip) }
+
+proof fn passing_keeps_others(before: [Size], after: [Size], left: Int, strip: Int) {
+  require 0 <= left < before.size - 1 and (before[left] == strip or before[left + 1] == strip)
+  require after == before.with_item_at(left, before[left + 1]).with_item_at(left + 1, before[left])
+  claim others(after, strip) == others(before, strip)
+
+  prove before == before[..left] + [before[left]] + [before[left + 1]] + before[left + 2..]
+  prove after == before[..left] + [before[left + 1]] + [before[left]] + before[left + 2..]
+}
+
 // Writes a letter, or a blank, on the missing strip, unless the tailor has stitched that row.
 pub fn Loom.write(edit self, down: Size, letter: u8) {
   require down < @puzzle.height()
   claim identical(self, Loom { ..old self, lettering: @lettering })
+  claim @lettering[down] == if down < @stitched { old @lettering[down] } else { letter }
+  claim every other, was in old @lettering { other == down or @lettering[other] == was }
 
   if down >= @stitched { @lettering[down] = letter }
 }
@@ -141,6 +171,15 @@ pub fn Loom.write(edit self, down: Size, letter: u8) {
 // Pins the next strip where it belongs, and returns true if it had to be moved.
 pub fn Loom.pin_next(edit self) -> Bool {
   require @pinned < @puzzle.width()
+  claim identical(self, Loom {
+    ..old self,
+    order: @order,
+    slides: @slides,
+    pinned: old @pinned + 1,
+  })
+
+  claim result == (@order != old @order or @slides != old @slides)
+  claim @has_one_strip_mended(old self)
 
   strip = @pinned
   home = Position { place: strip, slide: @puzzle.strips[strip].start }
@@ -166,16 +205,45 @@ fn Loom.stitch_next(edit self) -> Bool {
 pub fn Loom.take_hint(edit self) {
   claim identical(@puzzle, old @puzzle)
   claim @is_all_given() or @pinned + @stitched > old @pinned + old @stitched
+  claim @pinned >= old @pinned and @stitched >= old @stitched
+
+  // Until the tailor has given everything, it mends something.
+  claim @is_all_given()
+    or @order != old @order
+    or @slides != old @slides
+    or @lettering != old @lettering
+
+  // It mends one strip or one letter, and leaves the rest as the player had it.
+  claim @has_one_strip_mended(old self) or @has_one_letter_mended(old self)
 
   while @pinned < @puzzle.width() {
+    invariant identical(self, Loom { ..old self, pinned: @pinned }) and @pinned >= old @pinned
+
     if @pin_next() { return }
   }
 
   while @stitched < @puzzle.height() {
+    invariant @order == old @order and @slides == old @slides and @lettering == old @lettering
+
     if @stitch_next() { return }
   }
 }
 
 spec fn Loom.is_all_given(self) -> Bool {
   @pinned == @puzzle.width() and @stitched == @puzzle.height()
+}
+
+// Only the last strip to be pinned has been moved.
+spec fn Loom.has_one_strip_mended(self, before: Loom) -> Bool {
+  mended = @pinned - 1
+  @lettering == before.lettering
+    and others(@order, mended) == others(before.order, mended)
+    and every other, slide in before.slides { other == mended or @slides.get(other) == slide }
+}
+
+// Only the last letter to be stitched has changed.
+spec fn Loom.has_one_letter_mended(self, before: Loom) -> Bool {
+  @order == before.order and @slides == before.slides and every other, was in before.lettering {
+    other == @stitched - 1 or @lettering.get(other) == was
+  }
 }
