@@ -88,7 +88,23 @@ pub fn Loom.row(self, down: Size) -> Letters {
   @order.map(strip => @letters(strip)[@slides[strip] + down])
 }
 
-pub fn Loom.rows(self) -> List<Letters> { List.filled_by(@puzzle.height(), down => @row(down)) }
+pub fn Loom.rows(self) -> List<Letters> {
+  claim result.size == @puzzle.height()
+  claim every down, row in result { row == @row_with(down, @lettering[down]) }
+
+  List.filled_by(@puzzle.height(), down => @row(down))
+}
+
+// What a full row would read, if the missing strip had this letter there.
+pub spec fn Loom.row_with(self, down: Int, letter: u8) -> Letters {
+  require 0 <= down < @puzzle.height()
+
+  @order.map(strip => if strip == @puzzle.gap {
+    letter
+  } else {
+    @puzzle.strips[strip].letters[@slides[strip] + down]
+  })
+}
 
 // A row is full if every strip reaches it. Rows above the top one have negative numbers.
 spec fn Loom.is_full(self, down: Int) -> Bool {
@@ -118,16 +134,8 @@ pub fn Loom.is_finished(self) -> Bool {
 // A pinned strip neither moves nor makes way.
 pub fn Loom.move(edit self, strip: Size, to: Position) {
   require strip < @puzzle.width()
-  claim identical(self, Loom { ..old self, order: @order, slides: @slides })
-  claim if @is_pinned(strip) { identical(self, old self) }
-  claim if not @is_pinned(strip) { @order[to.place.clamp(@pinned, @order.size - 1)] == strip }
-  claim if not @is_pinned(strip) { @slides[strip] == to.slide.clamp(0, @puzzle.slack(strip)) }
-
+  claim @is_moved(old self, strip, to)
   claim if old @order.get(to.place) == strip { @order == old @order }
-
-  // The other strips keep their slides, and their order among themselves.
-  claim every other, slide in old @slides { other == strip or @slides[other] == slide }
-  claim others(@order, strip) == others(old @order, strip)
 
   if @is_pinned(strip) { return }
   var place = @position(strip).place
@@ -146,6 +154,30 @@ pub fn Loom.move(edit self, strip: Size, to: Position) {
   @slides[strip] = to.slide.clamp(0, @puzzle.slack(strip))
 }
 
+pub spec fn Loom.is_moved(self, before: Loom, strip: Size, to: Position) -> Bool {
+  if before.is_pinned(strip) { return identical(self, before) }
+  @has_same_help(before)
+    and @lettering == before.lettering
+    and strip < @puzzle.width()
+    and @order[to.place.clamp(@pinned, @order.size - 1)] == strip
+    and @slides[strip] == to.slide.clamp(0, @puzzle.slack(strip))
+    and @keeps_others(before, strip)
+}
+
+spec fn Loom.has_same_help(self, before: Loom) -> Bool {
+  identical(@puzzle, before.puzzle) and @pinned == before.pinned and @stitched == before.stitched
+}
+
+// The other strips keep their slides, and their order among themselves.
+spec fn Loom.keeps_others(self, before: Loom, strip: Int) -> Bool {
+  others(@order, strip) == others(before.order, strip)
+    and every other, slide in before.slides { other == strip or @slides.get(other) == slide }
+}
+
+spec fn Loom.is_laid_as(self, other: Loom) -> Bool {
+  @order == other.order and @slides == other.slides
+}
+
 // All the strips but one, from left to right.
 spec fn others(order: [Size], strip: Int) -> List<Size> { order.filter(other => other != strip) }
 
@@ -161,11 +193,28 @@ proof fn passing_keeps_others(before: [Size], after: [Size], left: Int, strip: I
 // Writes a letter, or a blank, on the missing strip, unless the tailor has stitched that row.
 pub fn Loom.write(edit self, down: Size, letter: u8) {
   require down < @puzzle.height()
-  claim identical(self, Loom { ..old self, lettering: @lettering })
-  claim @lettering[down] == if down < @stitched { old @lettering[down] } else { letter }
-  claim every other, was in old @lettering { other == down or @lettering[other] == was }
+  claim @is_written(old self, down, letter)
 
   if down >= @stitched { @lettering[down] = letter }
+}
+
+pub spec fn Loom.is_written(self, before: Loom, down: Size, letter: u8) -> Bool {
+  @has_same_help(before) and @is_laid_as(before) and every at, was in before.lettering {
+    @lettering[at] == if at == down and at >= @stitched { letter } else { was }
+  }
+}
+
+// Clears the player's own letters.
+pub fn Loom.unpick(edit self) {
+  claim @is_unpicked(old self)
+
+  for down in @stitched..@puzzle.height() { @lettering[down] = blank }
+}
+
+pub spec fn Loom.is_unpicked(self, before: Loom) -> Bool {
+  @has_same_help(before) and @is_laid_as(before) and every at, was in before.lettering {
+    @lettering[at] == if at >= @stitched { blank } else { was }
+  }
 }
 
 // Pins the next strip where it belongs, and returns true if it had to be moved.
@@ -178,8 +227,8 @@ pub fn Loom.pin_next(edit self) -> Bool {
     pinned: old @pinned + 1,
   })
 
-  claim result == (@order != old @order or @slides != old @slides)
-  claim @has_one_strip_mended(old self)
+  claim result == not @is_laid_as(old self)
+  claim @keeps_others(old self, old @pinned)
 
   strip = @pinned
   home = Position { place: strip, slide: @puzzle.strips[strip].start }
@@ -205,16 +254,7 @@ fn Loom.stitch_next(edit self) -> Bool {
 pub fn Loom.take_hint(edit self) {
   claim identical(@puzzle, old @puzzle)
   claim @is_all_given() or @pinned + @stitched > old @pinned + old @stitched
-  claim @pinned >= old @pinned and @stitched >= old @stitched
-
-  // Until the tailor has given everything, it mends something.
-  claim @is_all_given()
-    or @order != old @order
-    or @slides != old @slides
-    or @lettering != old @lettering
-
-  // It mends one strip or one letter, and leaves the rest as the player had it.
-  claim @has_one_strip_mended(old self) or @has_one_letter_mended(old self)
+  claim @is_helped(old self)
 
   while @pinned < @puzzle.width() {
     invariant identical(self, Loom { ..old self, pinned: @pinned }) and @pinned >= old @pinned
@@ -223,7 +263,7 @@ pub fn Loom.take_hint(edit self) {
   }
 
   while @stitched < @puzzle.height() {
-    invariant @order == old @order and @slides == old @slides and @lettering == old @lettering
+    invariant @is_laid_as(old self) and @lettering == old @lettering
 
     if @stitch_next() { return }
   }
@@ -233,17 +273,16 @@ spec fn Loom.is_all_given(self) -> Bool {
   @pinned == @puzzle.width() and @stitched == @puzzle.height()
 }
 
-// Only the last strip to be pinned has been moved.
-spec fn Loom.has_one_strip_mended(self, before: Loom) -> Bool {
-  mended = @pinned - 1
-  @lettering == before.lettering
-    and others(@order, mended) == others(before.order, mended)
-    and every other, slide in before.slides { other == mended or @slides.get(other) == slide }
-}
+// The last strip to be pinned has moved, or else the last letter to be stitched has changed, and
+// the rest is as the player had it. Only the final hint may find nothing to mend.
+pub spec fn Loom.is_helped(self, before: Loom) -> Bool {
+  (is_same_layout, is_same_lettering) = (@is_laid_as(before), @lettering == before.lettering)
+  mends_strip = is_same_lettering and @keeps_others(before, @pinned - 1)
+  mends_letter = is_same_layout
+    and every at, was in before.lettering { at == @stitched - 1 or @lettering.get(at) == was }
 
-// Only the last letter to be stitched has changed.
-spec fn Loom.has_one_letter_mended(self, before: Loom) -> Bool {
-  @order == before.order and @slides == before.slides and every other, was in before.lettering {
-    other == @stitched - 1 or @lettering.get(other) == was
-  }
+  @pinned >= before.pinned
+    and @stitched >= before.stitched
+    and (mends_strip or mends_letter)
+    and (@is_all_given() or not (is_same_layout and is_same_lettering))
 }

@@ -47,6 +47,8 @@ fn mottoes_for(panel: Size) -> List<Letters> {
 
 // Lays a panel's strips on the loom in a jumble.
 pub fn loom_for(panel: Size) -> Loom {
+  claim result.is_bare() and result.pinned == part_of(panel).pins
+
   var start = Loom(puzzle_for(panel)), rng = random.new(panel)
   for _ in 0..part_of(panel).pins { _ = start.pin_next() }
 

@@ -2,7 +2,7 @@
 import json { Json }
 import ./loom { Loom, Position }
 import ./robe
-import ./words { Letters, blank }
+import ./words { Letters }
 
 pub type Move = shift(strip: Size, to: Position) | write(down: Size, letter: u8) | unpick | hint
 
@@ -39,6 +39,11 @@ pub fn Workshop.is_sewn(self) -> Bool { @sewn.size > @panel }
 
 // The finished panels of a robe that has been begun.
 pub fn Workshop.robe_panels(self, number: Size) -> List<Panel> {
+  claim result.size <= robe.part_count
+  claim every part in 0..robe.part_count {
+    result.get(part) == @sewn.get(number * robe.part_count + part)
+  }
+
   first = number * robe.part_count
   @sewn[first..min(first + robe.part_count, @sewn.size)]
 }
@@ -48,14 +53,20 @@ pub fn Workshop.play(edit self, move: Move) {
   claim identical(@loom.puzzle, old @loom.puzzle) and @panel == old @panel
   claim every at, panel in old @sewn { @sewn.get(at) == panel }
   claim every added in @sewn[old @sewn.size..] {
-    added.motto == @loom.lettering and added.order == @loom.order
+    added.is_cut_from(@loom) and added.hints == @hints
   }
+
+  claim if not old @is_sewn() { is_made(move, old @loom, @loom) }
+
+  // Every hint is counted, and the tailor gives no help without one, so a star is always earned.
+  claim if not old @is_sewn() { @hints == old @hints + Int(move == :hint) }
+  claim move == :hint or (@loom.pinned == old @loom.pinned and @loom.stitched == old @loom.stitched)
 
   if @is_sewn() { return }
   match move {
     :shift(strip, to) => @loom.move(strip, to)
     :write(down, letter) => @loom.write(down, letter)
-    :unpick => for down in 0..@loom.puzzle.height() { @loom.write(down, blank) }
+    :unpick => @loom.unpick()
     :hint => {
       @loom.take_hint()
       @hints += 1
@@ -73,7 +84,29 @@ pub fn Workshop.play(edit self, move: Move) {
   }
 }
 
+// The panel is just what's on the loom, and its word runs down the place of the missing strip.
+spec fn Panel.is_cut_from(self, cloth: Loom) -> Bool {
+  @motto == cloth.lettering
+    and @order == cloth.order
+    and @order.get(@motto_place) == cloth.puzzle.gap
+    and @rows.size == cloth.puzzle.height()
+    and every down, row in @rows {
+      row == cloth.row_with(down, cloth.lettering[down])
+        and row.get(@motto_place) == @motto.get(down)
+    }
+}
+
+spec fn is_made(move: Move, before: Loom, after: Loom) -> Bool {
+  match move {
+    :shift(strip, to) => after.is_moved(before, strip, to)
+    :write(down, letter) => after.is_written(before, down, letter)
+    :unpick => after.is_unpicked(before)
+    :hint => after.is_helped(before)
+  }
+}
+
 pub fn Workshop.start_next(edit self) {
+  claim if old @is_sewn() { @hints == 0 and @loom.is_bare() }
   claim if old @is_sewn() { @panel == old @panel + 1 } else { identical(self, old self) }
   claim identical(@sewn, old @sewn)
 
