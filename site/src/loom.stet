@@ -32,6 +32,7 @@ pub type Loom {
   claim every strip, slide in @slides { slide <= @puzzle.slack(strip) }
   // Whatever the tailor has fixed is right, and stays so.
   claim @pinned <= @puzzle.width() and @stitched <= @puzzle.height()
+  claim @stitched == 0 or @pinned == @puzzle.width()
   claim every strip in 0..@pinned {
     @order[strip] == strip and @slides[strip] == @puzzle.strips[strip].start
   }
@@ -117,6 +118,7 @@ pub fn Loom.is_finished(self) -> Bool {
   }
 
   claim result == (has_words_across and words.is_listed(@lettering))
+  claim result == @is_solved_by(@lettering)
 
   // Enough hints finish any panel, whatever moves have been made.
   claim if @is_all_given() { result }
@@ -128,6 +130,22 @@ pub fn Loom.is_finished(self) -> Bool {
   }
 
   words.is_listed(@lettering)
+}
+
+// With the strips as they lie, this word on the missing strip would finish the panel.
+pub spec fn Loom.is_solved_by(self, word: [u8]) -> Bool {
+  word.size == @puzzle.height()
+    and words.is_word(word)
+    and every down, letter in word { words.is_word(@row_with(down, letter)) }
+}
+
+// The tailor only stitches once every strip is pinned, so a stitch never blocks the way.
+pub proof fn Loom.planned_word_fits_stitches(self) {
+  claim @stitched == 0 or @is_solved_by(@puzzle.missing())
+
+  prove every down, letter in @puzzle.missing() {
+    @stitched == 0 or @row_with(down, letter) == @puzzle.rows[down]
+  }
 }
 
 // Moves a strip as near to `to` as it can go. The strips that it passes close up behind it.
@@ -240,7 +258,7 @@ pub fn Loom.pin_next(edit self) -> Bool {
 
 // Stitches the next letter, and returns true if it wasn't there already.
 fn Loom.stitch_next(edit self) -> Bool {
-  require @stitched < @puzzle.height()
+  require @pinned == @puzzle.width() and @stitched < @puzzle.height()
 
   letter = @puzzle.missing()[@stitched]
   was_wrong = @lettering[@stitched] != letter

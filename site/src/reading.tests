@@ -21,6 +21,9 @@ expect stage(laid(1, 0, lettering: "O_Z")) == :wrong_row(letters("FZY"))
 expect stage(laid(1, 0, lettering: "IOL")) == :wrong_strip
 expect stage(laid(1, 0, lettering: "OAR")) == :finished
 
+// The top row is wrong too, and it's the one that's named.
+expect stage(laid(1, 0, lettering: "Z_Z")) == :wrong_row(letters("DZG"))
+
 // This isn't the planned way, but DRY, HOE and FEN would do, with ROE down them.
 expect stage(laid(1, 2)) == :lettering
 
@@ -32,4 +35,24 @@ test "a row that no letter can mend is blamed on the strips, and not on the lett
   var cloth = laid(1, 0, lettering: each("", "OAR"))
   cloth.move(1, Position { place: 2, slide: 0 })
   expect stage(cloth) == :arranging
+}
+
+// The claims count listed words. This tries what a player would, which is each letter in turn.
+test "a knot counts the letters that would tie it, however the strips lie" (
+  moves: List<(u8, u8, u8)>,
+) {
+  var cloth = Loom(oar_puzzle())
+  for (strip, place, slide) in moves {
+    cloth.move(strip % 3, Position { place: place % 3, slide: slide % 3 })
+  }
+
+  for down, found in read_rows(cloth) {
+    var fits = 0
+    for letter in "ABCDEFGHIJKLMNOPQRSTUVWXYZ".bytes {
+      cloth.write(down, letter)
+      if words.is_listed(cloth.row(down)) { fits += 1 }
+    }
+
+    expect found.verdict == if fits == 0 { Verdict.no_word } else { :open(fits) }
+  }
 }

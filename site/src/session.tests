@@ -80,6 +80,10 @@ test "a save that breaks the rules is set aside for a new game" {
   (right, wrong) = each(
     (`"panel":1`, `"panel":5`),
     (`"pinned":1`, `"pinned":3`),
+    (
+      `"lettering":"X19fXw==","pinned":1,"stitched":0`,
+      `"lettering":"SF9fXw==","pinned":1,"stitched":1`,
+    ),
     (`"order":[0,3,1,2]`, `"order":[0,3,3,2]`),
     (`"order":[0,1,2]`, `"order":[0,1,9]`),
   )

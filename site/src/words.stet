@@ -151,8 +151,7 @@ pub fn count_with(letter: u8, at: Size, size: Size) -> Int {
 // How many of the row's first letters could be the start of a listed word that's as long as the
 // row.
 pub fn reach(row: [u8]) -> Int {
-  claim result == 0 or any word in dictionary(row.size) { agrees(row, word, result) }
-  claim every word in dictionary(row.size) { not agrees(row, word, result + 1) }
+  claim is_reach(row, result)
 
   var farthest = 0
   for word in words_in(listed_by_size, row.size) {
@@ -165,6 +164,13 @@ pub fn reach(row: [u8]) -> Int {
   }
 
   farthest
+}
+
+// Some word starts as the row does for this many letters, and none does for more.
+pub spec fn is_reach(row: [u8], count: Int) -> Bool {
+  listed = dictionary(row.size)
+  (count == 0 or any word in listed { agrees(row, word, count) })
+    and every word in listed { not agrees(row, word, count + 1) }
 }
 
 // The letters that would make the row a listed word, in place of the one at `gap`.
