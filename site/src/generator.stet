@@ -1,6 +1,8 @@
-// Proposes puzzles at random. Nothing here has to be trusted, since `Puzzle.checked` decides.
+// Proposes puzzles at random. Nothing here has to be trusted, since `Puzzle.checked` and
+// `solutions.are_all_fair` decide.
 import random { Rng }
 import ./puzzle { Puzzle, Strip }
+import ./solutions
 import ./words { Letters }
 
 // A row such as _ILL takes so many letters that it's no help in finding the missing word.
@@ -10,10 +12,13 @@ const attempts_per_motto = 40
 const most_rounds = 50
 
 // A supplied strip has `slack` more letters than the panel has rows, so it can slide that far.
-pub data Shape { width: Size, height: Size, slack: Size }
+// `pins` is how many strips the player won't be able to move.
+pub data Shape { width: Size, height: Size, slack: Size, pins: Size = 0 }
 
 // Makes a puzzle whose missing strip reads one of the mottoes. The earlier ones are tried first.
 pub fn generate(shape: Shape, mottoes: [Letters], edit rng: Rng) -> Puzzle {
+  claim solutions.is_fair(result, shape.pins)
+
   for _ in 0..most_rounds {
     gap = rng.below(shape.width)
     choices = row_choices(shape.width, gap)
@@ -60,7 +65,8 @@ fn build_around(
     if Set.of(rows).size < rows.size { continue }
 
     strips = cut_strips(rows, gap, shape, edit rng)
-    if Puzzle.checked(rows, strips, gap) is some(found) { return found }
+    found = Puzzle.checked(rows, strips, gap) else continue
+    if solutions.are_all_fair(found, shape.pins) { return found }
   }
 
   none

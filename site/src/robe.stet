@@ -3,6 +3,7 @@ import random { Rng }
 import ./generator { Shape }
 import ./loom { Loom, Position }
 import ./puzzle { Puzzle }
+import ./solutions
 import ./words { Letters }
 
 // `pins` is how many strips are already pinned in place at the start.
@@ -26,8 +27,10 @@ pub fn panel_of(robe: Size, part: Part) -> Size { robe * part_count + Int(part) 
 
 // A panel's number is its seed, so everyone gets the same puzzles and can compare notes.
 pub fn puzzle_for(panel: Size) -> Puzzle {
+  claim solutions.is_fair(result, part_of(panel).pins)
+
   part = part_of(panel)
-  shape = Shape { width: part.width, height: part.height, slack: part.slack }
+  shape = Shape { width: part.width, height: part.height, slack: part.slack, pins: part.pins }
   var rng = random.stream(robe_of(panel), Int(part))
   generator.generate(shape, mottoes_for(panel), edit rng)
 }
@@ -48,6 +51,7 @@ fn mottoes_for(panel: Size) -> List<Letters> {
 // Lays a panel's strips on the loom in a jumble.
 pub fn loom_for(panel: Size) -> Loom {
   claim result.is_bare() and result.pinned == part_of(panel).pins
+  claim solutions.is_fair(result.puzzle, result.pinned)
 
   var start = Loom(puzzle_for(panel)), rng = random.new(panel)
   for _ in 0..part_of(panel).pins { _ = start.pin_next() }

@@ -34,7 +34,7 @@ test "a reload keeps the strips, the letters, the hints and the robe" {
 }
 
 // The first release wrote this, partway through the second panel. Don't write it afresh.
-const first_release_save: Str = embed "first_release.json"
+const first_release_save: Str = embed "first_release/panel_1.json"
 
 test "a game that the first release saved carries on" {
   tab = open_tab("/")

@@ -25,12 +25,15 @@ test "a finished panel goes onto the robe, with its colors in the same order" {
   expect tab.count(css(".stand [data-part=left_sleeve] .current")) == 1
 }
 
+// The generator now discards this save's puzzle, but a player who has it can still finish it.
+const first_release_save: Str = embed "first_release/panel_14.json"
+
 test "a solution that the generator didn't plan goes onto the robe as the player laid it" {
   set_time_limit(120s)
   tab = open_tab("/")
 
   // The plan was SIR, EYE and ALL, with the supplied strips the other way round.
-  skip_to(tab, 14)
+  tab.store(:local, "workshop", first_release_save)
   press_keys(tab, "right down right down e l f")
   expect rows(tab) == "ERA LEI FLY" and tab.texts(css(".motto")) == ["ELF"]
   expect tab.texts(css(".stand .band:nth-of-type(1) text")) == ["E", "L", "F"]

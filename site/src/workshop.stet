@@ -1,7 +1,9 @@
 // A whole game: the panel on the loom, and those that have been sewn onto robes.
 import json { Json }
 import ./loom { Loom, Position }
+import ./puzzle
 import ./robe
+import ./solutions
 import ./words { Letters }
 
 pub type Move = shift(strip: Size, to: Position) | write(down: Size, letter: u8) | unpick | hint
@@ -32,7 +34,16 @@ pub type Workshop {
 
 pub Workshop is Json
 
-pub fn Workshop.new() -> Workshop { Workshop { loom: robe.loom_for(0) } }
+// However the panel on the loom is finished, no row will give its word away. This isn't one of the
+// type's claims, since a game that the first release saved may be partway through a panel that
+// fails it.
+spec fn Workshop.is_fair(self) -> Bool { solutions.is_fair(@loom.puzzle, @loom.pinned) }
+
+pub fn Workshop.new() -> Workshop {
+  claim result.is_fair()
+
+  Workshop { loom: robe.loom_for(0) }
+}
 
 // A finished panel goes onto the robe at once, and also stays on the loom to be admired.
 pub fn Workshop.is_sewn(self) -> Bool { @sewn.size > @panel }
@@ -61,6 +72,10 @@ pub fn Workshop.play(edit self, move: Move) {
   // Every hint is counted, and the tailor gives no help without one, so a star is always earned.
   claim if not old @is_sewn() { @hints == old @hints + Int(move == :hint) }
   claim move == :hint or (@loom.pinned == old @loom.pinned and @loom.stitched == old @loom.stitched)
+
+  claim if old @is_fair() {
+    @is_fair() and every added in @sewn[old @sewn.size..] { added.keeps_secret() }
+  }
 
   if @is_sewn() { return }
   match move {
@@ -96,6 +111,11 @@ spec fn Panel.is_cut_from(self, cloth: Loom) -> Bool {
     }
 }
 
+spec fn Panel.keeps_secret(self) -> Bool {
+  0 <= @motto_place < @order.size
+    and every down, row in @rows { puzzle.keeps_secret(row, down, @motto_place, @motto) }
+}
+
 spec fn is_made(move: Move, before: Loom, after: Loom) -> Bool {
   match move {
     :shift(strip, to) => after.is_moved(before, strip, to)
@@ -106,7 +126,7 @@ spec fn is_made(move: Move, before: Loom, after: Loom) -> Bool {
 }
 
 pub fn Workshop.start_next(edit self) {
-  claim if old @is_sewn() { @hints == 0 and @loom.is_bare() }
+  claim if old @is_sewn() { @hints == 0 and @loom.is_bare() and @is_fair() }
   claim if old @is_sewn() { @panel == old @panel + 1 } else { identical(self, old self) }
   claim identical(@sewn, old @sewn)
 
