@@ -1,3 +1,5 @@
+import ./samples { letters }
+
 // These work from the word list alone, and share no code with the puzzle's own checks.
 fn fillings(row: [u8], gap: Int) -> List<u8> {
   same_but_for_gap = words.listed(row.size).filter(word => {
@@ -10,7 +12,8 @@ fn fillings(row: [u8], gap: Int) -> List<u8> {
 test "no one row settles the missing strip, and all the rows together do" {
   shape = Shape { width: each(3..=5), height: each(3..=5), slack: 2 }
   var rng = random.new(each(0..3))
-  made = generate(shape, rng.sample(words.mottoes(shape.height), 10), edit rng)
+  made = generate(shape, rng.sample(words.mottoes(shape.height), 10), 50, edit rng)
+    else panic("none was found")
   missing = made.missing()
   expect made.width() == shape.width and made.height() == shape.height
 
@@ -29,9 +32,17 @@ test "no one row settles the missing strip, and all the rows together do" {
 test "the rows are different common words, and only supplied strips have spare letters" {
   shape = Shape { width: 4, height: 5, slack: each(1, 2) }
   var rng = random.new(each(0..5))
-  made = generate(shape, words.mottoes(5), edit rng)
+  made = generate(shape, words.mottoes(5), 50, edit rng) else panic("none was found")
   expect Set.of(made.rows).size == 5 and made.rows.all(row => words.common(4).has(row))
   for across, strip in made.strips {
     expect strip.letters.size == if across == made.gap { 5 } else { 5 + shape.slack }
   }
+}
+
+test "the generator gives up on mottoes that can't be woven" {
+  // Any row would give AJAR away by its J, and QQQQ isn't a word.
+  var rng = random.new(0)
+  mottoes = [letters("AJAR"), letters("QQQQ")]
+  expect generate(Shape { width: 4, height: 4, slack: 1 }, mottoes[..each(0..=2)], 3, edit rng)
+    is none
 }

@@ -56,8 +56,13 @@ pub spec fn Loom.is_bare(self) -> Bool {
 }
 
 pub fn Loom.position(self, strip: Size) -> Position {
+  require strip < @puzzle.width()
   claim @order.get(result.place) == strip and @slides.get(strip) == result.slide
+  claim never panics
 
+  proof pigeonhole_in_range(@order, other => other, 0, @order.size)
+  prove any other in @order { other == strip }
+  prove @order.has(strip)
   place = @order.find(strip) else panic("every strip has a place")
   Position { place, slide: @slides[strip] }
 }
@@ -161,6 +166,7 @@ pub fn Loom.move(edit self, strip: Size, to: Position) {
   while place != goal {
     invariant @pinned <= place < @order.size and @order[place] == strip
     invariant others(@order, strip) == others(old @order, strip)
+    decreases (goal - place).abs()
 
     next = if place < goal { place + 1 } else { place - 1 }
     spec before = @order

@@ -18,6 +18,7 @@ pub table Part | title: Str     | width: Size | height: Size | slack: Size | pin
 }
 
 pub const part_count = Part.all.size
+const most_rounds = 50
 const most_jumbles = 100
 
 // Panels are numbered from 0, and the numbers run on from one robe to the next.
@@ -25,14 +26,25 @@ pub fn part_of(panel: Size) -> Part { Part.all[panel % part_count] }
 pub fn robe_of(panel: Size) -> Size { panel / part_count }
 pub fn panel_of(robe: Size, part: Part) -> Size { robe * part_count + Int(part) }
 
-// A panel's number is its seed, so everyone gets the same puzzles and can compare notes.
-pub fn puzzle_for(panel: Size) -> Puzzle {
+// If the generator finds nothing, the part has its puzzle from the first robe again. Panels can't
+// be skipped, so without that a saved game would be stuck for good.
+pub fn puzzle_for(panel: Size, rounds: Size = most_rounds) -> Puzzle {
   claim solutions.is_fair(result, part_of(panel).pins)
 
+  own_puzzle(panel, rounds) else first_robe_puzzle(part_of(panel))
+}
+
+// This only has seven cases, and a test tries them all.
+pub fn first_robe_puzzle(part: Part) -> Puzzle {
+  own_puzzle(panel_of(0, part), most_rounds) else panic("the first robe can be woven")
+}
+
+// A panel's number is its seed, so everyone gets the same puzzles and can compare notes.
+fn own_puzzle(panel: Size, rounds: Size) -> Puzzle? {
   part = part_of(panel)
   shape = Shape { width: part.width, height: part.height, slack: part.slack, pins: part.pins }
   var rng = random.stream(robe_of(panel), Int(part))
-  generator.generate(shape, mottoes_for(panel), edit rng)
+  generator.generate(shape, mottoes_for(panel), rounds, edit rng)
 }
 
 // The mottoes are dealt out among a robe's parts like cards, so that no two parts share one.
@@ -52,6 +64,10 @@ fn mottoes_for(panel: Size) -> List<Letters> {
 pub fn loom_for(panel: Size) -> Loom {
   claim result.is_bare() and result.pinned == part_of(panel).pins
   claim solutions.is_fair(result.puzzle, result.pinned)
+
+  // The only recursion is the search for solutions, which goes one call deeper for each strip.
+  claim never panics except [first_robe_puzzle, "deep recursion"]
+  claim terminates
 
   var start = Loom(puzzle_for(panel)), rng = random.new(panel)
   for _ in 0..part_of(panel).pins { _ = start.pin_next() }

@@ -3,16 +3,31 @@ expect robe_of(6) == 0 and robe_of(7) == 1
 
 expect puzzle_for(3) == puzzle_for(3) and puzzle_for(3) != puzzle_for(10)
 
-test "each part of a robe has a puzzle of its size, and a motto of its own" {
-  robe = each(0..12)
+test "a part that the generator can't weave has the first robe's puzzle" {
+  part = each(0..7)
+  expect own_puzzle(70 + part, 0) is none
+  expect puzzle_for(70 + part, rounds: 0) == own_puzzle(part, most_rounds)
+}
+
+// Having a fifth of the rounds shows that there's plenty of room to spare.
+fn expect_own_puzzles(robe: Size) {
   var mottoes = Set<Letters>()
   for index, part in Part.all {
-    made = puzzle_for(robe * 7 + index)
+    made = own_puzzle(robe * 7 + index, most_rounds / 5) else panic("{part.title} has no puzzle")
     expect made.width() == part.width and made.height() == part.height
     mottoes.add(made.missing())
   }
 
   expect mottoes.size == 7
+}
+
+test "each part of a robe has a puzzle of its size, and a motto of its own" {
+  expect_own_puzzles(each(0..200))
+}
+
+test "so does each part of a robe that's far in the future" (robe: u32) {
+  set_time_limit(120s)
+  expect_own_puzzles(robe)
 }
 
 test "a panel starts with its pins in, nothing lettered, and a row that can't be a word" {

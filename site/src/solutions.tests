@@ -75,7 +75,8 @@ test "the search agrees with trying everything" {
   shape = Shape { width: size, height: size, slack: 2, pins: size }
   var rng = random.new(size), answers = Set<Bool>()
   for _ in 0..20 {
-    made = generator.generate(shape, rng.sample(words.mottoes(size), 10), edit rng)
+    made = generator.generate(shape, rng.sample(words.mottoes(size), 10), 50, edit rng)
+      else panic("none was found")
     for pins in 0..=2 {
       expected = not all_solutions(made, pins).any(is_given_away)
       expect are_all_fair(made, pins) == expected

@@ -88,7 +88,11 @@ pub fn listed(size: Int) -> List<Letters> {
 }
 
 // The words that a puzzle's rows are chosen from.
-pub fn common(size: Int) -> List<Letters> { of_size(common_by_size, size) }
+pub fn common(size: Int) -> List<Letters> {
+  claim every word in result { word.size == size }
+
+  of_size(common_by_size, size)
+}
 
 // The words that a missing strip is chosen from, which are all fit to be worn on a robe.
 pub fn mottoes(size: Int) -> List<Letters> { of_size(mottoes_by_size, size) }

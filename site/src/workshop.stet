@@ -130,6 +130,10 @@ pub fn Workshop.start_next(edit self) {
   claim if old @is_sewn() { @panel == old @panel + 1 } else { identical(self, old self) }
   claim identical(@sewn, old @sewn)
 
+  // A saved game can always go on. `robe.loom_for` explains the exceptions.
+  claim never panics except [robe.first_robe_puzzle, "deep recursion"]
+  claim terminates
+
   if not @is_sewn() { return }
   @panel = @sewn.size
   @loom = robe.loom_for(@panel)
