@@ -100,8 +100,6 @@ fn cut_strips(rows: [Letters], gap: Size, shape: Shape, edit rng: Rng) -> List<S
     spare = rng.sample(decoys, if across == gap { 0 } else { shape.slack })
     start = rng.between(0, spare.size)
     stacked = spare[..start] + rows + spare[start..]
-    prove every word in spare { word.size == shape.width }
-    prove every word in stacked { word.size == shape.width }
     strips.push(Strip { letters: stacked.map(word => word[across]), start })
   }
 

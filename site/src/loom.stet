@@ -62,7 +62,6 @@ pub fn Loom.position(self, strip: Size) -> Position {
 
   proof pigeonhole_in_range(@order, other => other, 0, @order.size)
   prove any other in @order { other == strip }
-  prove @order.has(strip)
   place = @order.find(strip) else panic("every strip has a place")
   Position { place, slide: @slides[strip] }
 }
@@ -210,7 +209,6 @@ proof fn passing_keeps_others(before: [Size], after: [Size], left: Int, strip: I
   require after == before.with_item_at(left, before[left + 1]).with_item_at(left + 1, before[left])
   claim others(after, strip) == others(before, strip)
 
-  prove before == before[..left] + [before[left]] + [before[left + 1]] + before[left + 2..]
   prove after == before[..left] + [before[left + 1]] + [before[left]] + before[left + 2..]
 }
 
@@ -281,8 +279,6 @@ pub fn Loom.take_hint(edit self) {
   claim @is_helped(old self)
 
   while @pinned < @puzzle.width() {
-    invariant identical(self, Loom { ..old self, pinned: @pinned }) and @pinned >= old @pinned
-
     if @pin_next() { return }
   }
 

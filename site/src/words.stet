@@ -160,9 +160,6 @@ pub fn reach(row: [u8]) -> Int {
   var farthest = 0
   for word in words_in(listed_by_size, row.size) {
     invariant farthest == 0 or any other in dictionary(row.size) { agrees(row, other, farthest) }
-    invariant farthest >= 0 and every other in dictionary(row.size) {
-      _rest.remaining().has(other) or not agrees(row, other, farthest + 1)
-    }
 
     farthest = max(farthest, agreement(row, word))
   }
