@@ -116,6 +116,13 @@ spec fn Loom.is_full(self, down: Int) -> Bool {
   every strip, slide in @slides { 0 <= slide + down < @letters(strip).size }
 }
 
+// However the strips slide, there's a full row for each letter of the missing strip, and no other.
+pub proof fn Loom.full_rows_cross_the_missing_strip(self, down: Int) {
+  claim @is_full(down) == (0 <= down < @puzzle.height())
+
+  prove @slides[@puzzle.gap] == 0
+}
+
 pub fn Loom.is_finished(self) -> Bool {
   spec has_words_across = every down: Int {
     if @is_full(down) { words.is_listed(@row(down)) }
