@@ -17,32 +17,54 @@ It's written in Stet, whose pages are experimental. It has only been tried in Ch
 
 ## An open question
 
-The brief discards a missing strip that "could be guessed from a single row's answer", and doesn't say what counts as a guess. Here a puzzle is discarded if any one row of its planned solution does any of these (`gives_away`, in puzzle.stet):
+The brief discards a missing strip that "could be guessed from a single row's answer", and doesn't say what counts as a guess. Here a puzzle is discarded if any one row, of any solution that the player could reach, does any of these (`keeps_secret`, in puzzle.stet):
 
-- It holds all of the missing word's letters, or all but one, in any order.
+- It holds all of the missing word's letters, or all but one, in any order. A letter that the word has twice counts as two.
 - Its gap takes only one letter, so that it could be filled in without the other rows.
 - Its letter leaves fewer than ten listed words that the strip could be.
 
 The player isn't told that missing words come from a short list of mottoes, so the last of those counts all listed words.
 
+**Unplanned solutions.** A puzzle can sometimes be finished with the strips laid another way, and that counts. In the first 40 robes, 6 of the 280 panels can be, and 4 of those are pockets. They all pass the test for guessing, though their words needn't be common words or mottoes.
+
+The first release only tested the planned solution. There, 37 of those panels had another, among them 20 of the 40 pockets, and in 31 it failed the test. Those 31 now have other puzzles, the first being the third robe's pocket. A game that was saved partway through such a panel keeps it.
+
 ## The rules, and how they're kept
 
-These are proved, for calls that return:
+### Proved
+
+These hold for every call that returns.
 
 - **Letters never change order within a supplied strip.** No move changes a strip, each row further down reads its next letter, and no strip is lost or doubled.
-- **A panel is finished exactly when every full row and the new strip are listed words.** A full row is one that every strip reaches, and a strip can't slide so far that it leaves one of the missing strip's rows. Any such solution counts, planned or not.
-- **No puzzle fails the test for guessing above.** The generator only proposes puzzles, and each is checked as it's made. Apart from that test's wording, it's proved that no planned row holds all of the missing word's letters.
-- **Every puzzle has a solution.** What a hint has fixed is right and stays put, each hint fixes more, and a panel that's wholly fixed is finished.
-- **The move that finishes a panel sews it on,** with the player's order and word. None is skipped, sewn on twice or changed afterward.
+- **A move does just what was asked.** A strip goes as near as it can to where it's sent, and the others keep their slides and their order. Writing changes one letter, and clearing changes only the player's own.
+- **A panel is finished exactly when every full row and the new strip are listed words.** A full row is one that every strip reaches, and those are always the missing strip's rows. Any such solution counts, planned or not.
+- **However a new panel is finished, no row fails the test for guessing above.** The generator only proposes puzzles, and each is checked as it's made. The check is proved to mean those three conditions, and to miss no solution. In a puzzle that's read from a save, only the planned solution is checked.
+- **Every puzzle has a solution.** What a hint has fixed is right and stays put, each hint fixes more, and a panel that's wholly fixed is finished. A hint changes one strip or one letter, and only the last can find nothing to change.
+- **The move that finishes a panel sews it on,** with the player's rows, order and word, the word's place, and the count of hints. Every hint is counted. No panel is skipped, sewn on twice or changed afterward.
+- **The tailor's advice is true.** It sends the player back to the strips exactly when no word would finish the panel as they lie. A row or a strip that it calls unlisted is unlisted.
+- **A thread runs exactly as far as its row could begin a listed word** of the row's length. Its knot counts the listed words that the row could become, is tied if the row is one, and is a cross if there are none.
+- **The next panel can always be started.** If the generator finds nothing, that part has its puzzle from the first robe again. Starting a panel is proved to end, and not to panic as long as the first robe's seven puzzles can be made and the stack has room for a call for each strip.
 
-These are only tested:
+### Where the proofs stop
 
-- Looking words up, and that the three conditions for guessing are coded as they're described. The proofs rely on both.
-- That the generator finds a puzzle at all, which the tests try for the first twelve robes. Also that its rows are common words, that together they leave just one word for the strip, and that a robe's planned words all differ.
-- The threads, the knots and the tailor's advice.
-- All that's drawn, and all that the page does with the pointer, the keys, storage and other tabs.
+The claims speak of the word list as it's packed into the page, and looking words up in that is proved. The rest is about fixed data, so tests check all of it:
 
-A few puzzles, mostly the smallest, can also be solved with the strips laid another way. The test for guessing doesn't look at those solutions.
+- The packed list has just the words in the files. Each is in capitals and is listed once, which is why a knot's count of words is also a count of letters.
+- The first robe's seven puzzles can be made.
+
+`stet prove` also assumes that `Puzzle.slack`, `Loom.letters` and `Loom.row` return where a claim calls them.
+
+### Checked as the page runs
+
+A saved game is checked against the claims of its types as it's read, and is set aside if it breaks one. Those don't say that its puzzle is the one for its panel's number, so a save that's edited by hand can have another. A move that names a strip or a row that isn't there is stopped.
+
+### Only tested
+
+- That each panel gets a puzzle of its own and of the right size, and that a robe's planned words all differ. The tests try the first 200 robes and others at random.
+- That a puzzle's rows are common words, that together they leave just one word for the strip, and that it starts in a jumble.
+- That the search for solutions refuses no fair puzzle, and today's count of unplanned solutions. Both use a model that tries every layout.
+- That games which the first release saved can be carried on.
+- All that's drawn, including the words for each piece of advice, and all that the page does with the pointer, the keys, storage and other tabs.
 
 ## The code
 
@@ -50,13 +72,13 @@ It's all in site/src, and each file's tests are beside it.
 
 | Files | What they have |
 |-|-|
-| words, puzzle, loom, workshop | The rules and their claims, from one word up to a whole game |
+| words, puzzle, loom, solutions, workshop | The rules and their claims, from one word up to a whole game |
 | generator, robe, weaves | Each panel's puzzle and colors, from its number |
 | reading | What the threads and the tailor have to say |
 | session, commands | The page's state, and the keys |
 | layout, cuts | The geometry of the loom and the robe |
 | app, and those that end in _view | What's drawn |
 
-**The words** are in site/src/words. There are about 8,000, of three to five letters. They were written out for this page and not taken from a dictionary, so some real words are missing. A saved game is checked against them as it's read, so after any change `stet check` asks for a `stet accept`. Adding a word is safe for saved games, and removing one would discard those that used it. Either may change which puzzles are generated, and the page's tests name some of those.
+**The words** are in site/src/words. There are about 8,000, of three to five letters. They were written out for this page and not taken from a dictionary, so some real words are missing. A saved game is checked against them as it's read, so after any change `stet check` asks for a `stet accept`. Adding a word is safe for saved games, and removing one would discard those that used it. Either may change which puzzles are generated, and the tests name some of those. The saves in site/src/first_release were written by that release, so don't write them afresh.
 
 **Stet's parts.** The page uses the starter's look, icons, dialog, tooltips and shortcuts, and extra/sortable's `dragging`. It leaves `Sortable` itself, which orders HTML rows along one axis, since a strip is SVG and moves along two in one drag. It leaves toasts because the tailor's advice has to stay on show, and extra/undo because any move but a hint can simply be made the other way, until the panel is finished.
