@@ -9,8 +9,8 @@ pub data Cut { shape: Quad, blocks: Int, motto_start: Int }
 
 pub table cut_of(part: Part) -> Cut {
   :pocket       => cut([(187, 218), (253, 218), (250, 288), (190, 288)], 3, 0)
-  :left_sleeve  => cut([(22, 70), (116, 60), (116, 222), (30, 284)], 8, 2)
-  :right_sleeve => cut([(324, 60), (418, 70), (410, 284), (324, 222)], 8, 2)
+  :left_sleeve  => cut([(22, 70), (112, 60), (99, 222), (22, 284)], 8, 2)
+  :right_sleeve => cut([(328, 60), (418, 70), (418, 284), (341, 222)], 8, 2)
   :left_side    => cut([(112, 60), (170, 50), (156, 444), (82, 432)], 16, 9)
   :right_side   => cut([(270, 50), (328, 60), (358, 432), (284, 444)], 16, 9)
   :skirt        => cut([(163, 247), (277, 247), (284, 444), (156, 444)], 8, 2)
