@@ -1,5 +1,5 @@
 import test_tabs { BoundingBox, css, open_tab }
-import ./player { drag, point, press_keys, rows }
+import ./player { drag, point, press_keys, rows, type_letters }
 
 with test_tabs
 
@@ -26,6 +26,14 @@ test "a pinned strip can't be dragged or pushed aside" {
   expect rows(tab) == "IT_ PS_ NG_"
   drag(tab, (2.0, 1.0), (0.0, 0.0))
   expect rows(tab) == "I_T P_S N_G"
+}
+
+test "a word can be typed as soon as the missing strip has been dragged into place" {
+  tab = open_tab("/")
+  press_keys(tab, "left up")
+  drag(tab, (2.0, 1.0), (1.0, 1.0))
+  type_letters(tab, "tea")
+  expect rows(tab) == "ITS PEG NAP"
 }
 
 test "Escape puts a held strip back" {
