@@ -1,4 +1,4 @@
-import test_tabs { BoundingBox, css, open_tab }
+import test_tabs { BoundingBox, BrowserTab, css, open_tab }
 import ./player { drag, point, press_keys, rows, type_letters }
 
 with test_tabs
@@ -34,6 +34,37 @@ test "a word can be typed as soon as the missing strip has been dragged into pla
   drag(tab, (2.0, 1.0), (1.0, 1.0))
   type_letters(tab, "tea")
   expect rows(tab) == "ITS PEG NAP"
+}
+
+test "moving a strip never changes the row that the next letter goes in" {
+  set_time_limit(120s)
+  tab = open_tab("/")
+  tab.set_reduced_motion(true)
+  type_letters(tab, "t")
+  for place in [1.0, 2.0] {
+    for down in [0.0, 2.0] {
+      drag(tab, (place, down), (3.0 - place, down))
+      expect cursor_row(tab) == "1"
+      finger_drag(tab, (place, down), (3.0 - place, down))
+      expect cursor_row(tab) == "1"
+    }
+  }
+}
+
+test "a click or a tap chooses its row, even if the hand shakes" {
+  tab = open_tab("/")
+  drag(tab, (2.0, 2.0), (2.08, 2.0))
+  expect cursor_row(tab) == "2"
+  finger_drag(tab, (2.0, 1.0), (2.08, 1.0))
+  expect cursor_row(tab) == "1"
+}
+
+fn cursor_row(tab: BrowserTab) -> Text? { tab.attribute(css(".cell:has(.cursor)"), "data-down") }
+
+fn finger_drag(tab: BrowserTab, from: (F64, F64), to: (F64, F64)) {
+  tab.finger_down(css("#loom"), 38.0 + 80.0 * from.0, 32.0 + 64.0 * from.1)
+  tab.finger_move(css("#loom"), 38.0 + 80.0 * to.0, 32.0 + 64.0 * to.1)
+  tab.finger_up()
 }
 
 test "Escape puts a held strip back" {
