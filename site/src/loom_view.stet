@@ -16,6 +16,7 @@ pub view LoomView() {
     session.cloth.order.sorted_by(strip => Int(session.strip_weaves[strip].ground))
 
   var pressed_at = Point { x: 0.0, y: 0.0 }
+  var pressed_place = 0
   live gesture = dragging.drag<Size>(
     on.lift: lift(value),
     on.follow: follow(),
@@ -41,6 +42,12 @@ pub view LoomView() {
     if not @gesture.begin(strip, event.handle, on_handle: true) { return }
     session.choose(strip)
     @pressed_at = Point { x: event.client_x, y: event.client_y }
+    @pressed_place = session.cloth.position(strip).place
+  }
+
+  // A strip moves with the pointer, so the browser takes the end of a drag for a click too.
+  fn pick(strip: Size, down: Int) {
+    if session.cloth.position(strip).place == @pressed_place { session.aim_at(down) }
   }
 
   <svg
@@ -53,7 +60,7 @@ pub view LoomView() {
   >
     <Frame rows={layout.full_rows(session.cloth.puzzle)}/>
     for strip in @drawing_order {
-      <LaidStrip strip={strip} on.pointerdown={press(strip, event)}/>
+      <LaidStrip strip={strip} on.pointerdown={press(strip, event)} on.pick={pick(strip, value)}/>
     }
     for down, row in @rows key down { <Thread row={row} down={down}/> }
     if session.hold is some(held) { <LiftedStrip held={held}/> }
@@ -63,7 +70,7 @@ pub view LoomView() {
   </ol>
 }
 
-view LaidStrip(strip: Size, ...g) {
+view LaidStrip(strip: Size, on.pick: Int, ...g) {
   position = session.cloth.position(strip)
   corner = layout.corner(position)
   takes_letters = strip == session.cloth.puzzle.gap and not session.game.is_sewn()
@@ -84,7 +91,7 @@ view LaidStrip(strip: Size, ...g) {
       strip={strip}
       weave={session.strip_weaves[strip]}
       cursor={if takes_letters { session.cursor } else { none }}
-      on.pick={if takes_letters { session.aim_at(value) }}
+      on.pick={if takes_letters { on.pick(value) }}
     />
   </g>
 }

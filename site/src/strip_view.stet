@@ -4,7 +4,7 @@ import ./loom { Loom }
 import ./weaves { Weave }
 import ./words { blank }
 
-// `cursor` is a row to outline, and `on.pick` is told which row was pressed.
+// `cursor` is a row to outline, and `on.pick` is told which row was clicked.
 pub view Band(loom: Loom, strip: Size, weave: Weave, cursor: Int? = none, on.pick: Int) {
   letters = loom.letters(strip)
   length = F64(letters.size) * row_height
@@ -14,9 +14,10 @@ pub view Band(loom: Loom, strip: Size, weave: Weave, cursor: Int? = none, on.pic
     down = at - loom.slides[strip]
     <g
       class="cell"
+      role="presentation"
       class.new={strip == loom.puzzle.gap}
       data-down={down}
-      on.pointerdown={on.pick(down)}
+      on.click={on.pick(down)}
       class.spare={not 0 <= down < loom.puzzle.height()}
       transform="translate(0 {F64(at) * row_height})"
     >
