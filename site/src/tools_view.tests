@@ -1,5 +1,5 @@
 import test_tabs { css, open_tab, wait }
-import ./player { advice, press_keys, rows, type_letters }
+import ./player { advice, press_keys, rows, skip_to, type_letters }
 
 with test_tabs
 
@@ -51,6 +51,22 @@ test "hints pin strips and then stitch letters, which can't be unpicked" {
   expect rows(tab) == "ITS PEG N_P"
   tab.click("Hint")
   expect advice(tab) == "You wove TEA"
+}
+
+// The plan here is SPA, SKI and OUR, with AIR down them.
+test "a hint helps to finish strips that are laid another way" {
+  set_time_limit(120s)
+  tab = open_tab("/")
+  skip_to(tab, 21)
+  press_keys(tab, "right up shift+left")
+  expect rows(tab) == "SK_ SU_ OU_"
+  expect advice(tab) == "Now letter the missing strip"
+
+  tab.click("Hint")
+  expect rows(tab) == "SKY SU_ OU_"
+  type_letters(tab, "e")
+  tab.click("Hint")
+  expect advice(tab) == "You wove YET" and tab.texts(css(".stand li"))[0] == "Pocket YET 2 hints"
 }
 
 test "the next panel starts once, however often it's asked for, with the cursor at the top" {
