@@ -150,6 +150,13 @@ pub spec fn Loom.is_solved_by(self, word: [u8]) -> Bool {
     and every down, letter in word { words.is_word(@row_with(down, letter)) }
 }
 
+// Some word would finish the panel, with no strip moved and none of the tailor's stitches changed.
+pub spec fn Loom.can_finish_as_laid(self) -> Bool {
+  any word in words.dictionary(@puzzle.height()) {
+    @is_solved_by(word) and every down in 0..@stitched { word[down] == @lettering[down] }
+  }
+}
+
 // The tailor only stitches once every strip is pinned, so a stitch never blocks the way.
 pub proof fn Loom.planned_word_fits_stitches(self) {
   claim @stitched == 0 or @is_solved_by(@puzzle.missing())
@@ -284,6 +291,10 @@ pub fn Loom.take_hint(edit self) {
   claim identical(@puzzle, old @puzzle)
   claim @is_all_given() or @pinned + @stitched > old @pinned + old @stitched
   claim @is_helped(old self)
+
+  // A hint never moves strips that would do as they lie, whether or not that's how they were
+  // planned.
+  claim if (old self).can_finish_as_laid() { @is_laid_as(old self) }
 
   while @pinned < @puzzle.width() {
     if @pin_next() { return }

@@ -55,7 +55,7 @@ pub type Stage =
 
 pub fn stage(cloth: Loom) -> Stage {
   // Nobody is sent to move strips that would do, or left to letter strips that won't.
-  claim (result is not :arranging | :dead_end) == can_finish_as_laid(cloth)
+  claim (result is not :arranging | :dead_end) == cloth.can_finish_as_laid()
 
   claim (result == :finished) == cloth.is_solved_by(cloth.lettering)
   claim (result == :arranging)
@@ -99,14 +99,6 @@ pub fn stage(cloth: Loom) -> Stage {
   }
 
   if cloth.lettering.has(blank) { :lettering } else { :wrong_strip }
-}
-
-// Some word would finish the panel, with no strip moved and none of the tailor's stitches changed.
-spec fn can_finish_as_laid(cloth: Loom) -> Bool {
-  any word in words.dictionary(cloth.puzzle.height()) {
-    cloth.is_solved_by(word)
-      and every down in 0..cloth.stitched { word[down] == cloth.lettering[down] }
-  }
 }
 
 spec fn can_be_word(cloth: Loom, down: Int) -> Bool {
