@@ -157,6 +157,33 @@ pub spec fn Loom.can_finish_as_laid(self) -> Bool {
   }
 }
 
+// The letters that each row would take.
+pub fn Loom.gap_fillings(self) -> List<Letters> {
+  claim result.size == @puzzle.height()
+  claim every down, letters in result {
+    every letter: u8 {
+      letters.has(letter) == words.is_word(@row_with(down, letter))
+    }
+  }
+
+  gap = @position(@puzzle.gap).place
+  rows = @rows()
+  prove every down, row in rows {
+    every letter: u8 { row.with_item_at(gap, letter) == @row_with(down, letter) }
+  }
+
+  rows.map(row => words.fillings(row, gap))
+}
+
+// The words that would finish the panel, with the strips as they lie.
+pub fn Loom.finishing_words(self) -> List<Letters> {
+  claim every word in result { @is_solved_by(word) }
+  claim every word in words.dictionary(@puzzle.height()) { result.has(word) == @is_solved_by(word) }
+
+  choices = @gap_fillings()
+  words.listed(@puzzle.height()).filter(word => words.is_spelled_from(word, choices))
+}
+
 // The tailor only stitches once every strip is pinned, so a stitch never blocks the way.
 pub proof fn Loom.planned_word_fits_stitches(self) {
   claim @stitched == 0 or @is_solved_by(@puzzle.missing())
@@ -285,16 +312,47 @@ fn Loom.stitch_next(edit self) -> Bool {
   was_wrong
 }
 
-// The tailor confirms what's right so far and mends the first thing that isn't, so a hint is never
-// spent on something that the player already had.
 pub fn Loom.take_hint(edit self) {
   claim identical(@puzzle, old @puzzle)
-  claim @is_all_given() or @pinned + @stitched > old @pinned + old @stitched
   claim @is_helped(old self)
 
   // A hint never moves strips that would do as they lie, whether or not that's how they were
   // planned.
   claim if (old self).can_finish_as_laid() { @is_laid_as(old self) }
+
+  if not @is_laid_as_planned() {
+    if @finishing_words().min_by(word => @count_differences(word)) is some(nearest) {
+      return @lend_letter(nearest)
+    }
+  }
+
+  @fix_next()
+}
+
+fn Loom.is_laid_as_planned(self) -> Bool {
+  every at, strip in @puzzle.strips { @order[at] == at and @slides[at] == strip.start }
+}
+
+fn Loom.count_differences(self, word: [u8]) -> Int {
+  List.filled_by(word.size, down => Int(@lettering[down] != word[down])).sum()
+}
+
+// Pins and stitches only hold what was planned, so this letter is written as the player's own are.
+fn Loom.lend_letter(edit self, word: [u8]) {
+  require word.size == @puzzle.height() and @stitched == 0
+  claim @is_nearer(old self, word)
+
+  for down, letter in word {
+    if @lettering[down] != letter { return @write(down, letter) }
+  }
+}
+
+// The tailor confirms what's right so far and mends the first thing that isn't, so a hint is never
+// spent on something that the player already had.
+fn Loom.fix_next(edit self) {
+  claim identical(@puzzle, old @puzzle)
+  claim @is_fixed_further(old self)
+  claim if (old self).is_laid_as_planned() { @is_laid_as(old self) }
 
   while @pinned < @puzzle.width() {
     if @pin_next() { return }
@@ -307,13 +365,34 @@ pub fn Loom.take_hint(edit self) {
   }
 }
 
+// A player who has found a layout that wasn't planned gets a letter for it.
+pub spec fn Loom.is_helped(self, before: Loom) -> Bool {
+  if before.is_laid_as_planned() or not before.can_finish_as_laid() {
+    return @is_fixed_further(before)
+  }
+
+  any word in words.dictionary(before.puzzle.height()) {
+    before.is_solved_by(word) and @is_nearer(before, word)
+  }
+}
+
+// One letter that wasn't the word's now is, unless they all were.
+spec fn Loom.is_nearer(self, before: Loom, word: [u8]) -> Bool {
+  if before.lettering == word { return identical(self, before) }
+  any down, letter in word {
+    before.lettering.get(down) != letter
+      and @lettering.get(down) == letter
+      and @is_written(before, down, letter)
+  }
+}
+
 spec fn Loom.is_all_given(self) -> Bool {
   @pinned == @puzzle.width() and @stitched == @puzzle.height()
 }
 
 // The last strip to be pinned has moved, or else the last letter to be stitched has changed, and
 // the rest is as the player had it. Only the final hint may find nothing to mend.
-pub spec fn Loom.is_helped(self, before: Loom) -> Bool {
+spec fn Loom.is_fixed_further(self, before: Loom) -> Bool {
   (is_same_layout, is_same_lettering) = (@is_laid_as(before), @lettering == before.lettering)
   mends_strip = is_same_lettering and @keeps_others(before, @pinned - 1)
   mends_letter = is_same_layout
@@ -321,6 +400,7 @@ pub spec fn Loom.is_helped(self, before: Loom) -> Bool {
 
   @pinned >= before.pinned
     and @stitched >= before.stitched
+    and (@is_all_given() or @pinned + @stitched > before.pinned + before.stitched)
     and (mends_strip or mends_letter)
     and (@is_all_given() or not (is_same_layout and is_same_lettering))
 }

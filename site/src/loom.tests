@@ -65,9 +65,9 @@ test "after any moves, each column is an unbroken run of a different strip" (
 test "each hint mends the first thing that's wrong" {
   var loom = Loom(oar_puzzle())
   loom.move(0, Position { place: 2, slide: 0 })
-  loom.move(2, Position { place: 1, slide: 2 })
+  loom.move(2, Position { place: 1, slide: 1 })
   loom.take_hint()
-  expect shown(loom) == ["D_Y", "H_E", "F_N"] and loom.pinned == 1
+  expect shown(loom) == ["D_T", "H_Y", "F_E"] and loom.pinned == 1
 
   // The missing strip is already in its place, so this hint goes on to the next.
   loom.take_hint()
@@ -81,6 +81,14 @@ test "each hint mends the first thing that's wrong" {
   expect loom.is_finished()
 }
 
+// This isn't the planned way, but ROE or RUE would finish it.
+test "a hint for another layout mends a letter of the nearest word, and pins nothing" {
+  var loom = lettered("IU")
+  loom.move(2, Position { place: 2, slide: 2 })
+  loom.take_hint()
+  expect shown(loom) == ["DRY", "HUE", "F_N"] and loom.pinned == 0 and loom.stitched == 0
+}
+
 test "pins and stitches hold" {
   var loom = Loom(oar_puzzle())
   loom.take_hint()
@@ -92,6 +100,28 @@ test "pins and stitches hold" {
   loom.take_hint()
   loom.write(0, 'I')
   expect shown(loom) == ["DOG", "H_T", "F_Y"]
+}
+
+test "hints finish a panel from any layout, and leave one that would do as it is" (
+  moves: List<(u8, u8, u8)>,
+  guesses: [u8; 3],
+) {
+  var loom = Loom(oar_puzzle())
+  for (strip, place, slide) in moves {
+    loom.move(strip % 3, Position { place: place % 3, slide: slide % 3 })
+  }
+
+  for down, guess in guesses { loom.write(down, "_AEILOR".bytes[guess % 7]) }
+  before = copy loom
+  would_do = not loom.finishing_words().is_empty()
+  for _ in 0..if would_do { 3 } else { 6 } {
+    if not loom.is_finished() { loom.take_hint() }
+  }
+
+  expect loom.is_finished()
+  if would_do {
+    expect loom.order == before.order and loom.slides == before.slides
+  }
 }
 
 const largest = robe.puzzle_for(6)

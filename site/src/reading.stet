@@ -82,7 +82,7 @@ pub fn stage(cloth: Loom) -> Stage {
   }
 
   rows = cloth.rows()
-  choices = gap_fillings(cloth)
+  choices = cloth.gap_fillings()
   if choices.any(letters => letters.is_empty()) { return :arranging }
   prove every down, letters in choices {
     letters.has(letters[0])
@@ -112,24 +112,4 @@ spec fn is_wrong_row(cloth: Loom, down: Int) -> Bool {
 
   letter = cloth.lettering[down]
   letter != blank and not words.is_word(cloth.row_with(down, letter))
-}
-
-// The letters that each row would take.
-fn gap_fillings(cloth: Loom) -> List<Letters> {
-  claim result.size == cloth.puzzle.height()
-  claim every down, letters in result {
-    every letter: u8 {
-      letters.has(letter) == words.is_word(cloth.row_with(down, letter))
-    }
-  }
-
-  gap = cloth.position(cloth.puzzle.gap).place
-  rows = cloth.rows()
-  prove every down, row in rows {
-    every letter: u8 {
-      row.with_item_at(gap, letter) == cloth.row_with(down, letter)
-    }
-  }
-
-  rows.map(row => words.fillings(row, gap))
 }

@@ -111,9 +111,12 @@ pub fn unpick() {
   aim_at(0)
 }
 
+// If the hint is a letter at the cursor, the cursor moves on, so that it isn't typed over.
 pub fn ask_for_hint() {
+  was = @game.loom.lettering[@cursor]
   play(:hint)
-  aim_at(@cursor)
+  now = @game.loom.lettering[@cursor]
+  aim_at(if now == was or now == blank { @cursor } else { @cursor + 1 })
 }
 
 // The pause lets the panel fade out, and keeps a double click from landing on the next one's tools.
