@@ -38,3 +38,8 @@ test "a panel starts with its pins in, nothing lettered, and a row that can't be
   expect start.rows().any(row => words.count_fits(row) == 0)
   expect start.order != start.order.sorted()
 }
+
+// With this pocket's two loose strips swapped, each row could be a word at either slide.
+test "a pocket that has no plainly wrong jumble doesn't start solved" {
+  expect loom_for(4144).finishing_words().is_empty()
+}
