@@ -41,5 +41,19 @@ test "a panel starts with its pins in, nothing lettered, and a row that can't be
 
 // With this pocket's two loose strips swapped, each row could be a word at either slide.
 test "a pocket that has no plainly wrong jumble doesn't start solved" {
-  expect loom_for(4144).finishing_words().is_empty()
+  expect starts_unsolved(4144)
+}
+
+fn starts_unsolved(panel: Size) -> Bool { loom_for(panel).finishing_words().is_empty() }
+
+// A pocket can lie in as few as four ways, so it's much the likeliest to go wrong.
+test "no pocket starts with its strips where they'd do" {
+  set_time_limit(120s)
+  hundred = each(0..10)
+  for robe in hundred * 100..(hundred + 1) * 100 { expect starts_unsolved(panel_of(robe, :pocket)) }
+}
+
+test "nor does any other panel" (panel: u32) {
+  set_time_limit(120s)
+  expect starts_unsolved(panel)
 }
