@@ -75,7 +75,13 @@ pub fn loom_for(panel: Size) -> Loom {
   // Some small puzzles look plausible however they lie, so this can't go on until it succeeds.
   for _ in 0..most_jumbles {
     jumble(edit start, edit rng)
-    if is_plainly_wrong(start) { break }
+    if is_plainly_wrong(start) { return start }
+  }
+
+  // Those make do with any jumble that isn't a solution.
+  for _ in 0..most_jumbles {
+    if start.finishing_words().is_empty() { break }
+    jumble(edit start, edit rng)
   }
 
   start
