@@ -43,6 +43,18 @@ test "a game that the first release saved carries on" {
   expect rows(tab) == "THME D_PM S_GA E_TI" and tab.texts(css(".motto")) == ["TEA"]
 }
 
+// This is the save of someone who wrote TEA before it was listed. Letters are saved in base64.
+test "a panel that a newly listed word has finished is sewn on" {
+  tab = open_tab("/")
+  press_keys(tab, "left up shift+right t e x")
+  tab.store(:local, "workshop", saved_text(tab).replace(`"VEVY"`, `"VEVB"`))
+  tab.reload()
+  expect advice(tab) == "You wove TEA"
+  expect tab.texts(css(".stand li"))[0] == "Pocket TEA ★ unaided"
+  go_on(tab)
+  expect rows(tab) == "TM_E DP_M SG_A ET_I"
+}
+
 test "two tabs work on one panel, and both asking for the next skips nothing" {
   (first, second) = (open_tab("/"), open_tab("/"))
   press_keys(first, "left up shift+right")
