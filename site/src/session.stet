@@ -10,7 +10,13 @@ import ./workshop { Move, Workshop }
 // A strip that's being dragged, and where its top left corner is.
 pub data Hold { strip: Size, corner: Point }
 
-live saved = storage.slot("workshop", Workshop(), on.outside_change: reset_hands())
+live saved = storage.slot(
+  "workshop",
+  Workshop(),
+  from_text: workshop.read_saved,
+  on.outside_change: reset_hands(),
+)
+
 pub live game = @saved.value
 
 pub var hold: Hold? = none

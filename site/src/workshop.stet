@@ -45,6 +45,13 @@ pub fn Workshop.new() -> Workshop {
   Workshop { loom: robe.loom_for(0) }
 }
 
+// Reads a saved game. Words may have been listed since, and one of those may finish its panel.
+pub fn read_saved(text: Str) -> Workshop? {
+  claim if result is some(game) { game.is_sewn() or not game.loom.is_finished() }
+
+  json.try_decode<Workshop>(text)
+}
+
 // A finished panel goes onto the robe at once, and also stays on the loom to be admired.
 pub fn Workshop.is_sewn(self) -> Bool { @sewn.size > @panel }
 
