@@ -49,7 +49,9 @@ pub fn Workshop.new() -> Workshop {
 pub fn read_saved(text: Str) -> Workshop? {
   claim if result is some(game) { game.is_sewn() or not game.loom.is_finished() }
 
-  json.try_decode<Workshop>(text)
+  var game = try json.try_decode<Workshop>(text)
+  game.sew_if_finished()
+  game
 }
 
 // A finished panel goes onto the robe at once, and also stays on the loom to be admired.
@@ -95,15 +97,18 @@ pub fn Workshop.play(edit self, move: Move) {
     }
   }
 
-  if @loom.is_finished() {
-    @sewn.push(Panel {
-      rows: @loom.rows(),
-      motto: @loom.lettering,
-      motto_place: @loom.position(@loom.puzzle.gap).place,
-      order: @loom.order,
-      hints: @hints,
-    })
-  }
+  @sew_if_finished()
+}
+
+fn Workshop.sew_if_finished(edit self) {
+  if @is_sewn() or not @loom.is_finished() { return }
+  @sewn.push(Panel {
+    rows: @loom.rows(),
+    motto: @loom.lettering,
+    motto_place: @loom.position(@loom.puzzle.gap).place,
+    order: @loom.order,
+    hints: @hints,
+  })
 }
 
 // The panel is just what's on the loom, and its word runs down the place of the missing strip.
