@@ -108,6 +108,20 @@ test "a save that breaks the rules is set aside for a new game" {
   expect rows(tab) == "IT_ PS_ NG_"
 }
 
+// A later release has listed TEX, and the player has sewn it on.
+fn newer_save() -> Text {
+  second_panel_save().replace(`"motto":"VEVB"`, `"motto":"VEVY"`)
+}
+
+test "a tab that can't read a newer release's save says so, and a key doesn't erase it" {
+  tab = open_tab("/")
+  newer = newer_save()
+  tab.store(:local, "workshop", newer)
+  tab.press("a")
+  expect saved_text(tab) == newer
+  expect tab.is_visible("Your saved game can’t be read")
+}
+
 test "the game can still be played when it can't be saved" {
   tab = open_tab("/")
   tab.set_storage_full(true)
