@@ -1,4 +1,4 @@
-import test_tabs { BrowserTab, css, open_tab, wait }
+import test_tabs { BrowserTab, css, open_tab, role, wait }
 import ./player { advice, go_on, point, press_keys, rows }
 
 with test_tabs
@@ -120,6 +120,25 @@ test "a tab that can't read a newer release's save says so, and a key doesn't er
   tab.press("a")
   expect saved_text(tab) == newer
   expect tab.is_visible("Your saved game can’t be read")
+}
+
+test "nothing that's done on the loom replaces a save that can't be read" {
+  text = each(newer_save(), second_panel_save().first_bytes(90), "null")
+  tab = open_tab("/")
+  match each("on opening", "heard", "unheard") {
+    "on opening" => {
+      tab.store(:local, "workshop", text)
+      tab.reload()
+    }
+    way => tab.store(:local, "workshop", text, is_heard: way == "heard")
+  }
+
+  for button in ["Hint", "Q", "Move left"] {
+    if tab.count(role(:button, button)) > 0 { tab.click(button) }
+  }
+
+  press_keys(tab, "a backspace shift+left left up down escape")
+  expect saved_text(tab) == text
 }
 
 test "the game can still be played when it can't be saved" {
