@@ -7,19 +7,24 @@ import ./loom_view { LoomView }
 import ./stand_view { StandView }
 import ./textures_view { Textures }
 import ./tools_view { Tools }
+import ./unreadable_view { Unreadable }
 import ./session
 
 view Page() {
   <div class="workshop dark" on.keydown={commands.press_key(event)}>
     <header><h1>"The Missing Woven Strip"</h1><Help/></header>
     <main>
-      <section class="bench" aria-label="Loom">
-        <Advice/>
-        // The key also ends any press that began on an earlier panel.
-        <div class="loom-room"><LoomView key={session.game.panel}/></div>
-        <Tools/>
-      </section>
-      <StandView/>
+      if session.is_unreadable {
+        <Unreadable/>
+      } else {
+        <section class="bench" aria-label="Loom">
+          <Advice/>
+          // The key also ends any press that began on an earlier panel.
+          <div class="loom-room"><LoomView key={session.game.panel}/></div>
+          <Tools/>
+        </section>
+        <StandView/>
+      }
     </main>
     <Textures/>
     <tooltips.Tooltips placement={floating.Placement { side: :top, align: :center }}/>

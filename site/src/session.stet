@@ -10,14 +10,17 @@ import ./workshop { Move, Workshop }
 // A strip that's being dragged, and where its top left corner is.
 pub data Hold { strip: Size, corner: Point }
 
+const save_key = "workshop"
+
 live saved = storage.slot(
-  "workshop",
+  save_key,
   Workshop(),
   from_text: workshop.read_saved,
   on.outside_change: reset_hands(),
 )
 
 pub live game = @saved.value
+pub live is_unreadable = @saved.is_unreadable
 
 pub var hold: Hold? = none
 
@@ -43,14 +46,27 @@ fn play(move: Move) {
 }
 
 // Another tab may have gone on to a new panel, which a move that was meant for this one mustn't
-// touch.
+// touch. Nor may a move replace a save that can't be read, which could hold all of the player's
+// robes.
 fn change(make_change: pure fn(edit Workshop)) {
   seen = @game.panel
+  @saved.read_again()
+  if @is_unreadable { return reset_hands() }
   @saved.change(it => {
     if it.panel == seen { make_change(edit it) }
   })
 
   if @game.panel != seen { reset_hands() }
+}
+
+// Gives up a save that can't be read, unless another tab has since put a good one there. A copy is
+// kept if there's room.
+pub fn start_over() {
+  @saved.read_again()
+  if not @is_unreadable { return }
+  _ = Storage.set(:local, "{save_key}.unread", Storage.get(:local, save_key))
+  _ = Storage.set(:local, save_key, none)
+  @saved.read_again()
 }
 
 fn reset_hands() {

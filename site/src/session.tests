@@ -3,6 +3,8 @@ import ./player { advice, go_on, point, press_keys, rows }
 
 with test_tabs
 
+const start_again = "Give up those robes and start again"
+
 fn saved_text(tab: BrowserTab) -> Text {
   tab.stored(:local, "workshop") else panic("nothing is saved")
 }
@@ -105,6 +107,7 @@ test "a save that breaks the rules is set aside for a new game" {
   tab = open_tab("/")
   tab.store(:local, "workshop", text.replace(right, wrong))
   tab.reload()
+  tab.click(start_again)
   expect rows(tab) == "IT_ PS_ NG_"
 }
 
@@ -139,6 +142,37 @@ test "nothing that's done on the loom replaces a save that can't be read" {
 
   press_keys(tab, "a backspace shift+left left up down escape")
   expect saved_text(tab) == text
+}
+
+test "a player can give up a save that can't be read, even if nothing more can be stored" {
+  tab = open_tab("/")
+  newer = newer_save()
+  tab.store(:local, "workshop", newer)
+  is_full = each(false, true)
+  tab.set_storage_full(is_full)
+  tab.click(start_again)
+  press_keys(tab, "left up shift+right t e a")
+  expect advice(tab) == "You wove TEA"
+  expect is_full or tab.stored(:local, "workshop.unread") == newer
+}
+
+test "a save that has become readable isn't given up" {
+  tab = open_tab("/")
+  tab.store(:local, "workshop", "null")
+  tab.store(:local, "workshop", first_release_save, is_heard: false)
+  tab.click(start_again)
+  expect rows(tab) == "THME D_PM S_GA E_TI" and saved_text(tab) == first_release_save
+}
+
+test "giving up one save doesn't give up the next" {
+  tab = open_tab("/")
+  tab.store(:local, "workshop", "null")
+  tab.click(start_again)
+  if each(true, false) { tab.press("a") }
+  newer = newer_save()
+  tab.store(:local, "workshop", newer, is_heard: each(true, false))
+  tab.press("b")
+  expect saved_text(tab) == newer and tab.is_visible(start_again)
 }
 
 test "the game can still be played when it can't be saved" {
