@@ -100,6 +100,7 @@ test "a save that breaks the rules is set aside for a new game" {
     ),
     (`"order":[0,3,1,2]`, `"order":[0,3,3,2]`),
     (`"order":[0,1,2]`, `"order":[0,1,9]`),
+    (`"order":[0,1,2]`, `"order":[0,1,2,3,4,5]`),
   )
   text = second_panel_save()
   expect text.contains(right)
