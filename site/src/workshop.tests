@@ -1,3 +1,5 @@
+import ./weaves
+
 // The first panel reads ITS, PEG and NAP across, and TEA down the middle.
 fn first_panel_lettered(word: Str) -> Workshop {
   var game = Workshop()
@@ -43,4 +45,18 @@ test "hints alone finish two robes, and are counted for each panel" {
     expect game.sewn[panel].hints == asked and game.sewn[panel].rows == robe.puzzle_for(panel).rows
     game.start_next()
   }
+}
+
+test "a saved panel is only read if it's a piece of cloth that can be drawn" (
+  order: List<u8>,
+  place: u8,
+) {
+  rows = each(`[]`, `["SVRT"]`, `["SVRT","UEVH","TkFQ"]`, `["SVRT","UEVH","REFNUA=="]`)
+  strips = json.encode(order.map(strip => Int(strip) % min(order.size, 8)))
+  text =
+    `{"motto":"VEVB","hints":0,` + "\"rows\":{rows},\"order\":{strips},\"motto_place\":{place % 4}}"
+  panel = json.try_decode<Panel>(text) else return
+  expect panel.order.all(strip => strip < weaves.for_panel(0).size)
+  expect panel.rows.all(row => row.size == panel.order.size)
+  expect panel.rows.map(row => row[panel.motto_place]) == panel.motto
 }
