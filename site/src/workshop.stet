@@ -19,6 +19,10 @@ pub type Panel {
   // Nothing but listed words ever gets onto a robe.
   claim words.is_listed(@motto) and every row in @rows { words.is_listed(row) }
   claim every strip in @order { strip < @order.size }
+  // It has a strip for each letter of a row, and the motto runs down one of them.
+  claim @rows.size == @motto.size and every down, row in @rows {
+    row.size == @order.size and row.get(@motto_place) == @motto[down]
+  }
 
 pub Panel is Json
 
