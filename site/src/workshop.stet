@@ -43,8 +43,13 @@ pub Workshop is Json
 // fails it.
 spec fn Workshop.is_fair(self) -> Bool { solutions.is_fair(@loom.puzzle, @loom.pinned) }
 
+// The tailor has given no help yet, beyond the pins that this part starts with.
+spec fn Workshop.is_fresh(self) -> Bool {
+  @hints == 0 and @loom.is_bare() and @loom.pinned == robe.part_of(@panel).pins
+}
+
 pub fn Workshop.new() -> Workshop {
-  claim result.is_fair()
+  claim result.sewn.is_empty() and result.is_fresh() and result.is_fair()
 
   Workshop { loom: robe.loom_for(0) }
 }
@@ -142,7 +147,7 @@ spec fn is_made(move: Move, before: Loom, after: Loom) -> Bool {
 }
 
 pub fn Workshop.start_next(edit self) {
-  claim if old @is_sewn() { @hints == 0 and @loom.is_bare() and @is_fair() }
+  claim if old @is_sewn() { @is_fresh() and @is_fair() }
   claim if old @is_sewn() { @panel == old @panel + 1 } else { identical(self, old self) }
   claim identical(@sewn, old @sewn)
 
