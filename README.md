@@ -6,7 +6,7 @@ A word puzzle in HTML and SVG. A tailor is joining handwoven strips into a robe,
 2. **Follow the threads.** One runs along each row for as long as its letters could begin a word. If it gets across, its knot counts the letters that would fill the gap.
 3. **Letter the missing strip,** so that every row is a word and the strip reads downward as a word too.
 
-Each finished panel goes onto the robe, with its colors and the word that you wove. Seven panels make a robe, growing from three strips to five, and the next robe has other dyes. A hint mends one strip or one letter. Everyone gets the same puzzles in the same order, and the game is kept in the browser.
+Each finished panel goes onto the robe, with its colors and the word that you wove. Seven panels make a robe, growing from three strips to five, and the next robe has other dyes. A hint mends one strip or one letter, and never moves strips that would do as they lie. Everyone gets the same puzzles in the same order, and the game is kept in the browser.
 
 It's written in Stet, whose pages are experimental. It has only been tried in Chromium.
 
@@ -15,17 +15,19 @@ It's written in Stet, whose pages are experimental. It has only been tried in Ch
     stet test --thorough --scripts
     stet release                      # writes the site to site/dist
 
-## An open question
+## Open questions
 
-The brief discards a missing strip that "could be guessed from a single row's answer", and doesn't say what counts as a guess. Here a puzzle is discarded if any one row, of any solution that the player could reach, does any of these (`keeps_secret`, in puzzle.stet):
+**What counts as a guess?** The brief discards a missing strip that "could be guessed from a single row's answer", and doesn't say what counts as a guess. Here a puzzle is discarded if any one row, of any solution that the player could reach, does any of these (`keeps_secret`, in puzzle.stet):
 
 - It holds all of the missing word's letters, or all but one, in any order. A letter that the word has twice counts as two.
 - Its gap takes only one letter, so that it could be filled in without the other rows.
 - Its letter leaves fewer than ten listed words that the strip could be.
 
-The player isn't told that missing words come from a short list of mottoes, so the last of those counts all listed words.
+The player isn't told that missing words come from a short list of mottoes, so the last of those counts all listed words. Someone who had learned the mottoes could do better: in 72 of the first 280 panels, one row's letter leaves just one of them. Ruling that out would take a much longer list.
 
-**Unplanned solutions.** A puzzle can sometimes be finished with the strips laid another way, and that counts. In the first 40 robes, 6 of the 280 panels can be, and 4 of those are pockets. They all pass the test for guessing, though their words needn't be common words or mottoes.
+**Should pockets repeat?** Few small puzzles pass the tests, so the first 100 pockets have 64 different sets of rows, and only ten different words. AIR is 18 of them. No other part repeats its rows in those robes.
+
+**Unplanned solutions.** A puzzle can sometimes be finished with the strips laid another way, and that counts. In the first 40 robes, 6 of the 280 panels can be, and 4 of those are pockets. They all pass the test for guessing, though their words needn't be common words or mottoes. A hint in such a layout writes a letter, but can't stitch it, so the player can still change or clear it. The alternative is to discard every puzzle that has a second layout.
 
 The first release only tested the planned solution. There, 37 of those panels had another, among them 20 of the 40 pockets, and in 31 it failed the test. Those 31 now have other puzzles, the first being the third robe's pocket. A game that was saved partway through such a panel keeps it.
 
@@ -39,11 +41,12 @@ These hold for every call that returns.
 - **A move does just what was asked.** A strip goes as near as it can to where it's sent, and the others keep their slides and their order. Writing changes one letter, and clearing changes only the player's own.
 - **A panel is finished exactly when every full row and the new strip are listed words.** A full row is one that every strip reaches, and those are always the missing strip's rows. Any such solution counts, planned or not.
 - **However a new panel is finished, no row fails the test for guessing above.** The generator only proposes puzzles, and each is checked as it's made. The check is proved to mean those three conditions, and to miss no solution. In a puzzle that's read from a save, only the planned solution is checked.
-- **Every puzzle has a solution.** What a hint has fixed is right and stays put, each hint fixes more, and a panel that's wholly fixed is finished. A hint changes one strip or one letter, and only the last can find nothing to change.
-- **The move that finishes a panel sews it on,** with the player's rows, order and word, the word's place, and the count of hints. Every hint is counted. No panel is skipped, sewn on twice or changed afterward.
+- **Every puzzle has a solution.** What a hint has pinned or stitched is right and stays put, and a panel that's wholly fixed is finished.
+- **A hint changes one strip or one letter, and never moves strips that would do as they lie.** In an unplanned layout that would do, it writes a letter of a word that would finish the panel. Anywhere else it pins or stitches more. It only finds nothing to change if the panel is finished.
+- **The move that finishes a panel sews it on,** with the player's rows, order and word, the word's place, and the count of hints. A panel starts with just its part's pins, and every hint is counted. No panel is skipped, sewn on twice or changed afterward. If a saved game's panel is finished by a word that has been listed since, it's sewn on as the game is read.
 - **The tailor's advice is true.** It sends the player back to the strips exactly when no word would finish the panel as they lie. A row or a strip that it calls unlisted is unlisted.
 - **A thread runs exactly as far as its row could begin a listed word** of the row's length. Its knot counts the listed words that the row could become, is tied if the row is one, and is a cross if there are none.
-- **The next panel can always be started.** If the generator finds nothing, that part has its puzzle from the first robe again. Starting a panel is proved to end, and not to panic as long as the first robe's seven puzzles can be made and the stack has room for a call for each strip.
+- **The next panel can always be started.** Starting a panel is proved to end, and not to panic as long as the first robe's seven puzzles can be made, which are the ones to fall back on, and the stack has room for a call for each strip.
 
 ### Where the proofs stop
 
@@ -56,15 +59,17 @@ The claims speak of the word list as it's packed into the page, and looking word
 
 ### Checked as the page runs
 
-A saved game is checked against the claims of its types as it's read, and is set aside if it breaks one. Those don't say that its puzzle is the one for its panel's number, so a save that's edited by hand can have another. A move that names a strip or a row that isn't there is stopped.
+A saved game is checked against the claims of its types as it's read. If it breaks one, the page says so and leaves it alone, until the player chooses to start again. Those claims don't say that its puzzle is the one for its panel's number, since an older release's may differ. So a save that's edited by hand can have another, whose word may not fit its part of the robe. A move that names a strip or a row that isn't there is stopped.
 
 ### Only tested
 
-- That each panel gets a puzzle of its own and of the right size, and that a robe's planned words all differ. The tests try the first 200 robes and others at random.
-- That a puzzle's rows are common words, that together they leave just one word for the strip, and that it starts in a jumble.
+- That the generator finds a puzzle of the right size for each panel, and that a robe's planned words all differ. The tests try the first 200 robes and others at random.
+- That a part has its puzzle from the first robe again if the generator finds nothing.
+- That a puzzle's rows are common words, that together they leave just one word for the strip, and that it doesn't start with its strips in place.
+- That hints in an unplanned layout follow the word that's nearest to the player's, and so finish the panel.
 - That the search for solutions refuses no fair puzzle, and today's count of unplanned solutions. Both use a model that tries every layout.
 - That games which the first release saved can be carried on.
-- All that's drawn, including the words for each piece of advice, and all that the page does with the pointer, the keys, storage and other tabs.
+- All that's drawn, including the words for each piece of advice and that no part of the robe covers another's word, and all that the page does with the pointer, the keys, storage and other tabs.
 
 ## The code
 
@@ -79,6 +84,8 @@ It's all in site/src, and each file's tests are beside it.
 | layout, cuts | The geometry of the loom and the robe |
 | app, and those that end in _view | What's drawn |
 
-**The words** are in site/src/words. There are about 8,000, of three to five letters. They were written out for this page and not taken from a dictionary, so some real words are missing. A saved game is checked against them as it's read, so after any change `stet check` asks for a `stet accept`. Adding a word is safe for saved games, and removing one would discard those that used it. Either may change which puzzles are generated, and the tests name some of those. The saves in site/src/first_release were written by that release, so don't write them afresh.
+**The words** are in site/src/words. There are about 8,000, of three to five letters. They were written out for this page and not taken from a dictionary, so some real words are missing, such as ADDER and EVENS, and a few that are listed aren't words, such as SUEDS. A saved game is checked against them as it's read, so after any change `stet check` asks for a `stet accept`. Adding a word is safe for saved games, though an older release can't read one that has used it. Removing a word makes every game that used it unreadable, with all of its robes. Either may change which puzzles are generated, and the tests name some of those. The saves in site/src/first_release were written by that release, so don't write them afresh.
 
-**Stet's parts.** The page uses the starter's look, icons, dialog, tooltips and shortcuts, and extra/sortable's `dragging`. It leaves `Sortable` itself, which orders HTML rows along one axis, since a strip is SVG and moves along two in one drag. It leaves toasts because the tailor's advice has to stay on show, and extra/undo because any move but a hint can simply be made the other way, until the panel is finished.
+**Saving.** The game is saved after every move, in the browser's local storage. A browser that's killed can lose the last minute of that.
+
+**Stet's parts.** The page uses the starter's look, icons, dialog, tooltips and shortcuts, and extra/sortable's `dragging`. It leaves `Sortable` itself, which orders HTML rows along one axis, since a strip is SVG and moves along two in one drag. It leaves toasts because the tailor's advice and the notice of an unreadable save have to stay on show, and extra/undo because any move but a hint can simply be made the other way, until the panel is finished.
