@@ -15,23 +15,23 @@ It's written in Stet, whose pages are experimental. It has only been tried in Ch
     stet test --thorough --scripts
     stet release                      # writes the site to site/dist
 
-## Open questions
+## The rules
 
-**What counts as a guess?** The brief discards a missing strip that "could be guessed from a single row's answer", and doesn't say what counts as a guess. Here a puzzle is discarded if any one row, of any solution that the player could reach, does any of these (`keeps_secret`, in puzzle.stet):
+**What a guess is.** The brief discards a missing strip that "could be guessed from a single row's answer". That means that any one row, of any solution that the player could reach, does any of these (`keeps_secret`, in puzzle.stet):
 
 - It holds all of the missing word's letters, or all but one, in any order. A letter that the word has twice counts as two.
 - Its gap takes only one letter, so that it could be filled in without the other rows.
-- Its letter leaves fewer than ten listed words that the strip could be.
+- Its letter leaves fewer than ten listed words that the strip could be. This counts all listed words, and doesn't allow for a player who has learned the short list of mottoes that missing words come from.
 
-The player isn't told that missing words come from a short list of mottoes, so the last of those counts all listed words. Someone who had learned the mottoes could do better: in 72 of the first 280 panels, one row's letter leaves just one of them. Ruling that out would take a much longer list.
+**Unplanned solutions count.** A puzzle may have one, with the strips laid another way, so long as that passes the test for guessing too. Its words needn't be common words or mottoes. A hint in such a layout writes a letter and moves no strip. It can't stitch that letter, so the player can still change or clear it.
 
-**Should pockets repeat?** Few small puzzles pass the tests, so the first 100 pockets have 64 different sets of rows, and only ten different words. AIR is 18 of them. No other part repeats its rows in those robes.
+**Limits.**
 
-**Unplanned solutions.** A puzzle can sometimes be finished with the strips laid another way, and that counts. In the first 40 robes, 6 of the 280 panels can be, and 4 of those are pockets. They all pass the test for guessing, though their words needn't be common words or mottoes. A hint in such a layout writes a letter, but can't stitch it, so the player can still change or clear it. The alternative is to discard every puzzle that has a second layout.
+- A save that's edited by hand may hold another panel's puzzle, whose word may not fit its part of the robe.
+- An old save keeps the puzzle that it was partway through, even one that would be discarded today.
+- The game is saved after every move, in the browser's local storage, and a browser that's killed may lose the last minute of that.
 
-The first release only tested the planned solution. There, 37 of those panels had another, among them 20 of the 40 pockets, and in 31 it failed the test. Those 31 now have other puzzles, the first being the third robe's pocket. A game that was saved partway through such a panel keeps it.
-
-## The rules, and how they're kept
+## How the rules are kept
 
 ### Proved
 
@@ -59,7 +59,7 @@ The claims speak of the word list as it's packed into the page, and looking word
 
 ### Checked as the page runs
 
-A saved game is checked against the claims of its types as it's read. If it breaks one, the page says so and leaves it alone, until the player chooses to start again. Those claims don't say that its puzzle is the one for its panel's number, since an older release's may differ. So a save that's edited by hand can have another, whose word may not fit its part of the robe. A move that names a strip or a row that isn't there is stopped.
+A saved game is checked against the claims of its types as it's read. If it breaks one, the page says so and leaves it alone, until the player chooses to start again. Those claims don't say that its puzzle is the one for its panel's number, since an older release's may differ. A move that names a strip or a row that isn't there is stopped.
 
 ### Only tested
 
@@ -85,7 +85,5 @@ It's all in site/src, and each file's tests are beside it.
 | app, and those that end in _view | What's drawn |
 
 **The words** are in site/src/words. There are about 8,000, of three to five letters. They were written out for this page and not taken from a dictionary, so some real words are missing, such as ADDER and EVENS, and a few that are listed aren't words, such as SUEDS. A saved game is checked against them as it's read, so after any change `stet check` asks for a `stet accept`. Adding a word is safe for saved games, though an older release can't read one that has used it. Removing a word makes every game that used it unreadable, with all of its robes. Either may change which puzzles are generated, and the tests name some of those. The saves in site/src/first_release were written by that release, so don't write them afresh.
-
-**Saving.** The game is saved after every move, in the browser's local storage. A browser that's killed can lose the last minute of that.
 
 **Stet's parts.** The page uses the starter's look, icons, dialog, tooltips and shortcuts, and extra/sortable's `dragging`. It leaves `Sortable` itself, which orders HTML rows along one axis, since a strip is SVG and moves along two in one drag. It leaves toasts because the tailor's advice and the notice of an unreadable save have to stay on show, and extra/undo because any move but a hint can simply be made the other way, until the panel is finished.
