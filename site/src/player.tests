@@ -1,7 +1,14 @@
 // What a player does and sees, for the page's tests.
 import json
-import test_tabs { BrowserTab, css, wait }
+import test_tabs { BrowserTab, css, open_blank_tab, wait }
 import ./workshop { Workshop }
+
+pub fn open_saved(text: Str) -> BrowserTab {
+  tab = open_blank_tab()
+  tab.store(:local, "workshop", text)
+  tab.visit("/")
+  tab
+}
 
 // The full rows as they're drawn, with a _ for each letter that's yet to be woven.
 pub fn rows(tab: BrowserTab) -> Text {

@@ -1,3 +1,4 @@
+import json
 import ./puzzle { Puzzle, Strip }
 import ./words { Letters }
 
@@ -16,4 +17,27 @@ pub fn strip(text: Str, start: Size) -> Strip { Strip { letters: letters(text), 
 pub fn oar_puzzle() -> Puzzle {
   strips = [strip("PDHF", 1), strip("OAR", 0), strip("GTYEN", 0)]
   Puzzle.checked(["DOG", "HAT", "FRY"].map(letters), strips, 1) else panic("the sample is unfair")
+}
+
+// The rest write out saves as every release so far has, without the types that check them.
+fn column(rows: [Letters], place: Size) -> Letters { rows.map(row => row[place]) }
+
+fn in_order(rows: [Letters]) -> Text { json.encode(List.filled_by(rows[0].size, place => place)) }
+
+// A panel that was sewn on without a hint.
+pub fn panel_text(rows: [Letters], place: Size) -> Text {
+  "\{\"rows\":{json.encode(rows)},\"motto\":{json.encode(column(rows, place))},"
+    + "\"motto_place\":{place},\"order\":{in_order(rows)},\"hints\":0}"
+}
+
+// A loom whose strips lie as planned, and have no spare letters.
+pub fn loom_text(rows: [Letters], gap: Size, lettering: Letters) -> Text {
+  strips = List.filled_by(rows[0].size, place => Strip { letters: column(rows, place), start: 0 })
+  "\{\"puzzle\":\{\"rows\":{json.encode(rows)},\"strips\":{json.encode(strips)},\"gap\":{gap}},"
+    + "\"order\":{in_order(rows)},\"slides\":{json.encode(strips.map(one => one.start))},"
+    + "\"lettering\":{json.encode(lettering)},\"pinned\":0,\"stitched\":0}"
+}
+
+pub fn game_text(panel: Size, loom: Str, sewn: [Text]) -> Text {
+  "\{\"panel\":{panel},\"hints\":0,\"loom\":{loom},\"sewn\":[{sewn.join(",")}]}"
 }

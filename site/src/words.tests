@@ -9,6 +9,12 @@ expect count_fits("C_AT") == 2
 expect count_fits("_UIZ") == 1
 expect count_fits("X_QT") == 0
 
+expect ["ADDER", "BESTS", "EVENS", "LOCHS", "MORN", "ORC", "RIVEN", "TUBED", "VISE"].all(
+  word => is_listed(word)
+)
+
+expect not ["DATAS", "LATES", "NTHS", "OVUMS", "SUEDS"].any(word => is_listed(word))
+
 expect fillings("CZAT", 1).sorted() == "HO"
 
 expect reach("COAT") == 4 and reach("C_AT") == 4
