@@ -1,0 +1,1 @@
+DATAS LATES NTHS OVUMS SUEDS
