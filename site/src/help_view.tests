@@ -1,8 +1,8 @@
-import test_tabs { css, open_tab }
-import ./player { press_keys, rows }
+import test_tabs { css }
+import ./player { open_tea_game, press_keys, rows }
 
 test "the help lists the keys, and keeps them from the loom while it's open" with test_tabs {
-  tab = open_tab("/")
+  tab = open_tea_game()
   tab.click("How to play")
   tab.click(css("summary"))
   expect tab.has_text(css("dialog"), "Choose the strip to the left")

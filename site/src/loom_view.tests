@@ -1,10 +1,10 @@
-import test_tabs { BoundingBox, BrowserTab, css, open_tab }
-import ./player { drag, point, press_keys, rows, type_letters }
+import test_tabs { BoundingBox, BrowserTab, css }
+import ./player { drag, open_tea_game, point, press_keys, rows, type_letters }
 
 with test_tabs
 
 test "one drag both reorders a strip and slides it" {
-  tab = open_tab("/")
+  tab = open_tea_game()
   (width, height) = each((1280, 800), (390, 800), (1400, 620))
   tab.resize(width, height)
   expect rows(tab) == "IT_ PS_ NG_"
@@ -15,13 +15,13 @@ test "one drag both reorders a strip and slides it" {
 }
 
 test "a strip that's dragged too far stops at the edge" {
-  tab = open_tab("/")
+  tab = open_tea_game()
   drag(tab, (1.0, 2.0), (3.0, -1.0))
   expect rows(tab) == "I_S P_G N_P"
 }
 
 test "a pinned strip can't be dragged or pushed aside" {
-  tab = open_tab("/")
+  tab = open_tea_game()
   drag(tab, (0.0, 1.0), (2.0, 0.0))
   expect rows(tab) == "IT_ PS_ NG_"
   drag(tab, (2.0, 1.0), (0.0, 0.0))
@@ -29,7 +29,7 @@ test "a pinned strip can't be dragged or pushed aside" {
 }
 
 test "a word can be typed as soon as the missing strip has been dragged into place" {
-  tab = open_tab("/")
+  tab = open_tea_game()
   press_keys(tab, "left up")
   drag(tab, (2.0, 1.0), (1.0, 1.0))
   type_letters(tab, "tea")
@@ -38,7 +38,7 @@ test "a word can be typed as soon as the missing strip has been dragged into pla
 
 test "moving a strip never changes the row that the next letter goes in" {
   set_time_limit(120s)
-  tab = open_tab("/")
+  tab = open_tea_game()
   tab.set_reduced_motion(true)
   type_letters(tab, "t")
   for place in [1.0, 2.0] {
@@ -52,7 +52,7 @@ test "moving a strip never changes the row that the next letter goes in" {
 }
 
 test "a click or a tap chooses its row, even if the hand shakes" {
-  tab = open_tab("/")
+  tab = open_tea_game()
   drag(tab, (2.0, 2.0), (2.08, 2.0))
   expect cursor_row(tab) == "2"
   finger_drag(tab, (2.0, 1.0), (2.08, 1.0))
@@ -68,7 +68,7 @@ fn finger_drag(tab: BrowserTab, from: (F64, F64), to: (F64, F64)) {
 }
 
 test "Escape puts a held strip back" {
-  tab = open_tab("/")
+  tab = open_tea_game()
   point(tab, 1.0, 1.0)
   tab.pointer_down()
   point(tab, 2.0, 0.0)
@@ -79,7 +79,7 @@ test "Escape puts a held strip back" {
 }
 
 test "a finger drags a strip, unless it's interrupted" {
-  tab = open_tab("/")
+  tab = open_tea_game()
   tab.resize(390, 800)
   tab.finger_down(css("#loom"), 118.0, 96.0)
   tab.finger_move(css("#loom"), 118.0, 32.0)
@@ -95,7 +95,7 @@ test "a finger drags a strip, unless it's interrupted" {
 }
 
 test "each letter is drawn beside its row's knot, and the cursor is where the next one goes" {
-  tab = open_tab("/")
+  tab = open_tea_game()
   tab.set_reduced_motion(true)
   press_keys(tab, "left up shift+right t")
   middle_of_row = middle(tab.bounding_box(css("[data-row='1'] .knot")))

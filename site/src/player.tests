@@ -1,14 +1,17 @@
 // What a player does and sees, for the page's tests.
 import json
 import test_tabs { BrowserTab, css, open_blank_tab, wait }
+import ./samples
 import ./workshop { Workshop }
 
-pub fn open_saved(text: Str) -> BrowserTab {
-  tab = open_blank_tab()
+pub fn open_saved(text: Str, browser: Str = "tab") -> BrowserTab {
+  tab = open_blank_tab(browser: browser)
   tab.store(:local, "workshop", text)
   tab.visit("/")
   tab
 }
+
+pub fn open_tea_game() -> BrowserTab { open_saved(samples.tea_game) }
 
 // The full rows as they're drawn, with a _ for each letter that's yet to be woven.
 pub fn rows(tab: BrowserTab) -> Text {

@@ -19,6 +19,18 @@ pub fn oar_puzzle() -> Puzzle {
   Puzzle.checked(["DOG", "HAT", "FRY"].map(letters), strips, 1) else panic("the sample is unfair")
 }
 
+// A new game, with a pocket that's written out so that it doesn't change with the word list. The
+// left strip is pinned, and the solution is ITS, PEG and NAP across, with TEA down the middle.
+//
+//     I T _
+//     P S _
+//     N G _
+//     J P
+pub const tea_game: Text = `{"panel":0,"hints":0,"sewn":[],"loom":{"puzzle":{`
+  + `"rows":["SVRT","UEVH","TkFQ"],"gap":1,"strips":[{"letters":"SVBOSg==","start":0},`
+  + `{"letters":"VEVB","start":0},{"letters":"VFNHUA==","start":1}]},`
+  + `"order":[0,2,1],"slides":[0,0,0],"lettering":"X19f","pinned":1,"stitched":0}}`
+
 // The rest write out saves as every release so far has, without the types that check them.
 fn column(rows: [Letters], place: Size) -> Letters { rows.map(row => row[place]) }
 

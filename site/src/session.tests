@@ -1,5 +1,8 @@
 import test_tabs { BrowserTab, css, open_tab, role, wait }
-import ./player { advice, go_on, point, press_keys, rows }
+import ./player {
+  advice, finish_by_hints, go_on, open_saved, open_tea_game, point, press_keys, rows,
+}
+import ./samples
 
 with test_tabs
 
@@ -9,16 +12,20 @@ fn saved_text(tab: BrowserTab) -> Text {
   tab.stored(:local, "workshop") else panic("nothing is saved")
 }
 
+fn new_game_rows() -> Text {
+  Workshop().loom.rows().map(row => row.utf8_lossy()).join(" ")
+}
+
 // A game that has reached the second panel, in another browser.
 fn second_panel_save() -> Text {
-  tab = open_tab("/", browser: "elsewhere")
+  tab = open_saved(samples.tea_game, browser: "elsewhere")
   press_keys(tab, "left up shift+right t e a")
   go_on(tab)
   saved_text(tab)
 }
 
 test "a reload keeps the strips, the letters, the hints and the robe" {
-  tab = open_tab("/")
+  tab = open_tea_game()
   press_keys(tab, "left up shift+right")
   tab.click("Hint")
   tab.reload()
@@ -47,7 +54,7 @@ test "a game that the first release saved carries on" {
 
 // This is the save of someone who wrote TEA before it was listed. Letters are saved in base64.
 test "a panel that a newly listed word has finished is sewn on" {
-  tab = open_tab("/")
+  tab = open_tea_game()
   press_keys(tab, "left up shift+right t e x")
   tab.store(:local, "workshop", saved_text(tab).replace(`"VEVY"`, `"VEVB"`))
   tab.reload()
@@ -58,7 +65,7 @@ test "a panel that a newly listed word has finished is sewn on" {
 }
 
 test "two tabs work on one panel, and both asking for the next skips nothing" {
-  (first, second) = (open_tab("/"), open_tab("/"))
+  (first, second) = (open_tea_game(), open_tab("/"))
   press_keys(first, "left up shift+right")
   press_keys(second, "t e a")
   first.click("Weave the left sleeve")
@@ -87,7 +94,7 @@ test "a strip that's held when the save is erased is let go" {
   tab.store(:local, "workshop", none)
   point(tab, 2.0, 0.0)
   tab.pointer_up()
-  expect rows(tab) == "IT_ PS_ NG_"
+  expect rows(tab) == new_game_rows()
 }
 
 test "a save that breaks the rules is set aside for a new game" {
@@ -109,7 +116,7 @@ test "a save that breaks the rules is set aside for a new game" {
   tab.store(:local, "workshop", text.replace(right, wrong))
   tab.reload()
   tab.click(start_again)
-  expect rows(tab) == "IT_ PS_ NG_"
+  expect rows(tab) == new_game_rows()
 }
 
 // A later release has listed TEX, and the player has sewn it on.
@@ -152,8 +159,8 @@ test "a player can give up a save that can't be read, even if nothing more can b
   is_full = each(false, true)
   tab.set_storage_full(is_full)
   tab.click(start_again)
-  press_keys(tab, "left up shift+right t e a")
-  expect advice(tab) == "You wove TEA"
+  finish_by_hints(tab)
+  expect advice(tab) == "You wove {robe.puzzle_for(0).missing().utf8_lossy()}"
   expect is_full or tab.stored(:local, "workshop.unread") == newer
 }
 
@@ -177,7 +184,7 @@ test "giving up one save doesn't give up the next" {
 }
 
 test "the game can still be played when it can't be saved" {
-  tab = open_tab("/")
+  tab = open_tea_game()
   tab.set_storage_full(true)
   press_keys(tab, "left up shift+right t e a")
   expect advice(tab) == "You wove TEA"

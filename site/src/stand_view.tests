@@ -1,5 +1,5 @@
 import test_tabs { BrowserTab, css, open_tab, wait }
-import ./player { advice, finish_by_hints, go_on, press_keys, rows, skip_to }
+import ./player { advice, finish_by_hints, go_on, open_tea_game, press_keys, rows, skip_to }
 
 with test_tabs
 
@@ -8,7 +8,7 @@ fn fill(tab: BrowserTab, selector: Str) -> Text {
 }
 
 test "a finished panel goes onto the robe, with its colors in the same order" {
-  tab = open_tab("/")
+  tab = open_tea_game()
   expect tab.count(css(".stand .band")) == 0 and tab.is_visible("0 of 7 panels sewn")
   expect tab.texts(css(".stand li"))[..2] == ["Pocket on the loom", "Left sleeve"]
 

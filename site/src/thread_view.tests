@@ -1,5 +1,5 @@
 import test_tabs { BrowserTab, css, open_tab }
-import ./player { advice, drag, press_keys, rows, skip_to }
+import ./player { advice, drag, open_tea_game, press_keys, rows, skip_to }
 
 with test_tabs
 
@@ -8,7 +8,7 @@ fn stitches(tab: BrowserTab) -> List<Int> {
 }
 
 test "threads run as far as a word could, and knots count the letters that fit" {
-  tab = open_tab("/")
+  tab = open_tea_game()
 
   // The rows could be ITS and PSI, but no word begins with NG.
   expect stitches(tab) == [4, 4, 1] and tab.texts(css(".knot")) == ["1", "1", ""]
@@ -26,7 +26,7 @@ test "threads run as far as a word could, and knots count the letters that fit" 
 }
 
 test "a guess that stops a thread is pointed out" {
-  tab = open_tab("/")
+  tab = open_tea_game()
   tab.press("x")
   expect stitches(tab) == [2, 4, 1] and tab.has_text(css(".advice"), "Clear them")
   tab.click("Clear")

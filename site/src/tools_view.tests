@@ -1,10 +1,10 @@
 import test_tabs { css, open_tab, wait }
-import ./player { advice, press_keys, rows, skip_to, type_letters }
+import ./player { advice, open_tea_game, press_keys, rows, skip_to, type_letters }
 
 with test_tabs
 
 test "the keys choose a strip, move it and slide it" {
-  tab = open_tab("/")
+  tab = open_tea_game()
   expect tab.texts(css("#chosen")) == ["The missing strip, in place 3"]
   press_keys(tab, "left up")
   expect rows(tab) == "IS_ PG_ NP_" and tab.attribute(css(".strip.chosen"), "data-place") == "1"
@@ -19,7 +19,7 @@ test "the keys choose a strip, move it and slide it" {
 }
 
 test "the buttons move the strip that was clicked" {
-  tab = open_tab("/")
+  tab = open_tea_game()
   tab.click(css("[data-place='1'] [data-down='1']"))
   tab.click("Slide up")
   tab.click("Move right")
@@ -30,13 +30,13 @@ test "the buttons move the strip that was clicked" {
 }
 
 test "typing chooses the missing strip, where up and down choose a row" {
-  tab = open_tab("/")
+  tab = open_tea_game()
   press_keys(tab, "left a down c up b")
   expect rows(tab) == "ITA PSB NGC"
 }
 
 test "hints pin strips and then stitch letters, which can't be unpicked" {
-  tab = open_tab("/")
+  tab = open_tea_game()
   tab.click("Hint")
   expect rows(tab) == "I_T P_S N_G" and tab.count(css("#loom .pin")) == 2
   tab.click("Hint")
@@ -70,7 +70,7 @@ test "a hint helps to finish strips that are laid another way" {
 }
 
 test "the next panel starts once, however often it's asked for, with the cursor at the top" {
-  tab = open_tab("/")
+  tab = open_tea_game()
   expect not tab.is_visible("Weave the left sleeve")
   press_keys(tab, "left up shift+right t e a")
   expect tab.is_focused("Weave the left sleeve")

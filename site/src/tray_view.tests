@@ -1,10 +1,10 @@
-import test_tabs { css, open_tab }
-import ./player { advice, drag, rows, type_letters }
+import test_tabs { css }
+import ./player { advice, drag, open_tea_game, rows, type_letters }
 
 with test_tabs
 
 test "letters from the tray or the keyboard go down the missing strip, and stop at its end" {
-  tab = open_tab("/")
+  tab = open_tea_game()
   tab.click("Q")
   tab.press("shift+u")
   expect rows(tab) == "ITQ PSU NG_"
@@ -13,13 +13,13 @@ test "letters from the tray or the keyboard go down the missing strip, and stop 
 }
 
 test "other keys weave nothing" {
-  tab = open_tab("/")
+  tab = open_tea_game()
   tab.press(each("1", "_", "é", "tab", "ctrl+c", "alt+d"))
   expect rows(tab) == "IT_ PS_ NG_"
 }
 
 test "Backspace unpicks from the bottom up, and then does nothing" {
-  tab = open_tab("/")
+  tab = open_tea_game()
   type_letters(tab, "abc")
   tab.press("backspace")
   expect rows(tab) == "ITA PSB NG_"
@@ -31,7 +31,7 @@ test "Backspace unpicks from the bottom up, and then does nothing" {
 }
 
 test "a click chooses the row to letter, and never letters a supplied strip" {
-  tab = open_tab("/")
+  tab = open_tea_game()
   tab.click(css("[data-place='2'] [data-down='1']"))
   type_letters(tab, "i")
   expect rows(tab) == "IT_ PSI NG_" and tab.count(css("[data-row='1'] .tied")) == 1
@@ -41,7 +41,7 @@ test "a click chooses the row to letter, and never letters a supplied strip" {
 }
 
 test "a panel isn't finished until its rows and its new strip are all words" {
-  tab = open_tab("/")
+  tab = open_tea_game()
   drag(tab, (1.0, 1.0), (2.0, 0.0))
   type_letters(tab, "ten")
   expect advice(tab) == "NNP isn’t in the tailor’s word list"

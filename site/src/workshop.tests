@@ -1,8 +1,8 @@
+import ./samples
 import ./weaves
 
-// The first panel reads ITS, PEG and NAP across, and TEA down the middle.
 fn first_panel_lettered(word: Str) -> Workshop {
-  var game = Workshop()
+  var game = read_saved(samples.tea_game) else panic("the sample can be read")
   game.play(:shift(2, Position { place: 2, slide: 1 }))
   for down, letter in word.bytes { game.play(:write(down, letter)) }
   game
