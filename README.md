@@ -25,6 +25,8 @@ It's written in Stet, whose pages are experimental. It has only been tried in Ch
 
 **Unplanned solutions count.** A puzzle may have one, with the strips laid another way, so long as that passes the test for guessing too. Its words needn't be common words or mottoes. A hint in such a layout writes a letter and moves no strip. It can't stitch that letter, so the player can still change or clear it.
 
+**A withdrawn word is unlisted in all play.** It finishes no panel, and no thread, knot, hint or new puzzle counts it. It costs a saved game nothing: a sewn panel keeps its words and its star, and the panel on the loom keeps its puzzle and can be finished. If a panel with such a word is sewn on and still on the loom, the tailor calls it finished, though that row's knot is a cross. A save with a word that was never listed is refused, and left alone.
+
 **Limits.**
 
 - A save that's edited by hand may hold another panel's puzzle, whose word may not fit its part of the robe.
@@ -40,10 +42,10 @@ These hold for every call that returns.
 - **Letters never change order within a supplied strip.** No move changes a strip, each row further down reads its next letter, and no strip is lost or doubled.
 - **A move does just what was asked.** A strip goes as near as it can to where it's sent, and the others keep their slides and their order. Writing changes one letter, and clearing changes only the player's own.
 - **A panel is finished exactly when every full row and the new strip are listed words.** A full row is one that every strip reaches, and those are always the missing strip's rows. Any such solution counts, planned or not.
-- **However a new panel is finished, no row fails the test for guessing above.** The generator only proposes puzzles, and each is checked as it's made. The check is proved to mean those three conditions, and to miss no solution. In a puzzle that's read from a save, only the planned solution is checked.
+- **However a new panel is finished, no row fails the test for guessing above.** The generator only proposes puzzles, and each is checked as it's made. The check is proved to mean those three conditions, and to miss no solution. In a puzzle that's read from a save, only the planned solution is checked, and withdrawn words count in its favor.
 - **Every puzzle has a solution.** What a hint has pinned or stitched is right and stays put, and a panel that's wholly fixed is finished.
 - **A hint changes one strip or one letter, and never moves strips that would do as they lie.** In an unplanned layout that would do, it writes a letter of a word that would finish the panel. Anywhere else it pins or stitches more. It only finds nothing to change if the panel is finished.
-- **The move that finishes a panel sews it on,** with the player's rows, order and word, the word's place, and the count of hints. A panel starts with just its part's pins, and every hint is counted. No panel is skipped, sewn on twice or changed afterward. If a saved game's panel is finished by a word that has been listed since, it's sewn on as the game is read.
+- **The move that finishes a panel sews it on,** with the player's rows, order and word, the word's place, and the count of hints. A panel starts with just its part's pins, and every hint is counted. Only words that are listed at the time are sewn on. No panel is skipped, sewn on twice or changed afterward. If a saved game's panel is finished by a word that has been listed since, it's sewn on as the game is read.
 - **The tailor's advice is true.** It sends the player back to the strips exactly when no word would finish the panel as they lie. A row or a strip that it calls unlisted is unlisted.
 - **A thread runs exactly as far as its row could begin a listed word** of the row's length. Its knot counts the listed words that the row could become, is tied if the row is one, and is a cross if there are none.
 - **The next panel can always be started.** Starting a panel is proved to end, and not to panic as long as the first robe's seven puzzles can be made, which are the ones to fall back on, and the stack has room for a call for each strip.
@@ -52,7 +54,7 @@ These hold for every call that returns.
 
 The claims speak of the word list as it's packed into the page, and looking words up in that is proved. The rest is about fixed data, so tests check all of it:
 
-- The packed list has just the words in the files. Each is in capitals and is listed once, which is why a knot's count of words is also a count of letters.
+- The packed list has just the words in the files. Each is in capitals and is listed once, which is why a knot's count of words is also a count of letters. No withdrawn word is among them.
 - The first robe's seven puzzles can be made.
 
 `stet prove` also assumes that `Puzzle.slack`, `Loom.letters` and `Loom.row` return where a claim calls them.
@@ -68,7 +70,7 @@ A saved game is checked against the claims of its types as it's read. If it brea
 - That a puzzle's rows are common words, that together they leave just one word for the strip, and that it doesn't start with its strips in place.
 - That hints in an unplanned layout follow the word that's nearest to the player's, and so finish the panel.
 - That the search for solutions refuses no fair puzzle, and today's count of unplanned solutions. Both use a model that tries every layout.
-- That games which the first release saved can be carried on.
+- That games which earlier releases saved can be carried on, whichever of the withdrawn words they hold or their puzzle relied on.
 - All that's drawn, including the words for each piece of advice and that no part of the robe covers another's word, and all that the page does with the pointer, the keys, storage and other tabs.
 
 ## The code
@@ -84,6 +86,15 @@ It's all in site/src, and each file's tests are beside it.
 | layout, cuts | The geometry of the loom and the robe |
 | app, and those that end in _view | What's drawn |
 
-**The words** are in site/src/words. There are about 8,000, of three to five letters. They were written out for this page and not taken from a dictionary, so some real words are missing, such as ADDER and EVENS, and a few that are listed aren't words, such as SUEDS. A saved game is checked against them as it's read, so after any change `stet check` asks for a `stet accept`. Adding a word is safe for saved games, though an older release can't read one that has used it. Removing a word makes every game that used it unreadable, with all of its robes. Either may change which puzzles are generated, and the tests name some of those. The saves in site/src/first_release were written by that release, so don't write them afresh.
+**The words** are in site/src/words. There are about 8,000, of three to five letters. They were written out for this page and not taken from a dictionary. They've been read through once for slips, but the list isn't perfect: some real words are still missing, and a few that are listed are doubtful.
+
+**To withdraw a word,** or to add one:
+
+1. Move it from other.txt to withdrawn.txt, and never just delete it. A new word simply goes in other.txt, or in common.txt if puzzles may be made of it.
+2. Don't withdraw a word that has ever been in common.txt, since a panel on someone's loom may have no solution without it. To keep such a word out of new puzzles, move it to other.txt, and take it out of mottoes.txt.
+3. Run `stet accept site/src/app.stet site/src/puzzle.Puzzle:same site/src/workshop.Panel:same`, which vouches that old saves still pass, and commit what it writes in saved/.
+4. Run the tests with `--scripts`. test/released_words.sh checks steps 1 and 2 against the lists of every release. Puzzles that nobody has begun may change, and a few tests name those.
+
+An older release can't read a save that has used a newer word, and leaves it alone. The saves in site/src/first_release and site/src/third_release were written by those releases, so don't write them afresh.
 
 **Stet's parts.** The page uses the starter's look, icons, dialog, tooltips and shortcuts, and extra/sortable's `dragging`. It leaves `Sortable` itself, which orders HTML rows along one axis, since a strip is SVG and moves along two in one drag. It leaves toasts because the tailor's advice and the notice of an unreadable save have to stay on show, and extra/undo because any move but a hint can simply be made the other way, until the panel is finished.

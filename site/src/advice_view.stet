@@ -4,8 +4,14 @@ import ./robe
 import ./session
 
 pub view Advice() {
-  // This waits for a held strip to be put down, so the words don't flicker during a drag.
-  live stage = reading.stage(session.game.loom)
+  // This waits for a held strip to be put down, so the words don't flicker during a drag. A panel
+  // that's sewn on stays finished, even if one of its words has been withdrawn since.
+  live stage: reading.Stage = if session.game.is_sewn() {
+    :finished
+  } else {
+    reading.stage(session.game.loom)
+  }
+
   live part = robe.part_of(session.game.panel)
   live motto = session.game.loom.lettering.utf8_lossy()
 

@@ -26,8 +26,9 @@ pub type Puzzle {
   }
   claim every row in @rows { words.is_listed(row) }
   claim words.is_listed(@strips[@gap].letters)
-  // No single row gives the missing strip away.
-  claim every down, row in @rows { not gives_away(row, down, @gap, @strips[@gap].letters) }
+  // No single row gives the missing strip away, allowing that a saved puzzle may have been made
+  // before a word was withdrawn. `Puzzle.checked` makes no such allowance for a new one.
+  claim every down, row in @rows { not always_gave_away(row, down, @gap, @strips[@gap].letters) }
 
 pub Puzzle is Json
 
@@ -38,9 +39,9 @@ pub proof fn no_row_holds_the_missing_word(puzzle: Puzzle) {
   }
 }
 
-// Every row of every puzzle passes each of the three tests, as README.md words them.
+// Every row of every new puzzle passes each of the three tests, as README.md words them.
 pub proof fn no_row_is_a_giveaway(puzzle: Puzzle, down: Size) {
-  require down < puzzle.height()
+  require is_fair_puzzle(puzzle.rows, puzzle.strips, puzzle.gap) and down < puzzle.height()
 
   spec row = puzzle.rows[down]
   claim lacks_two_letters(row, puzzle.missing())
@@ -120,6 +121,18 @@ pub fn gives_away(row: [u8], down: Size, gap: Size, missing: [u8]) -> Bool {
   nearly_spells(row, missing)
     or forces_letter(row, gap)
     or leaves_few_words(row[gap], down, missing.size)
+}
+
+// Whether the row would give the word away even if every withdrawn word were listed again.
+fn always_gave_away(row: [u8], down: Size, gap: Size, missing: [u8]) -> Bool {
+  require gap < row.size and down < missing.size
+  claim if result { not keeps_secret(row, down, gap, missing) }
+
+  took_another = words.withdrawn(row.size).any(word => without(word, gap) == without(row, gap))
+  lost = words.withdrawn(missing.size).count(word => word[down] == row[gap])
+  nearly_spells(row, missing)
+    or (forces_letter(row, gap) and not took_another)
+    or words.count_with(row[gap], down, missing.size) + lost < fewest_candidates
 }
 
 // The row has all of the word's letters, or all but one, in any order.

@@ -97,6 +97,6 @@ test "no solution is given away, and only six of the first 280 panels have an un
     expect not found.is_empty() and not found.any(is_given_away)
 
     is_unplanned = found.any(one => one.rows != made.rows or one.gap != made.gap)
-    expect is_unplanned == [21, 126, 147, 219, 268, 273].has(panel)
+    expect is_unplanned == [21, 86, 126, 147, 205, 268].has(panel)
   }
 }

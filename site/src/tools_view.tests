@@ -1,5 +1,5 @@
-import test_tabs { css, open_tab, wait }
-import ./player { advice, open_tea_game, press_keys, rows, skip_to, type_letters }
+import test_tabs { css, wait }
+import ./player { advice, open_saved, open_tea_game, press_keys, rows, type_letters }
 
 with test_tabs
 
@@ -54,10 +54,13 @@ test "hints pin strips and then stitch letters, which can't be unpicked" {
 }
 
 // The plan here is SPA, SKI and OUR, with AIR down them.
+const spa_game: Text = `{"panel":0,"hints":0,"sewn":[],"loom":{"puzzle":{`
+  + `"rows":["U1BB","U0tJ","T1VS"],"gap":2,"strips":[{"letters":"QlNTTw==","start":1},`
+  + `{"letters":"UEtVVQ==","start":0},{"letters":"QUlS","start":0}]},`
+  + `"order":[0,2,1],"slides":[1,0,0],"lettering":"X19f","pinned":1,"stitched":0}}`
+
 test "a hint helps to finish strips that are laid another way" {
-  set_time_limit(120s)
-  tab = open_tab("/")
-  skip_to(tab, 21)
+  tab = open_saved(spa_game)
   press_keys(tab, "right up shift+left")
   expect rows(tab) == "SK_ SU_ OU_"
   expect advice(tab) == "Now letter the missing strip"

@@ -8,11 +8,13 @@ pub const blank: u8 = '_'
 const common_text: Str = embed "words/common.txt"
 const other_text: Str = embed "words/other.txt"
 const motto_text: Str = embed "words/mottoes.txt"
+const withdrawn_text: Str = embed "words/withdrawn.txt"
 
 // Puzzles are made only of common words, but a player may use any listed one.
 const listed_by_size = by_size(common_text + other_text)
 const common_by_size = by_size(common_text)
 const mottoes_by_size = by_size(motto_text)
+const withdrawn_by_size = by_size(withdrawn_text)
 
 // Runs the words of each size together, which makes a much smaller page than a list of words would.
 fn by_size(text: Str) -> Map<Int, Text> {
@@ -105,6 +107,17 @@ pub fn is_listed(letters: [u8]) -> Bool {
   }
 
   false
+}
+
+// The words that an earlier release listed and this one doesn't. They're only for reading saves.
+pub fn withdrawn(size: Int) -> List<Letters> {
+  claim every word in result { word.size == size }
+
+  of_size(withdrawn_by_size, size)
+}
+
+pub fn was_ever_listed(letters: [u8]) -> Bool {
+  is_listed(letters) or withdrawn(letters.size).has(letters)
 }
 
 // How many of the row's first letters are the word's too. A blank agrees with any letter.

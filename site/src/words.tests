@@ -23,11 +23,11 @@ expect reach("COAZ") == 3 and reach("CXAT") == 1
 // SQUID begins this way, but no word of three letters does.
 expect reach("SQUZZ") == 3 and reach("SQU") == 1
 
-test "every word is three to five capitals, and is listed once" {
-  all = (common_text + other_text).words().map(word => Text(word))
+test "every word is three to five capitals, and is listed or withdrawn once" {
+  all = (common_text + other_text + withdrawn_text).words().map(word => Text(word))
   expect all.all(word => 3 <= word.size <= 5 and word.bytes.all(letter => letter is 'A'..='Z'))
   expect Set.of(all).size == all.size
-  expect listed(3).size + listed(4).size + listed(5).size == all.size
+  expect [3, 4, 5].sum(size => listed(size).size + withdrawn(size).size) == all.size
 }
 
 // The claims start from `dictionary`, and this is what ties that to the files.
@@ -35,6 +35,7 @@ test "each list has just the words in its file" {
   size = each(0..=6)
   expect listed(size) == in_file(common_text, size) + in_file(other_text, size)
   expect common(size) == in_file(common_text, size) and mottoes(size) == in_file(motto_text, size)
+  expect withdrawn(size) == in_file(withdrawn_text, size)
 }
 
 fn in_file(text: Str, size: Int) -> List<Letters> {

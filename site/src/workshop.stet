@@ -16,8 +16,8 @@ pub type Panel {
   pub readonly order: List<Size>,
   pub readonly hints: Size,
 }
-  // Nothing but listed words ever gets onto a robe.
-  claim words.is_listed(@motto) and every row in @rows { words.is_listed(row) }
+  // Its words were listed when it was sewn on, though some may have been withdrawn since.
+  claim words.was_ever_listed(@motto) and every row in @rows { words.was_ever_listed(row) }
   claim every strip in @order { strip < @order.size }
   // It has a strip for each letter of a row, and the motto runs down one of them.
   claim @rows.size == @motto.size and every down, row in @rows {
@@ -82,7 +82,7 @@ pub fn Workshop.play(edit self, move: Move) {
   claim identical(@loom.puzzle, old @loom.puzzle) and @panel == old @panel
   claim every at, panel in old @sewn { @sewn.get(at) == panel }
   claim every added in @sewn[old @sewn.size..] {
-    added.is_cut_from(@loom) and added.hints == @hints
+    added.is_cut_from(@loom) and added.hints == @hints and added.is_listed()
   }
 
   claim if not old @is_sewn() { is_made(move, old @loom, @loom) }
@@ -110,6 +110,9 @@ pub fn Workshop.play(edit self, move: Move) {
 }
 
 fn Workshop.sew_if_finished(edit self) {
+  claim every at, panel in old @sewn { @sewn.get(at) == panel }
+  claim every added in @sewn[old @sewn.size..] { added.is_listed() }
+
   if @is_sewn() or not @loom.is_finished() { return }
   @sewn.push(Panel {
     rows: @loom.rows(),
@@ -130,6 +133,11 @@ spec fn Panel.is_cut_from(self, cloth: Loom) -> Bool {
       row == cloth.row_with(down, cloth.lettering[down])
         and row.get(@motto_place) == @motto.get(down)
     }
+}
+
+// Nothing but the words that are listed today gets onto a robe today.
+spec fn Panel.is_listed(self) -> Bool {
+  words.is_word(@motto) and every row in @rows { words.is_word(row) }
 }
 
 spec fn Panel.keeps_secret(self) -> Bool {

@@ -1,1 +1,4 @@
-DATAS LATES NTHS OVUMS SUEDS
+ELFS FUNS NTHS
+
+ACNES CHICS CUTES DANGS DATAS DEERS FLAKS GLAMS HARDS HECKS HERES JUDOS KENOS LATES OVUMS PURES
+SAMES SUEDS
