@@ -1,3 +1,5 @@
+import ./samples { letters }
+
 expect part_of(0) == :pocket and part_of(6) == :chest and part_of(7) == :pocket
 expect robe_of(6) == 0 and robe_of(7) == 1
 
@@ -56,4 +58,13 @@ test "no pocket starts with its strips where they'd do" {
 test "nor does any other panel" (panel: u32) {
   set_time_limit(120s)
   expect starts_unsolved(panel)
+}
+
+fn pocket(robe: Size) -> Puzzle { puzzle_for(panel_of(robe, :pocket)) }
+
+expect pocket(0).missing() != pocket(1).missing()
+
+test "SPA, SKI and OUR come together once at most in the first 100 pockets" {
+  rows = ["OUR", "SKI", "SPA"].map(letters)
+  expect List.filled_by(100, pocket).count(made => made.rows.sorted() == rows) <= 1
 }
