@@ -68,3 +68,21 @@ test "SPA, SKI and OUR come together once at most in the first 100 pockets" {
   rows = ["OUR", "SKI", "SPA"].map(letters)
   expect List.filled_by(100, pocket).count(made => made.rows.sorted() == rows) <= 1
 }
+
+fn pocket_word(robe: Size) -> Text { pocket(robe).missing().utf8_lossy() }
+
+test "any 21 robes running, of the first 200, have 21 different pocket words" {
+  set_time_limit(120s)
+  planned = List.filled_by(200, pocket_word)
+  for first in 0..=planned.size - 21 { expect Set.of(planned[first..first + 21]).size == 21 }
+}
+
+test "so do any 21 that are far in the future" (first: u32) {
+  set_time_limit(120s)
+  expect Set.of(List.filled_by(21, later => pocket_word(first + later))).size == 21
+}
+
+test "no two of the first 100 pockets have the same rows, in any order" {
+  set_time_limit(120s)
+  expect Set.of(List.filled_by(100, robe => pocket(robe).rows.sorted())).size == 100
+}
