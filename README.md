@@ -25,6 +25,8 @@ It's written in Stet, whose pages are experimental. It has only been tried in Ch
 
 **Unplanned solutions count.** A puzzle may have one, with the strips laid another way, so long as that passes the test for guessing too. Its words needn't be common words or mottoes. A hint in such a layout writes a letter and moves no strip. It can't stitch that letter, so the player can still change or clear it.
 
+**Pockets stay fresh.** No pocket has the planned word of any of the 20 before it, and no two of the first 100 have the same three planned rows, in any order. Their words are the 34 short ones in mottoes.txt, which are common and fit to be worn. A game from an earlier release keeps the pockets that it has, so its next few may have one of their words.
+
 **A withdrawn word is unlisted in all play.** It finishes no panel, and no thread, knot, hint or new puzzle counts it. It costs a saved game nothing: a sewn panel keeps its words and its star, and the panel on the loom keeps its puzzle and can be finished. If a panel with such a word is sewn on and still on the loom, the tailor calls it finished, though that row's knot is a cross. A save with a word that was never listed is refused, and left alone.
 
 **Limits.**
@@ -66,10 +68,11 @@ A saved game is checked against the claims of its types as it's read. If it brea
 ### Only tested
 
 - That the generator finds a puzzle of the right size for each panel, and that a robe's planned words all differ. The tests try the first 200 robes and others at random.
-- That a part has its puzzle from the first robe again if the generator finds nothing.
+- That pockets stay fresh. The tests try every pocket of the first 200 robes, and later runs of 21 at random.
+- That a part other than the pocket has its puzzle from the first robe again if the generator finds nothing.
 - That a puzzle's rows are common words, that together they leave just one word for the strip, and that it doesn't start with its strips in place.
 - That hints in an unplanned layout follow the word that's nearest to the player's, and so finish the panel.
-- That the search for solutions refuses no fair puzzle, and today's count of unplanned solutions. Both use a model that tries every layout.
+- That the search for solutions refuses no fair puzzle, and that 5 of the first 280 panels have an unplanned solution. Both use a model that tries every layout.
 - That games which earlier releases saved can be carried on, whichever of the withdrawn words they hold or their puzzle relied on.
 - All that's drawn, including the words for each piece of advice and that no part of the robe covers another's word, and all that the page does with the pointer, the keys, storage and other tabs.
 
@@ -80,7 +83,7 @@ It's all in site/src, and each file's tests are beside it.
 | Files | What they have |
 |-|-|
 | words, puzzle, loom, solutions, workshop | The rules and their claims, from one word up to a whole game |
-| generator, robe, weaves | Each panel's puzzle and colors, from its number |
+| generator, pockets, robe, weaves | Each panel's puzzle and colors, from its number |
 | reading | What the threads and the tailor have to say |
 | session, commands | The page's state, and the keys |
 | layout, cuts | The geometry of the loom and the robe |

@@ -1,14 +1,21 @@
 import test_tabs { css, open_tab }
-import ./player { finish_by_hints, skip_to }
+import ./player { finish_by_hints, press_keys, rows, skip_to }
 
 with test_tabs
 
 test "the first panel has two supplied strips, and one that's bare" {
   tab = open_tab("/")
-  expect tab.texts(css("[data-place='0'] .letter")).join("") == "TIFY"
-  expect tab.texts(css("[data-place='1'] .letter")).join("") == "TSEM"
-  expect tab.count(css("[data-place='2'] .vacancy")) == 3
+  expect tab.texts(css("[data-place='0'] .letter")).join("") == "EAIG"
+  expect tab.texts(css("[data-place='2'] .letter")).join("") == "ERLU"
+  expect tab.count(css("[data-place='1'] .vacancy")) == 3
   expect tab.count(css(".pin")) == 1 and tab.count(css("[data-place='0'] .pin")) == 1
+}
+
+test "a new player can finish the first panel, and it's saved" {
+  tab = open_tab("/")
+  press_keys(tab, "right up shift+left e l m")
+  tab.reload()
+  expect rows(tab) == "ARE ILL GUM" and tab.texts(css(".stand li"))[0] == "Pocket ELM ★ unaided"
 }
 
 test "the loom and its tools fit on one screen" {

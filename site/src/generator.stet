@@ -31,6 +31,62 @@ pub fn generate(shape: Shape, mottoes: [Letters], rounds: Size, edit rng: Rng) -
   none
 }
 
+// Makes `count` puzzles around a motto of three letters, each from another choice of rows, or as
+// many as there are. For most such mottoes so few choices will do that `generate` would miss them,
+// so this draws from them all.
+pub fn variations(shape: Shape, motto: Letters, count: Size, edit rng: Rng) -> List<Puzzle> {
+  require motto.size == 3
+  claim every made in result { solutions.is_fair(made, shape.pins) }
+  claim never panics except ["deep recursion"]
+
+  crossings = List.filled_by(shape.width, gap => cross(motto, gap, row_choices(shape.width, gap)))
+  prove every crossing in crossings {
+    crossing.size == 3 and every options in crossing {
+      every choice in options { choice.word.size == shape.width }
+    }
+  }
+
+  rivals = rivals_of(motto)
+  var draws = every_draw(crossings), found = List<Puzzle>()
+  while found.size < count and not draws.is_empty() {
+    invariant every draw in draws { draw.is_from(crossings) }
+    decreases draws.size
+
+    draw = draws.swap_remove(rng.below(draws.size))
+    crossing = crossings[draw.gap]
+    picked = [crossing[0][draw.top], crossing[1][draw.middle], crossing[2][draw.bottom]]
+    if build_from(picked, draw.gap, rivals, shape, edit rng) is some(made) { found.push(made) }
+  }
+
+  found
+}
+
+// A gap, and which of that gap's choices to take for each of three rows.
+data Draw { gap: Size, top: Size, middle: Size, bottom: Size }
+
+spec fn Draw.is_from(self, crossings: [Crossing]) -> Bool {
+  crossings.get(@gap) is some([tops, middles, bottoms])
+    and @top < tops.size
+    and @middle < middles.size
+    and @bottom < bottoms.size
+}
+
+fn every_draw(crossings: [Crossing]) -> List<Draw> {
+  require every crossing in crossings { crossing.size == 3 }
+  claim every draw in result { draw.is_from(crossings) }
+
+  var draws = List<Draw>()
+  for gap, crossing in crossings {
+    for top in 0..crossing[0].size {
+      for middle in 0..crossing[1].size {
+        for bottom in 0..crossing[2].size { draws.push(Draw { gap, top, middle, bottom }) }
+      }
+    }
+  }
+
+  draws
+}
+
 // A word that could be a row, with all the letters that would fit its gap.
 data RowChoice { word: Letters, fits: Letters }
 
@@ -49,6 +105,22 @@ fn row_choices(width: Size, gap: Size) -> List<RowChoice> {
   choices.filter(choice => 2 <= choice.fits.size <= most_fits)
 }
 
+// The choices for each row, if a motto runs down the gap.
+type Crossing = List<List<RowChoice>>
+
+fn cross(motto: Letters, gap: Size, choices: [RowChoice]) -> Crossing {
+  claim result.size == motto.size
+  claim every options in result {
+    every choice in options { choices.has(choice) }
+  }
+
+  motto.map(letter => choices.filter(choice => choice.word[gap] == letter))
+}
+
+fn rivals_of(motto: Letters) -> List<Letters> {
+  words.listed(motto.size).filter(word => word != motto)
+}
+
 fn build_around(
   motto: Letters,
   gap: Size,
@@ -60,8 +132,8 @@ fn build_around(
   claim if result is some(made) { solutions.is_fair(made, shape.pins) }
   claim never panics except ["deep recursion"]
 
-  crossing = motto.map(letter => choices.filter(choice => choice.word[gap] == letter))
-  rivals = words.listed(motto.size).filter(word => word != motto)
+  crossing = cross(motto, gap, choices)
+  rivals = rivals_of(motto)
 
   prove every options in crossing {
     every choice in options { choice.word.size == shape.width }
@@ -75,18 +147,33 @@ fn build_around(
       picked.push(try rng.choice(options))
     }
 
-    // Though no row settles the missing word alone, all of them together should.
-    fits = picked.map(choice => choice.fits)
-    if rivals.any(rival => words.is_spelled_from(rival, fits)) { continue }
-    rows = picked.map(choice => choice.word)
-    if Set.of(rows).size < rows.size { continue }
-
-    strips = cut_strips(rows, gap, shape, edit rng)
-    found = Puzzle.checked(rows, strips, gap) else continue
-    if solutions.are_all_fair(found, shape.pins) { return found }
+    if build_from(picked, gap, rivals, shape, edit rng) is some(found) { return found }
   }
 
   none
+}
+
+fn build_from(
+  picked: [RowChoice],
+  gap: Size,
+  rivals: [Letters],
+  shape: Shape,
+  edit rng: Rng,
+) -> Puzzle? {
+  require every choice in picked { choice.word.size == shape.width }
+  require every rival in rivals { rival.size == picked.size }
+  claim if result is some(made) { solutions.is_fair(made, shape.pins) }
+  claim never panics except ["deep recursion"]
+
+  // Though no row settles the missing word alone, all of them together should.
+  fits = picked.map(choice => choice.fits)
+  if rivals.any(rival => words.is_spelled_from(rival, fits)) { return none }
+  rows = picked.map(choice => choice.word)
+  if Set.of(rows).size < rows.size { return none }
+
+  strips = cut_strips(rows, gap, shape, edit rng)
+  found = try Puzzle.checked(rows, strips, gap)
+  if solutions.are_all_fair(found, shape.pins) { found } else { none }
 }
 
 // The spare letters come from the same column of other words, so that they look as if they belong.

@@ -14,6 +14,24 @@ test "no one row settles the missing strip, and all the rows together do" {
   var rng = random.new(each(0..3))
   made = generate(shape, rng.sample(words.mottoes(shape.height), 10), 50, edit rng)
     else panic("none was found")
+  expect_settled(made, shape)
+}
+
+test "so it is with each variation, whose rows are common words" {
+  shape = Shape { width: 3, height: 3, slack: 1, pins: 1 }
+  var rng = random.new(0)
+  found = variations(shape, each(words.mottoes(3)), 3, edit rng)
+  expect found.size == 3
+  for made in found {
+    expect_settled(made, shape)
+    expect Set.of(made.rows).size == 3 and made.rows.all(row => words.common(3).has(row))
+    for across in 0..3 {
+      expect made.slack(across) == if across == made.gap { 0 } else { 1 }
+    }
+  }
+}
+
+fn expect_settled(made: Puzzle, shape: Shape) {
   missing = made.missing()
   expect made.width() == shape.width and made.height() == shape.height
 
@@ -45,4 +63,11 @@ test "the generator gives up on mottoes that can't be woven" {
   mottoes = [letters("AJAR"), letters("QQQQ")]
   expect generate(Shape { width: 4, height: 4, slack: 1 }, mottoes[..each(0..=2)], 3, edit rng)
     is none
+}
+
+test "there are no variations on a motto that can't be woven" {
+  // Any row with an E would have all but one of the letters of BEE.
+  var rng = random.new(0)
+  shape = Shape { width: 3, height: 3, slack: 1 }
+  expect variations(shape, letters(each("BEE", "QQQ")), 1, edit rng).is_empty()
 }

@@ -2,6 +2,7 @@
 import random { Rng }
 import ./generator { Shape }
 import ./loom { Loom, Position }
+import ./pockets
 import ./puzzle { Puzzle }
 import ./solutions
 import ./words { Letters }
@@ -43,6 +44,7 @@ pub fn first_robe_puzzle(part: Part) -> Puzzle {
 fn own_puzzle(panel: Size, rounds: Size) -> Puzzle? {
   part = part_of(panel)
   shape = Shape { width: part.width, height: part.height, slack: part.slack, pins: part.pins }
+  if part == :pocket { return pockets.puzzle_for(robe_of(panel), shape) }
   var rng = random.stream(robe_of(panel), Int(part))
   generator.generate(shape, mottoes_for(panel), rounds, edit rng)
 }

@@ -5,8 +5,9 @@ expect robe_of(6) == 0 and robe_of(7) == 1
 
 expect puzzle_for(3) == puzzle_for(3) and puzzle_for(3) != puzzle_for(10)
 
+// The pocket is left out, since its search has no rounds to run out of.
 test "a part that the generator can't weave has the first robe's puzzle" {
-  part = each(0..7)
+  part = each(1..7)
   expect own_puzzle(70 + part, 0) is none
   expect puzzle_for(70 + part, rounds: 0) == own_puzzle(part, most_rounds)
 }
@@ -41,9 +42,9 @@ test "a panel starts with its pins in, nothing lettered, and a row that can't be
   expect start.order != start.order.sorted()
 }
 
-// With this pocket's two loose strips swapped, each row could be a word at either slide.
+// This pocket's hundredth jumble is a solution.
 test "a pocket that has no plainly wrong jumble doesn't start solved" {
-  expect starts_unsolved(4144)
+  expect not is_plainly_wrong(loom_for(133)) and starts_unsolved(133)
 }
 
 fn starts_unsolved(panel: Size) -> Bool { loom_for(panel).finishing_words().is_empty() }

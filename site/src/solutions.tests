@@ -87,7 +87,7 @@ test "the search agrees with trying everything" {
   expect answers.size == 2
 }
 
-test "no solution is given away, and only six of the first 280 panels have an unplanned one" {
+test "no solution is given away, and only five of the first 280 panels have an unplanned one" {
   set_time_limit(120s)
   number = each(0..40)
   for part in robe.Part.all {
@@ -97,6 +97,6 @@ test "no solution is given away, and only six of the first 280 panels have an un
     expect not found.is_empty() and not found.any(is_given_away)
 
     is_unplanned = found.any(one => one.rows != made.rows or one.gap != made.gap)
-    expect is_unplanned == [21, 86, 126, 147, 205, 268].has(panel)
+    expect is_unplanned == [70, 86, 147, 205, 268].has(panel)
   }
 }

@@ -1,4 +1,5 @@
-AIR ART AWE BEE DEN DEW DYE ELM EVE GEM HEM INK OAK OWL PIN RAY SEA SEW SUN TEA
+AIR ARC ART BAY DAY DEN DEW DOE DUO ELK ELM ERA FLY FUN GEM HAY HEN HUE NEW OAK OAR OAT ORB ORE PAL
+PAW PEA PIE RED SEA TEA TOY WAY YEW
 
 BELL BOLD CALM CARE CLAY CORN DAWN DEAR DEER DOVE DRUM DUSK FERN FIRE GIFT GLOW GOLD HAND HARP HEAL
 HILL HOME HOPE KIND KNOT LACE LAKE LAMP LARK LEAF LION LOOM LOVE MEND MINT MIST MOON NEST OPAL PALM
