@@ -45,15 +45,19 @@ pub fn go_on(tab: BrowserTab) {
   wait(1s)
 }
 
-// Gives the tab a saved game that has just reached this panel.
-pub fn skip_to(tab: BrowserTab, panel: Size) {
+// A game that has just reached this panel.
+pub fn game_at(panel: Size) -> Workshop {
   var game = Workshop()
   while game.panel < panel {
     game.play(:hint)
     game.start_next()
   }
 
-  tab.store(:local, "workshop", json.encode(game))
+  game
+}
+
+pub fn skip_to(tab: BrowserTab, panel: Size) {
+  tab.store(:local, "workshop", json.encode(game_at(panel)))
 }
 
 // Moves the pointer to the middle of a place and a row.

@@ -1,0 +1,52 @@
+// All that's needed to play is on the screen at once, whichever way a phone is held.
+import json
+import test_tabs { BoundingBox, BrowserTab, css }
+import ./loom { Position }
+import ./player { finish_by_hints, game_at, open_saved }
+
+with test_tabs
+
+// One of this panel's supplied strips is slid fully up, and the others fully down.
+fn open_stretched(panel: Size) -> BrowserTab {
+  var game = game_at(panel)
+  made = copy game.loom.puzzle
+  raised = made.width() - if made.gap == made.width() - 1 { 2 } else { 1 }
+  for strip in 0..made.width() {
+    slide = if strip == raised { made.slack(strip) } else { 0 }
+    game.play(:shift(strip, Position { ..game.loom.position(strip), slide }))
+  }
+
+  tab = open_saved(json.encode(game))
+  tab.set_reduced_motion(true)
+  tab
+}
+
+fn is_within(box: BoundingBox, width: Int, height: Int) -> Bool {
+  0.0 <= box.x < box.x + box.width <= F64(width)
+    and 0.0 <= box.y < box.y + box.height <= F64(height)
+}
+
+// Returns how many things the selector matches.
+fn expect_in_plain_view(tab: BrowserTab, selector: Str, width: Int, height: Int) -> Int {
+  boxes = tab.bounding_boxes(css(selector))
+  for at, box in boxes {
+    expect is_within(box, width, height)
+    expect not boxes[..at].any(other => other.overlaps(box))
+  }
+
+  boxes.size
+}
+
+test "a phone that's held sideways shows a whole chest, the advice and every tool" {
+  set_time_limit(120s)
+  (width, height) = each((844, 390), (667, 375))
+  tab = open_stretched(6)
+  tab.resize(width, height)
+
+  // That's 33 letters, two lines of advice, four arrows, 27 keys, Hint and Clear.
+  all = "#loom .patch, #loom .vacancy, .advice > *, .tools button"
+  expect expect_in_plain_view(tab, all, width, height) == 33 + 2 + 4 + 27 + 2
+
+  finish_by_hints(tab)
+  expect expect_in_plain_view(tab, "h1, #loom, .advice > *, .onward button", width, height) == 5
+}
