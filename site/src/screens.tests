@@ -2,7 +2,7 @@
 import json
 import test_tabs { BoundingBox, BrowserTab, css }
 import ./loom { Position }
-import ./player { finish_by_hints, game_at, open_saved }
+import ./player { finish_by_hints, game_at, open_saved, type_letters }
 
 with test_tabs
 
@@ -26,7 +26,7 @@ fn is_within(box: BoundingBox, width: Int, height: Int) -> Bool {
     and 0.0 <= box.y < box.y + box.height <= F64(height)
 }
 
-// Returns how many things the selector matches.
+// Expects these to be on the screen with none covering another, and returns how many there are.
 fn expect_in_plain_view(tab: BrowserTab, selector: Str, width: Int, height: Int) -> Int {
   boxes = tab.bounding_boxes(css(selector))
   for at, box in boxes {
@@ -49,4 +49,37 @@ test "a phone that's held sideways shows a whole chest, the advice and every too
 
   finish_by_hints(tab)
   expect expect_in_plain_view(tab, "h1, #loom, .advice > *, .onward button", width, height) == 5
+}
+
+// Small, middling and large phones, and two with the browser's own bars taken off.
+const phones: List<(Int, Int)> = [
+  (568, 320), (667, 375), (844, 390), (956, 440), (667, 320), (844, 300),
+  (360, 700), (375, 667), (390, 844), (440, 956),
+]
+
+fn expect_playable_on_phones(tab: BrowserTab, buttons: Int) {
+  for (width, height) in phones {
+    tab.resize(width, height)
+    all = "h1, header > [aria-label='How to play'], #loom, .advice > *, .tools button"
+    expect expect_in_plain_view(tab, all, width, height) == 5 + buttons
+    expect not tab.overflows_horizontally(css("html"))
+
+    // Nothing is shrunk out of use to make it fit.
+    expect tab.bounding_boxes(css("#loom .ground")).all(cell => cell.height >= 24.0)
+    expect tab.bounding_boxes(css(".tools button")).all(key => min(key.width, key.height) >= 24.0)
+  }
+}
+
+test "any panel can be played on any phone, from its first advice to its last" {
+  set_time_limit(120s)
+  tab = open_stretched(each(0..7))
+  expect_playable_on_phones(tab, 33)
+  type_letters(tab, "w")
+  expect_playable_on_phones(tab, 33)
+  while tab.count(css(".tacking")) == 0 { tab.click("Hint") }
+  expect_playable_on_phones(tab, 33)
+  type_letters(tab, "ww")
+  expect_playable_on_phones(tab, 33)
+  finish_by_hints(tab)
+  expect_playable_on_phones(tab, 1)
 }
