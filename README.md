@@ -29,6 +29,8 @@ It's written in Stet, whose pages are experimental. It has only been tried in Ch
 
 **A withdrawn word is unlisted in all play.** It finishes no panel, and no thread, knot, hint or new puzzle counts it. It costs a saved game nothing: a sewn panel keeps its words and its star, and the panel on the loom keeps its puzzle and can be finished. If a panel with such a word is sewn on and still on the loom, the tailor calls it finished, though that row's knot is a cross. A save with a word that was never listed is refused, and left alone.
 
+**On a phone that's held sideways,** the whole loom, the advice and all the tools are on the screen together, and the robe is a scroll below. That layout is for any window that's wider than it's high, and at most 992 by 480.
+
 **Limits.**
 
 - A save that's edited by hand may hold another panel's puzzle, whose word may not fit its part of the robe.
@@ -74,7 +76,7 @@ A saved game is checked against the claims of its types as it's read. If it brea
 - That hints in an unplanned layout follow the word that's nearest to the player's, and so finish the panel.
 - That the search for solutions refuses no fair puzzle, and that 5 of the first 280 panels have an unplanned solution. Both use a model that tries every layout.
 - That games which earlier releases saved can be carried on, whichever of the withdrawn words they hold or their puzzle relied on.
-- All that's drawn, including the words for each piece of advice and that no part of the robe covers another's word, and all that the page does with the pointer, the keys, storage and other tabs.
+- All that's drawn, including the words for each piece of advice, that the loom and its tools fit on a phone either way up, and that no part of the robe covers another's word, and all that the page does with the pointer, the keys, storage and other tabs.
 
 ## The code
 

@@ -48,11 +48,30 @@ main {
 
 .loom-room { flex: 1 1 0; min-height: 0 }
 
-@media (max-width: 56rem) {
+@media (max-width: 56rem), (orientation: landscape) and (max-width: 62rem) and (max-height: 30rem) {
   .workshop { display: block; height: auto }
   .workshop > header { padding-inline: 0.75rem 0.25rem }
   main { display: block }
   .bench { height: calc(100svh - 4rem); min-height: 36rem; padding: 0.6rem 0.5rem }
+}
+
+/* On a phone that's held sideways, the advice and the tools go beside the loom. Several of the views'
+   style sheets have this query too. */
+@media (orientation: landscape) and (max-width: 62rem) and (max-height: 30rem) {
+  .workshop > header { height: 2.5rem; padding-block: 0 6px }
+  .workshop > header > button { height: 2rem; min-height: 0 }
+  h1 { font-size: 1.05rem }
+
+  .bench {
+    display: grid;
+    grid-template: "loom advice" minmax(0, 1fr) "loom tools" auto / minmax(0, 1fr) min(58%, 25rem);
+    gap: 0.25rem 0.5rem;
+    height: calc(100svh - 2.5rem);
+    min-height: 0;
+    padding: 0.25rem 0.5rem 0.4rem;
+  }
+
+  .loom-room { grid-area: loom }
 }
 
 @media (prefers-reduced-motion: reduce) {

@@ -8,3 +8,8 @@ p { margin: 0.15rem 0 0; color: #c9c8dd; font-size: 0.95rem; line-height: 1.3; t
   .advice { height: 3.8rem }
   p { font-size: 0.85rem }
 }
+
+@media (orientation: landscape) and (max-width: 62rem) and (max-height: 30rem) {
+  .advice { grid-area: advice; align-self: center; height: auto }
+  h2 { font-size: clamp(0.8rem, 2.3vw, 1.1rem) }
+}

@@ -5,7 +5,7 @@ with test_tabs
 
 test "one drag both reorders a strip and slides it" {
   tab = open_tea_game()
-  (width, height) = each((1280, 800), (390, 800), (1400, 620))
+  (width, height) = each((1280, 800), (390, 800), (1400, 620), (667, 375))
   tab.resize(width, height)
   expect rows(tab) == "IT_ PS_ NG_"
   drag(tab, (1.0, 1.0), (1.4, 0.6))

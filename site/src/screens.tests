@@ -62,11 +62,6 @@ fn expect_playable_on_phones(tab: BrowserTab, buttons: Int) {
     tab.resize(width, height)
     all = "h1, header > [aria-label='How to play'], #loom, .advice > *, .tools button"
     expect expect_in_plain_view(tab, all, width, height) == 5 + buttons
-    expect not tab.overflows_horizontally(css("html"))
-
-    // Nothing is shrunk out of use to make it fit.
-    expect tab.bounding_boxes(css("#loom .ground")).all(cell => cell.height >= 24.0)
-    expect tab.bounding_boxes(css(".tools button")).all(key => min(key.width, key.height) >= 24.0)
   }
 }
 
@@ -82,4 +77,15 @@ test "any panel can be played on any phone, from its first advice to its last" {
   expect_playable_on_phones(tab, 33)
   finish_by_hints(tab)
   expect_playable_on_phones(tab, 1)
+}
+
+test "even a chest isn't shrunk out of use to make it fit, and the page never scrolls sideways" {
+  set_time_limit(120s)
+  tab = open_stretched(6)
+  for (width, height) in phones {
+    tab.resize(width, height)
+    expect tab.bounding_boxes(css("#loom .ground")).all(cell => cell.height >= 24.0)
+    expect tab.bounding_boxes(css(".tools button")).all(key => min(key.width, key.height) >= 24.0)
+    expect not tab.overflows_horizontally(css("html"))
+  }
 }

@@ -47,6 +47,6 @@ li.current { background: #ffd873 }
 li.sewn { border-color: transparent; background: var(--cotton); box-shadow: 0 1px 2px #0004 }
 .motto { color: var(--ink); font: 700 clamp(0.85rem, 1.3vw, 1.05rem) var(--font-heading) }
 
-@media (max-width: 56rem) {
+@media (max-width: 56rem), (orientation: landscape) and (max-width: 62rem) and (max-height: 30rem) {
   .alcove { flex: none; height: min(105vw, 32rem) }
 }

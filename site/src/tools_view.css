@@ -27,7 +27,13 @@
 .glimpse { width: 6.4rem; height: 7rem; padding: 0.3rem; border-radius: 8px; background: #e8cda3 }
 @media (width > 56rem) { .glimpse { display: none } }
 
-@media (max-width: 40rem) {
+@media (max-width: 40rem), (orientation: landscape) and (max-width: 62rem) and (max-height: 30rem) {
   .tools { grid-template: "arrows help" 2.75rem "letters letters" 7.2rem / 1fr auto; column-gap: 0 }
   .arrows, .helps { display: flex }
+}
+
+@media (orientation: landscape) and (max-width: 62rem) and (max-height: 30rem) {
+  .tools { grid-area: tools; row-gap: 0.25rem }
+  .onward button { font-size: min(1rem, 2.3vw) }
+  .glimpse { display: block }
 }

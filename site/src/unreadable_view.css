@@ -11,6 +11,6 @@
 h2 { margin: 0; color: var(--gold) }
 p { margin: 0 }
 
-@media (max-width: 56rem) {
+@media (max-width: 56rem), (orientation: landscape) and (max-width: 62rem) and (max-height: 30rem) {
   .unreadable { min-height: 100svh }
 }
