@@ -25,7 +25,7 @@ It's written in Stet, whose pages are experimental. It has only been tried in Ch
 
 **Unplanned solutions count.** A puzzle may have one, with the strips laid another way, so long as that passes the test for guessing too. Its words needn't be common words or mottoes. A hint in such a layout writes a letter and moves no strip. It can't stitch that letter, so the player can still change or clear it.
 
-**Pockets stay fresh.** No pocket has the planned word of any of the 20 before it, and no two of the first 100 have the same three planned rows, in any order. Their words are the 34 short ones in mottoes.txt, which are common and fit to be worn. A game from an earlier release keeps the pockets that it has, so its next few may have one of their words.
+**Pockets stay fresh.** No pocket has the planned word of any of the 20 before it, and no two of the first 100 have the same three planned rows, in any order. Their words are the 34 of three letters in mottoes.txt, which are common and fit to be worn. A game from an earlier release keeps the pockets that it has, and the new ones that follow may repeat one of those.
 
 **A withdrawn word is unlisted in all play.** It finishes no panel, and no thread, knot, hint or new puzzle counts it. It costs a saved game nothing: a sewn panel keeps its words and its star, and the panel on the loom keeps its puzzle and can be finished. If a panel with such a word is sewn on and still on the loom, the tailor calls it finished, though that row's knot is a cross. A save with a word that was never listed is refused, and left alone.
 
@@ -50,7 +50,7 @@ These hold for every call that returns.
 - **Every puzzle has a solution.** What a hint has pinned or stitched is right and stays put, and a panel that's wholly fixed is finished.
 - **A hint changes one strip or one letter, and never moves strips that would do as they lie.** In an unplanned layout that would do, it writes a letter of a word that would finish the panel. Anywhere else it pins or stitches more. It only finds nothing to change if the panel is finished.
 - **The move that finishes a panel sews it on,** with the player's rows, order and word, the word's place, and the count of hints. A panel starts with just its part's pins, and every hint is counted. Only words that are listed at the time are sewn on. No panel is skipped, sewn on twice or changed afterward. If a saved game's panel is finished by a word that has been listed since, it's sewn on as the game is read.
-- **The tailor's advice is true.** It sends the player back to the strips exactly when no word would finish the panel as they lie. A row or a strip that it calls unlisted is unlisted.
+- **The tailor's advice is true.** It sends the player back to the strips exactly when no word would finish the panel as they lie. A row or a strip that it calls unlisted is unlisted. That it calls a sewn panel finished, though one of its words has been withdrawn, is only tested.
 - **A thread runs exactly as far as its row could begin a listed word** of the row's length. Its knot counts the listed words that the row could become, is tied if the row is one, and is a cross if there are none.
 - **The next panel can always be started.** Starting a panel is proved to end, and not to panic as long as the first robe's seven puzzles can be made, which are the ones to fall back on, and the stack has room for a call for each strip.
 
@@ -71,7 +71,7 @@ A saved game is checked against the claims of its types as it's read. If it brea
 
 - That the generator finds a puzzle of the right size for each panel, and that a robe's planned words all differ. The tests try the first 200 robes and others at random.
 - That pockets stay fresh. The tests try every pocket of the first 200 robes, and later runs of 21 at random.
-- That a part other than the pocket has its puzzle from the first robe again if the generator finds nothing.
+- That a part has its puzzle from the first robe again if the generator finds nothing. The pocket does so too, but no test makes its search fail.
 - That a puzzle's rows are common words, that together they leave just one word for the strip, and that it doesn't start with its strips in place.
 - That hints in an unplanned layout follow the word that's nearest to the player's, and so finish the panel.
 - That the search for solutions refuses no fair puzzle, and that 5 of the first 280 panels have an unplanned solution. Both use a model that tries every layout.
@@ -80,7 +80,7 @@ A saved game is checked against the claims of its types as it's read. If it brea
 
 ## The code
 
-It's all in site/src, and each file's tests are beside it.
+It's all in site/src, and each file's tests are beside it. corrections.tests and withdrawn.tests cover changes to the word list, and screens.tests covers phones.
 
 | Files | What they have |
 |-|-|
