@@ -97,7 +97,7 @@ It's all in site/src, and each file's tests are beside it. corrections.tests and
 
 1. Move it from other.txt to withdrawn.txt, and never just delete it. A new word simply goes in other.txt, or in common.txt if puzzles may be made of it.
 2. Don't withdraw a word that has ever been in common.txt, since a panel on someone's loom may have no solution without it. To keep such a word out of new puzzles, move it to other.txt, and take it out of mottoes.txt.
-3. Run `stet accept site/src/app.stet site/src/puzzle.Puzzle:same site/src/workshop.Panel:same`, which vouches that old saves still pass, and commit what it writes in saved/.
+3. Run `stet accept`. It can't prove that old saves still pass, and names up to four types to vouch for: Puzzle, Loom, Panel and Workshop. Run it again with the `:same` that it gives for each, never with `:lost`, and commit what it writes in saved/.
 4. Run the tests with `--scripts`. test/released_words.sh checks steps 1 and 2 against the lists of every release. Puzzles that nobody has begun may change, and a few tests name those.
 
 An older release can't read a save that has used a newer word, and leaves it alone. The saves in site/src/first_release and site/src/third_release were written by those releases, so don't write them afresh.
