@@ -6,7 +6,7 @@ A word puzzle in HTML and SVG. A tailor is joining handwoven strips into a robe,
 2. **Follow the threads.** One runs along each row for as long as its letters could begin a word. If it gets across, its knot counts the letters that would fill the gap.
 3. **Letter the missing strip,** so that every row is a word and the strip reads downward as a word too.
 
-Each finished panel goes onto the robe, with its colors and the word that you wove. Seven panels make a robe, growing from three strips to five, and the next robe has other dyes. A hint mends one strip or one letter, and never moves strips that would do as they lie. Everyone gets the same puzzles in the same order, and the game is kept in the browser.
+Each finished panel goes onto the robe, with its colors and the word that you wove. Seven panels make a robe, growing from three strips to five, and the next robe has other dyes. A hint mends one strip or one letter, and never moves strips that would do as they lie. A panel that takes none earns a star. The parts can be woven in any order, and one that took hints can be rewoven for its star. Everyone gets the same first puzzle for each part, and the game is kept in the browser.
 
 It's written in Stet, whose pages are experimental. It has only been tried in Chromium.
 
@@ -25,9 +25,23 @@ It's written in Stet, whose pages are experimental. It has only been tried in Ch
 
 **Unplanned solutions count.** A puzzle may have one, with the strips laid another way, so long as that passes the test for guessing too. Its words needn't be common words or mottoes. A hint in such a layout writes a letter and moves no strip. It can't stitch that letter, so the player can still change or clear it.
 
-**Pockets stay fresh.** No pocket has the planned word of any of the 20 before it, and no two of the first 100 have the same three planned rows, in any order. Their words are the 34 of three letters in mottoes.txt, which are common and fit to be worn. A game from an earlier release keeps the pockets that it has, and the new ones that follow may repeat one of those.
+**Choosing.** Any unsewn part of any robe that has been begun can be chosen on the stand. It goes on the loom, which comes into view, and the stand turns to its robe. A part's first puzzle and jumble don't depend on the order of play. An unfinished panel that leaves the loom is set aside, and comes back just as it was left, with its hints. Any number may be set aside.
 
-**A withdrawn word is unlisted in all play.** It finishes no panel, and no thread, knot, hint or new puzzle counts it. It costs a saved game nothing: a sewn panel keeps its words and its star, and the panel on the loom keeps its puzzle and can be finished. If a panel with such a word is sewn on and still on the loom, the tailor calls it finished, though that row's knot is a cross. A save with a word that was never listed is refused, and left alone.
+**Going on.** After a finished panel, the button goes to that robe's next unsewn part, round from chest to pocket. Failing that, it goes to the newest robe's first unsewn part, and failing that, it begins a new robe. Once the newest robe has six panels or more, the stand offers a new robe too, whichever robe it's turned to. A robe gets its collar with its seventh panel, whichever part that is.
+
+**Reweaving.** A part that was sewn with hints can be rewoven, and a starred part can't.
+
+- It gets a fresh puzzle of its size, slack and pins, with no hints counted. The planned word isn't the one that's sewn there, nor that of any of the part's last five puzzles on that robe, nor another part's on that robe.
+- Its colors are shuffled afresh, since the old panel would otherwise show the order of its strips.
+- The old panel stays on the robe meanwhile. A reweaving can be set aside, and only finishing it makes way for another.
+- If it's finished with fewer hints than the sewn panel, it replaces that panel. Otherwise the old one stays, and the tailor says which happened. Nothing else changes a sewn panel.
+- The stand counts each robe's stars, and a robe with seven gets a golden hem.
+
+**Tabs share one game,** and a move lands only on the puzzle that it was made on. If another tab has since put a different one on the loom, the move is dropped.
+
+**Pockets stay fresh.** This is about first puzzles, and not reweavings. No pocket has the planned word of any of the 20 before it, and no two of the first 100 have the same three planned rows, in any order. Their words are the 34 of three letters in mottoes.txt, which are common and fit to be worn. A game from an earlier release keeps the pockets that it has, and the new ones that follow may repeat one of those.
+
+**A withdrawn word is unlisted in all play.** It finishes no panel, and no thread, knot, hint or new puzzle counts it. It costs a saved game nothing: a sewn panel keeps its words and its star, and a panel that's on the loom or set aside keeps its puzzle and can be finished. If a panel with such a word is sewn on and still on the loom, the tailor calls it finished, though that row's knot is a cross. A save with a word that was never listed is refused, and left alone.
 
 **On a phone that's held sideways,** the whole loom, the advice and all the tools are on the screen together, and the robe is a scroll below. That layout is for any window that's wider than it's high, and at most 992 by 480.
 
