@@ -13,7 +13,8 @@ pub view Help() {
   </button>
   if @is_open {
     <dialog.Dialog class="help" aria-label="The rules" on.close={@is_open = false}>
-      <h2>"How to play"</h2>
+      // Otherwise the focus starts at the first control, which a short screen would scroll down to.
+      <h2 tabindex="-1" autofocus>"How to play"</h2>
       <p>
         "The tailor is joining handwoven strips into a robe, but every bundle comes one strip short."
       </p>

@@ -13,3 +13,14 @@ test "the help lists the keys, and keeps them from the loom while it's open" wit
   press_keys(tab, "a shift+left")
   expect rows(tab) == "IAT P_S N_G"
 }
+
+test "the help opens at its heading, however short the screen is" with test_tabs {
+  set_time_limit(120s)
+  (width, height) = each((667, 375), (844, 300), (390, 844))
+  tab = open_tea_game()
+  tab.set_reduced_motion(true)
+  tab.resize(width, height)
+  tab.click("How to play")
+  (sheet, heading) = (tab.bounding_box(css("dialog")), tab.bounding_box(css("dialog h2")))
+  expect 0.0 <= sheet.y <= heading.y and heading.y + heading.height <= F64(height)
+}
