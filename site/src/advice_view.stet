@@ -6,7 +6,7 @@ import ./session
 pub view Advice() {
   // This waits for a held strip to be put down, so the words don't flicker during a drag. A panel
   // that's sewn on stays finished, even if one of its words has been withdrawn since.
-  live stage: reading.Stage = if session.game.is_sewn() {
+  live stage: reading.Stage = if session.game.is_done() {
     :finished
   } else {
     reading.stage(session.game.loom)

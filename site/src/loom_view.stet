@@ -52,7 +52,7 @@ pub view LoomView() {
 
   <svg
     id="loom"
-    class.finished={session.game.is_sewn()}
+    class.finished={session.game.is_done()}
     class.leaving={session.start_next.running}
     viewBox="{@whole.x} {@whole.y} {@whole.width} {@whole.height}"
     role="img"
@@ -73,12 +73,12 @@ pub view LoomView() {
 view LaidStrip(strip: Size, on.pick: Int, ...g) {
   position = session.cloth.position(strip)
   corner = layout.corner(position)
-  takes_letters = strip == session.cloth.puzzle.gap and not session.game.is_sewn()
+  takes_letters = strip == session.cloth.puzzle.gap and not session.game.is_done()
 
   <g
     class="strip"
-    class.movable={not session.game.is_sewn() and not session.cloth.is_pinned(strip)}
-    class.chosen={session.chosen == strip and not session.game.is_sewn()}
+    class.movable={not session.game.is_done() and not session.cloth.is_pinned(strip)}
+    class.chosen={session.chosen == strip and not session.game.is_done()}
     class.held={session.hold?.strip == strip}
     data-place={position.place}
     style.transform="translate({corner.x}px, {corner.y}px)"

@@ -1,6 +1,7 @@
 // What a player does and sees, for the page's tests.
 import json
 import test_tabs { BrowserTab, css, open_blank_tab, wait }
+import ./pieces { Panel }
 import ./samples
 import ./workshop { Workshop }
 
@@ -44,6 +45,9 @@ pub fn go_on(tab: BrowserTab) {
   tab.click(css(".onward button"))
   wait(1s)
 }
+
+// Every panel that has been sewn on, in the order of their numbers.
+pub fn sewn(game: Workshop) -> List<Panel> { game.pieces.filter_map(piece => piece.sewn) }
 
 // A game that has just reached this panel.
 pub fn game_at(panel: Size) -> Workshop {

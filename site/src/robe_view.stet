@@ -1,24 +1,25 @@
 // A robe on its stand. Parts that are yet to be woven are plain calico.
 import ./cuts { Cut, Quad }
+import ./pieces { Panel }
 import ./robe { Part, part_count }
 import ./weaves { Weave }
-import ./workshop { Panel }
+import ./workshop { count_sewn }
 
-// `panels` are those of this robe that are finished, and `working_on` is the part that's on the
+// `panels` has what's sewn on each part, and `working_on` is the part that's on the
 // loom.
-pub view RobeView(number: Size, panels: [Panel], working_on: Part? = none) {
+pub view RobeView(number: Size, panels: [Panel?], working_on: Part? = none) {
   <svg
     class="robe"
     viewBox="0 0 440 500"
     role="img"
-    aria-label="A robe with {panels.size} of its {part_count} panels"
+    aria-label="A robe with {count_sewn(panels)} of its {part_count} panels"
   >
     <Stand/>
     for part in cuts.back_to_front {
       cut = cuts.cut_of(part)
       <g data-part={part.name}>
         <polygon class="calico" class.current={working_on == part} points={cut.shape.points()}/>
-        if panels.get(Int(part)) is some(panel) {
+        if panels[Int(part)] is some(panel) {
           <SewnPanel
             panel={panel}
             cut={cut}
@@ -27,7 +28,7 @@ pub view RobeView(number: Size, panels: [Panel], working_on: Part? = none) {
         }
       </g>
     }
-    <Collar is_embroidered={panels.size == part_count}/>
+    <Collar is_embroidered={count_sewn(panels) == part_count}/>
   </svg>
 }
 

@@ -31,7 +31,7 @@ pub const tea_game: Text = `{"panel":0,"hints":0,"sewn":[],"loom":{"puzzle":{`
   + `{"letters":"VEVB","start":0},{"letters":"VFNHUA==","start":1}]},`
   + `"order":[0,2,1],"slides":[0,0,0],"lettering":"X19f","pinned":1,"stitched":0}}`
 
-// The rest write out saves as every release so far has, without the types that check them.
+// The rest write out saves as the first four releases did, without the types that check them.
 fn column(rows: [Letters], place: Size) -> Letters { rows.map(row => row[place]) }
 
 fn in_order(rows: [Letters]) -> Text { json.encode(List.filled_by(rows[0].size, place => place)) }

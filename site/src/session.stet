@@ -32,7 +32,8 @@ pub var cursor: Size = min(@game.loom.stitched, @game.loom.puzzle.height() - 1)
 
 // The loom as it would be if the held strip were let go. The game only changes when it really is.
 pub live cloth = with_hold(@game.loom, @hold)
-pub live is_robe_finished = @game.is_sewn() and @game.sewn.size % robe.part_count == 0
+pub live robe_panels = @game.robe_panels(robe.robe_of(@game.panel))
+pub live is_robe_finished = workshop.count_sewn(@robe_panels) == robe.part_count
 pub live strip_weaves = weaves.for_panel(@game.panel)
 
 fn with_hold(take laid: Loom, held: Hold?) -> Loom {
@@ -76,7 +77,7 @@ fn reset_hands() {
 }
 
 pub fn lift(strip: Size) {
-  if @game.is_sewn() or @game.loom.is_pinned(strip) { return }
+  if @game.is_done() or @game.loom.is_pinned(strip) { return }
   @hold = Hold { strip, corner: layout.corner(@game.loom.position(strip)) }
 }
 

@@ -1,25 +1,26 @@
 // The corner of the workshop where the robe stands, with the list of its panels.
 import icons { Icon }
+import ./pieces { Panel }
 import ./robe { Part, part_count }
 import ./robe_view { RobeView }
 import ./session
-import ./workshop { Panel }
+import ./workshop { count_sewn }
 
 pub view StandView() {
   // The player can look back through the robes that they've finished.
   var robes_back = 0
 
-  live newest = robe.robe_of(session.game.panel)
+  live newest = session.game.newest_robe()
   live number: Size = max(@newest - @robes_back, 0)
   live panels = session.game.robe_panels(@number)
-  live working_on: Part? = if session.game.is_sewn() or @number != @newest {
+  live working_on: Part? = if session.game.is_done() or @number != @newest {
     none
   } else {
     robe.part_of(session.game.panel)
   }
 
   task return_to_newest {
-    restart on session.game.sewn.size, session.game.panel
+    restart on session.game.outcome, session.game.panel
 
     @robes_back = 0
   }
@@ -38,7 +39,7 @@ pub view StandView() {
       }
       <hgroup>
         <h2>"Robe {@number + 1}"</h2>
-        <p>"{@panels.size} of {part_count} panels sewn"</p>
+        <p>"{count_sewn(@panels)} of {part_count} panels sewn"</p>
       </hgroup>
       if @newest > 0 {
         <button
@@ -51,12 +52,12 @@ pub view StandView() {
         </button>
       }
     </header>
-    <div class="alcove" class.complete={@panels.size == part_count}>
+    <div class="alcove" class.complete={count_sewn(@panels) == part_count}>
       <RobeView key={@number} number={@number} panels={@panels} working_on={@working_on}/>
     </div>
     <ol aria-label="Panels">
       for part in Part.all {
-        <Label part={part} panel={@panels.get(Int(part))} is_current={@working_on == part}/>
+        <Label part={part} panel={@panels[Int(part)]} is_current={@working_on == part}/>
       }
     </ol>
   </section>

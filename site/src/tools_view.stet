@@ -8,7 +8,7 @@ import ./tray_view { LetterTray }
 
 pub view Tools() {
   <div class="tools">
-    if session.game.is_sewn() {
+    if session.game.is_done() {
       <Onward/>
     } else {
       <Arrows/>
@@ -24,7 +24,7 @@ view Onward() {
   number = robe.robe_of(session.game.panel)
 
   <div class="onward">
-    <div class="glimpse"><RobeView number={number} panels={session.game.robe_panels(number)}/></div>
+    <div class="glimpse"><RobeView number={number} panels={session.robe_panels}/></div>
     <button class="primary" autofocus on.click={session.start_next()}>
       if session.is_robe_finished {
         "Begin a new robe"

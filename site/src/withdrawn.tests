@@ -1,4 +1,5 @@
 // Whichever words are withdrawn, play doesn't count them, and no save is lost over them.
+import ./player { sewn }
 import ./puzzle
 import ./samples { game_text, letters, loom_text, panel_text }
 import ./words { Letters }
@@ -26,8 +27,8 @@ test "a sewn panel is read as it was, with a withdrawn word across it or down it
 
   loom = loom_text(["DOG", "HAT", "FRY"].map(letters), 1, "___")
   game = workshop.read_saved(game_text(1, loom, [panel_text(rows, 0)])) else panic("it's refused")
-  expect game.sewn.size == 1 and game.sewn[0].rows == rows and game.sewn[0].hints == 0
-  expect game.sewn[0].motto == rows.map(row => row[0])
+  expect sewn(game).size == 1 and sewn(game)[0].rows == rows and sewn(game)[0].hints == 0
+  expect sewn(game)[0].motto == rows.map(row => row[0])
 }
 
 // Rows that begin with this one, where none of the others gives the missing word away.
@@ -60,7 +61,7 @@ test "a panel on the loom is kept and can be finished, though a withdrawn word f
         expect game.loom.puzzle.rows == rows and game.loom.lettering == lettering
 
         for _ in 0..4 { game.play(:hint) }
-        expect game.sewn.map(panel => panel.rows) == [rows]
+        expect sewn(game).map(panel => panel.rows) == [rows]
         tried += 1
       }
     }

@@ -1,42 +1,49 @@
 // A whole game: the panel on the loom, and those that have been sewn onto robes.
 import json { Json }
 import ./loom { Loom, Position }
-import ./puzzle
-import ./robe
+import ./pieces { Outcome, Panel, Piece }
+import ./robe { part_count }
 import ./solutions
-import ./words { Letters }
 
 pub type Move = shift(strip: Size, to: Position) | write(down: Size, letter: u8) | unpick | hint
-
-// A panel as the player finished it, which needn't be the way that the generator had in mind.
-pub type Panel {
-  pub readonly rows: List<Letters>,
-  pub readonly motto: Letters,
-  pub readonly motto_place: Int,
-  pub readonly order: List<Size>,
-  pub readonly hints: Size,
-}
-  // Its words were listed when it was sewn on, though some may have been withdrawn since.
-  claim words.was_ever_listed(@motto) and every row in @rows { words.was_ever_listed(row) }
-  claim every strip in @order { strip < @order.size }
-  // It has a strip for each letter of a row, and the motto runs down one of them.
-  claim @rows.size == @motto.size and every down, row in @rows {
-    row.size == @order.size and row.get(@motto_place) == @motto[down]
-  }
-
-pub Panel is Json
 
 pub type Workshop {
   // The number of the panel that's on the loom, and how many hints it has taken.
   pub readonly panel: Size = 0,
   pub readonly hints: Size = 0,
   pub readonly loom: Loom,
-  pub readonly sewn: List<Panel> = [],
+  // This is none until that panel is finished.
+  pub readonly outcome: Outcome? = none,
+  // Every part of every robe that has been begun, by its panel's number.
+  pub readonly pieces: List<Piece>,
 }
-  // No panel is skipped, and none is sewn on twice.
-  claim @panel <= @sewn.size <= @panel + 1
+  claim @pieces.size % part_count == 0 and @panel < @pieces.size
+  claim not @pieces[@panel].planned.is_empty()
+  claim @outcome is none or @pieces[@panel].sewn is not none
 
-pub Workshop is Json
+pub Workshop is Json {
+  is_saved = true
+  version = 2
+
+  fn upgrade(take old: WorkshopV1) -> Workshop {
+    claim never panics
+
+    // The plan behind a sewn panel wasn't saved, so the word that was woven stands for it.
+    var carried = old.sewn[..old.panel].map(sewn => Piece.carried_over(sewn, sewn.motto))
+    finished = old.sewn.get(old.panel)
+    carried.push(Piece.carried_over(finished, old.loom.puzzle.missing()))
+    carried.grow_by(part_count - 1 - old.panel % part_count, Piece.bare())
+
+    outcome = finished.map(_ => Outcome.sewn_on)
+    Workshop { panel: old.panel, hints: old.hints, loom: old.loom, outcome, pieces: carried }
+  }
+}
+
+// A game as the first four releases saved it, when panels could only be woven in order.
+type WorkshopV1 { panel: Size = 0, hints: Size = 0, loom: Loom, sewn: List<Panel> = [] }
+  where panel <= sewn.size <= panel + 1
+
+pub WorkshopV1 is Json
 
 // However the panel on the loom is finished, no row will give its word away. This isn't one of the
 // type's claims, since a game that the first release saved may be partway through a panel that
@@ -49,14 +56,18 @@ spec fn Workshop.is_fresh(self) -> Bool {
 }
 
 pub fn Workshop.new() -> Workshop {
-  claim result.sewn.is_empty() and result.is_fresh() and result.is_fair()
+  claim result.is_fresh() and result.is_fair()
+  claim every piece in result.pieces { piece.sewn is none }
 
-  Workshop { loom: robe.loom_for(0) }
+  start = robe.loom_for(0)
+  var first_robe = List.filled(part_count, Piece.bare())
+  first_robe[0].begin(start)
+  Workshop { loom: start, pieces: first_robe }
 }
 
 // Reads a saved game. Words may have been listed since, and one of those may finish its panel.
 pub fn read_saved(text: Str) -> Workshop? {
-  claim if result is some(game) { game.is_sewn() or not game.loom.is_finished() }
+  claim if result is some(game) { game.is_done() or not game.loom.is_finished() }
 
   var game = try json.try_decode<Workshop>(text)
   game.sew_if_finished()
@@ -64,38 +75,43 @@ pub fn read_saved(text: Str) -> Workshop? {
 }
 
 // A finished panel goes onto the robe at once, and also stays on the loom to be admired.
-pub fn Workshop.is_sewn(self) -> Bool { @sewn.size > @panel }
+pub fn Workshop.is_done(self) -> Bool { @outcome is not none }
 
-// The finished panels of a robe that has been begun.
-pub fn Workshop.robe_panels(self, number: Size) -> List<Panel> {
-  claim result.size <= robe.part_count
-  claim every part in 0..robe.part_count {
-    result.get(part) == @sewn.get(number * robe.part_count + part)
-  }
+pub fn Workshop.newest_robe(self) -> Size { robe.robe_of(@pieces.size - 1) }
 
-  first = number * robe.part_count
-  @sewn[first..min(first + robe.part_count, @sewn.size)]
+// What's sewn on each part of a robe that has been begun.
+pub fn Workshop.robe_panels(self, number: Size) -> List<Panel?> {
+  require number <= @newest_robe()
+  claim result.size == part_count
+  claim every part, sewn in result { sewn == @pieces[number * part_count + part].sewn }
+
+  List.filled_by(part_count, part => @pieces[number * part_count + part].sewn)
 }
 
 pub fn Workshop.play(edit self, move: Move) {
-  claim if old @is_sewn() { identical(self, old self) } else { @is_sewn() == @loom.is_finished() }
+  claim if old @is_done() { identical(self, old self) } else { @is_done() == @loom.is_finished() }
   claim identical(@loom.puzzle, old @loom.puzzle) and @panel == old @panel
-  claim every at, panel in old @sewn { @sewn.get(at) == panel }
-  claim every added in @sewn[old @sewn.size..] {
-    added.is_cut_from(@loom) and added.hints == @hints and added.is_listed()
+  claim @pieces.size == old @pieces.size and every at, was in old @pieces {
+    identical(@pieces[at], was) or (at == @panel and @is_done())
   }
 
-  claim if not old @is_sewn() { is_made(move, old @loom, @loom) }
+  claim if @outcome != old @outcome {
+    @pieces[@panel].sewn is some(sewn)
+      and sewn.is_cut_from(@loom)
+      and sewn.hints == @hints
+      and sewn.is_listed()
+      and (sewn.keeps_secret() or not old @is_fair())
+  }
+
+  claim if not old @is_done() { is_made(move, old @loom, @loom) }
 
   // Every hint is counted, and the tailor gives no help without one, so a star is always earned.
-  claim if not old @is_sewn() { @hints == old @hints + Int(move == :hint) }
+  claim if not old @is_done() { @hints == old @hints + Int(move == :hint) }
   claim move == :hint or (@loom.pinned == old @loom.pinned and @loom.stitched == old @loom.stitched)
 
-  claim if old @is_fair() {
-    @is_fair() and every added in @sewn[old @sewn.size..] { added.keeps_secret() }
-  }
+  claim if old @is_fair() { @is_fair() }
 
-  if @is_sewn() { return }
+  if @is_done() { return }
   match move {
     :shift(strip, to) => @loom.move(strip, to)
     :write(down, letter) => @loom.write(down, letter)
@@ -110,39 +126,8 @@ pub fn Workshop.play(edit self, move: Move) {
 }
 
 fn Workshop.sew_if_finished(edit self) {
-  claim every at, panel in old @sewn { @sewn.get(at) == panel }
-  claim every added in @sewn[old @sewn.size..] { added.is_listed() }
-
-  if @is_sewn() or not @loom.is_finished() { return }
-  @sewn.push(Panel {
-    rows: @loom.rows(),
-    motto: @loom.lettering,
-    motto_place: @loom.position(@loom.puzzle.gap).place,
-    order: @loom.order,
-    hints: @hints,
-  })
-}
-
-// The panel is just what's on the loom, and its word runs down the place of the missing strip.
-spec fn Panel.is_cut_from(self, cloth: Loom) -> Bool {
-  @motto == cloth.lettering
-    and @order == cloth.order
-    and @order.get(@motto_place) == cloth.puzzle.gap
-    and @rows.size == cloth.puzzle.height()
-    and every down, row in @rows {
-      row == cloth.row_with(down, cloth.lettering[down])
-        and row.get(@motto_place) == @motto.get(down)
-    }
-}
-
-// Nothing but the words that are listed today gets onto a robe today.
-spec fn Panel.is_listed(self) -> Bool {
-  words.is_word(@motto) and every row in @rows { words.is_word(row) }
-}
-
-spec fn Panel.keeps_secret(self) -> Bool {
-  0 <= @motto_place < @order.size
-    and every down, row in @rows { puzzle.keeps_secret(row, down, @motto_place, @motto) }
+  if @is_done() or not @loom.is_finished() { return }
+  @outcome = @pieces[@panel].receive(@loom, @hints)
 }
 
 spec fn is_made(move: Move, before: Loom, after: Loom) -> Bool {
@@ -155,16 +140,21 @@ spec fn is_made(move: Move, before: Loom, after: Loom) -> Bool {
 }
 
 pub fn Workshop.start_next(edit self) {
-  claim if old @is_sewn() { @is_fresh() and @is_fair() }
-  claim if old @is_sewn() { @panel == old @panel + 1 } else { identical(self, old self) }
-  claim identical(@sewn, old @sewn)
+  claim if old @is_done() { @is_fresh() and @is_fair() }
+  claim if old @is_done() { @panel == old @panel + 1 } else { identical(self, old self) }
+  claim every at, was in old @pieces { identical(@pieces[at].sewn, was.sewn) }
 
   // A saved game can always go on. `robe.loom_for` explains the exceptions.
   claim never panics except [robe.first_robe_puzzle, "deep recursion"]
   claim terminates
 
-  if not @is_sewn() { return }
-  @panel = @sewn.size
+  if not @is_done() { return }
+  if @panel + 1 == @pieces.size { @pieces.grow_by(part_count, Piece.bare()) }
+  @panel += 1
   @loom = robe.loom_for(@panel)
+  @pieces[@panel].begin(@loom)
   @hints = 0
+  @outcome = none
 }
+
+pub fn count_sewn(panels: [Panel?]) -> Size { panels.count(panel => panel is not none) }

@@ -1,3 +1,4 @@
+import ./player { sewn }
 import ./samples
 import ./weaves
 
@@ -10,10 +11,10 @@ fn first_panel_lettered(word: Str) -> Workshop {
 
 test "a panel is sewn on by the move that finishes it, and only once" {
   var game = first_panel_lettered("TE")
-  expect game.sewn.is_empty()
+  expect sewn(game).is_empty()
   game.play(:write(2, 'A'))
-  expect game.sewn.map(panel => panel.motto.utf8_lossy()) == ["TEA"]
-  expect game.sewn[0].rows.map(row => row.utf8_lossy()) == ["ITS", "PEG", "NAP"]
+  expect sewn(game).map(panel => panel.motto.utf8_lossy()) == ["TEA"]
+  expect sewn(game)[0].rows.map(row => row.utf8_lossy()) == ["ITS", "PEG", "NAP"]
 
   finished = copy game
   game.play(each(Move.write(2, 'A'), Move.unpick, Move.hint))
@@ -36,13 +37,14 @@ test "hints alone finish two robes, and are counted for each panel" {
   var game = Workshop()
   for panel in 0..14 {
     var asked = 0
-    while not game.is_sewn() {
+    while not game.is_done() {
       game.play(:hint)
       asked += 1
       expect asked <= 10
     }
 
-    expect game.sewn[panel].hints == asked and game.sewn[panel].rows == robe.puzzle_for(panel).rows
+    expect sewn(game)[panel].hints == asked
+      and sewn(game)[panel].rows == robe.puzzle_for(panel).rows
     game.start_next()
   }
 }
@@ -59,4 +61,28 @@ test "a saved panel is only read if it's a piece of cloth that can be drawn" (
   expect panel.order.all(strip => strip < weaves.for_panel(0).size)
   expect panel.rows.all(row => row.size == panel.order.size)
   expect panel.rows.map(row => row[panel.motto_place]) == panel.motto
+}
+
+// The fourth release wrote this, with a finished chest on the loom. Don't write it afresh.
+const fourth_release_save: Str = embed "fourth_release/panel_6.json"
+
+test "a game that the fourth release saved has its panels, its stars and its loom" {
+  game = read_saved(fourth_release_save) else panic("it's refused")
+  expect sewn(game).map(panel => panel.hints) == [0, 0, 0, 0, 0, 0, 9]
+  expect game.panel == 6 and game.is_done() and game.hints == 9 and game.newest_robe() == 0
+  expect read_saved(json.encode(game)) == game
+}
+
+test "an earlier release's save is read wherever on a robe it stopped, unless it skips a panel" {
+  (panel, count) = (each(0..16), each(0..17))
+  rows = ["DOG", "HAT", "FRY"].map(samples.letters)
+  loom = samples.loom_text(rows, 1, "___")
+  found =
+    read_saved(samples.game_text(panel, loom, List.filled(count, samples.panel_text(rows, 1))))
+  expect (found is not none) == (count == panel or count == panel + 1)
+
+  game = found else return
+  expect game.panel == panel and game.is_done() == (count > panel)
+  expect game.newest_robe() == panel / 7
+  expect every at, piece in game.pieces { (piece.sewn is not none) == (at < count) }
 }

@@ -1,0 +1,83 @@
+// One part of one robe, and the panel that has been sewn on there.
+import json { Json }
+import ./loom { Loom }
+import ./puzzle
+import ./words { Letters }
+
+// A panel as the player finished it, which needn't be the way that the generator had in mind.
+pub type Panel {
+  pub readonly rows: List<Letters>,
+  pub readonly motto: Letters,
+  pub readonly motto_place: Int,
+  pub readonly order: List<Size>,
+  pub readonly hints: Size,
+}
+  // Its words were listed when it was sewn on, though some may have been withdrawn since.
+  claim words.was_ever_listed(@motto) and every row in @rows { words.was_ever_listed(row) }
+  claim every strip in @order { strip < @order.size }
+  // It has a strip for each letter of a row, and the motto runs down one of them.
+  claim @rows.size == @motto.size and every down, row in @rows {
+    row.size == @order.size and row.get(@motto_place) == @motto[down]
+  }
+
+pub Panel is Json
+
+// What became of a panel when it was finished.
+pub type Outcome = sewn_on
+
+pub Outcome is Json
+
+pub type Piece {
+  pub readonly sewn: Panel? = none,
+  // The planned word of each puzzle that has been begun here, from the first.
+  pub readonly planned: List<Letters> = [],
+}
+  claim @sewn is none or not @planned.is_empty()
+
+pub Piece is Json
+
+pub fn Piece.bare() -> Piece { Piece {} }
+
+// A part of a game that an earlier release saved.
+pub fn Piece.carried_over(take sewn: Panel?, take planned: Letters) -> Piece {
+  Piece { sewn, planned: [planned] }
+}
+
+pub fn Piece.begin(edit self, start: Loom) { @planned.push(start.puzzle.missing()) }
+
+// Takes a finished panel off the loom.
+pub fn Piece.receive(edit self, cloth: Loom, hints: Size) -> Outcome {
+  require cloth.is_finished() and not @planned.is_empty()
+
+  @sewn = Panel {
+    rows: cloth.rows(),
+    motto: cloth.lettering,
+    motto_place: cloth.position(cloth.puzzle.gap).place,
+    order: cloth.order,
+    hints,
+  }
+
+  :sewn_on
+}
+
+// The panel is just what's on the loom, and its word runs down the place of the missing strip.
+pub spec fn Panel.is_cut_from(self, cloth: Loom) -> Bool {
+  @motto == cloth.lettering
+    and @order == cloth.order
+    and @order.get(@motto_place) == cloth.puzzle.gap
+    and @rows.size == cloth.puzzle.height()
+    and every down, row in @rows {
+      row == cloth.row_with(down, cloth.lettering[down])
+        and row.get(@motto_place) == @motto.get(down)
+    }
+}
+
+// Nothing but the words that are listed today gets onto a robe today.
+pub spec fn Panel.is_listed(self) -> Bool {
+  words.is_word(@motto) and every row in @rows { words.is_word(row) }
+}
+
+pub spec fn Panel.keeps_secret(self) -> Bool {
+  0 <= @motto_place < @order.size
+    and every down, row in @rows { puzzle.keeps_secret(row, down, @motto_place, @motto) }
+}
