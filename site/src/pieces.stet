@@ -1,4 +1,4 @@
-// One part of one robe, and the panel that has been sewn on there.
+// One part of one robe, with the panel that's sewn on there and any that's set aside for it.
 import json { Json }
 import ./loom { Loom }
 import ./puzzle
@@ -27,12 +27,18 @@ pub type Outcome = sewn_on
 
 pub Outcome is Json
 
+// An unfinished panel, and how many hints it has taken.
+pub data Work { loom: Loom, hints: Size }
+
+pub Work is Json
+
 pub type Piece {
   pub readonly sewn: Panel? = none,
+  pub readonly aside: Work? = none,
   // The planned word of each puzzle that has been begun here, from the first.
   pub readonly planned: List<Letters> = [],
 }
-  claim @sewn is none or not @planned.is_empty()
+  claim if @planned.is_empty() { @sewn is none and @aside is none }
 
 pub Piece is Json
 
@@ -45,7 +51,23 @@ pub fn Piece.carried_over(take sewn: Panel?, take planned: Letters) -> Piece {
 
 pub fn Piece.begin(edit self, start: Loom) { @planned.push(start.puzzle.missing()) }
 
-// Takes a finished panel off the loom.
+pub fn Piece.set_aside(edit self, take work: Work) {
+  require not @planned.is_empty()
+
+  @aside = work
+}
+
+pub fn Piece.take_up(edit self) -> Work? { @aside.take() }
+
+// A word that has been listed since a panel was set aside may have finished it.
+pub fn Piece.sew_if_finished(edit self) {
+  work = @aside else return
+  if not work.loom.is_finished() { return }
+  _ = @receive(work.loom, work.hints)
+  @aside = none
+}
+
+// Takes in a finished panel.
 pub fn Piece.receive(edit self, cloth: Loom, hints: Size) -> Outcome {
   require cloth.is_finished() and not @planned.is_empty()
 

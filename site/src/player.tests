@@ -1,6 +1,7 @@
 // What a player does and sees, for the page's tests.
 import json
 import test_tabs { BrowserTab, css, open_blank_tab, wait }
+import ./loom { Position }
 import ./pieces { Panel }
 import ./samples
 import ./workshop { Workshop }
@@ -48,6 +49,28 @@ pub fn go_on(tab: BrowserTab) {
 
 // Every panel that has been sewn on, in the order of their numbers.
 pub fn sewn(game: Workshop) -> List<Panel> { game.pieces.filter_map(piece => piece.sewn) }
+
+// Finishes the panel on the loom as it was planned, with no more hints.
+pub fn solve(edit game: Workshop) {
+  made = copy game.loom.puzzle
+  for place, strip in made.strips {
+    game.play(:shift(place, Position { place, slide: strip.start }))
+  }
+
+  for down, letter in made.missing() { game.play(:write(down, letter)) }
+}
+
+// A new game, once these panels have been chosen in turn and finished unaided.
+pub fn game_with(panels: [Size]) -> Workshop {
+  var game = Workshop()
+  for panel in panels {
+    if panel >= game.pieces.size { game.begin_robe() }
+    game.choose(panel)
+    solve(edit game)
+  }
+
+  game
+}
 
 // A game that has just reached this panel.
 pub fn game_at(panel: Size) -> Workshop {

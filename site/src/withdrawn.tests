@@ -1,4 +1,5 @@
 // Whichever words are withdrawn, play doesn't count them, and no save is lost over them.
+import json
 import ./player { sewn }
 import ./puzzle
 import ./samples { game_text, letters, loom_text, panel_text }
@@ -47,8 +48,9 @@ fn rows_under(top: Letters, gap: Size) -> List<Letters>? {
 }
 
 // Such a row may have passed the test for guessing only because of that word.
-test "a panel on the loom is kept and can be finished, though a withdrawn word fitted its gap" {
+test "an unfinished panel is kept and can be finished, though a withdrawn word fitted its gap" {
   set_time_limit(120s)
+  is_set_aside = each(false, true)
   var tried = 0
   for word in withdrawn {
     for gap in 0..word.size {
@@ -58,6 +60,12 @@ test "a panel on the loom is kept and can be finished, though a withdrawn word f
         lettering = [word[gap]] + letters("___")
         var game = workshop.read_saved(game_text(0, loom_text(rows, gap, lettering), []))
           else panic("{row.utf8_lossy()} is refused")
+        if is_set_aside {
+          game.choose(1)
+          game = workshop.read_saved(json.encode(game)) else panic("it's refused once set aside")
+          game.choose(0)
+        }
+
         expect game.loom.puzzle.rows == rows and game.loom.lettering == lettering
 
         for _ in 0..4 { game.play(:hint) }

@@ -1,11 +1,15 @@
-// A whole game: the panel on the loom, and those that have been sewn onto robes.
+// A whole game: the panel on the loom, those that are set aside, and those that are sewn onto
+// robes.
 import json { Json }
 import ./loom { Loom, Position }
-import ./pieces { Outcome, Panel, Piece }
+import ./pieces { Outcome, Panel, Piece, Work }
 import ./robe { part_count }
 import ./solutions
 
 pub type Move = shift(strip: Size, to: Position) | write(down: Size, letter: u8) | unpick | hint
+
+// A new robe can be begun once the newest has this many panels.
+const enough_panels = 6
 
 pub type Workshop {
   // The number of the panel that's on the loom, and how many hints it has taken.
@@ -18,8 +22,12 @@ pub type Workshop {
   pub readonly pieces: List<Piece>,
 }
   claim @pieces.size % part_count == 0 and @panel < @pieces.size
-  claim not @pieces[@panel].planned.is_empty()
+  claim not @pieces[@panel].planned.is_empty() and @pieces[@panel].aside is none
   claim @outcome is none or @pieces[@panel].sewn is not none
+  // A puzzle that has been begun is never mislaid, so it can't be begun again without its hints.
+  claim every at, piece in @pieces {
+    at == @panel or piece.planned.is_empty() or piece.sewn is not none or piece.aside is not none
+  }
 
 pub Workshop is Json {
   is_saved = true
@@ -30,7 +38,7 @@ pub Workshop is Json {
 
     // The plan behind a sewn panel wasn't saved, so the word that was woven stands for it.
     var carried = old.sewn[..old.panel].map(sewn => Piece.carried_over(sewn, sewn.motto))
-    finished = old.sewn.get(old.panel)
+    finished = copy old.sewn.get(old.panel)
     carried.push(Piece.carried_over(finished, old.loom.puzzle.missing()))
     carried.grow_by(part_count - 1 - old.panel % part_count, Piece.bare())
 
@@ -65,12 +73,14 @@ pub fn Workshop.new() -> Workshop {
   Workshop { loom: start, pieces: first_robe }
 }
 
-// Reads a saved game. Words may have been listed since, and one of those may finish its panel.
+// Reads a saved game. Words may have been listed since, and one of those may finish the panel on
+// the loom or one that's set aside.
 pub fn read_saved(text: Str) -> Workshop? {
   claim if result is some(game) { game.is_done() or not game.loom.is_finished() }
 
   var game = try json.try_decode<Workshop>(text)
   game.sew_if_finished()
+  for edit piece in game.pieces { piece.sew_if_finished() }
   game
 }
 
@@ -86,6 +96,12 @@ pub fn Workshop.robe_panels(self, number: Size) -> List<Panel?> {
   claim every part, sewn in result { sewn == @pieces[number * part_count + part].sewn }
 
   List.filled_by(part_count, part => @pieces[number * part_count + part].sewn)
+}
+
+// A part's unfinished panel, whether that's on the loom or set aside.
+pub fn Workshop.work_on(self, panel: Size) -> Work? {
+  if panel == @panel and not @is_done() { return Work { loom: @loom, hints: @hints } }
+  (try @pieces.get(panel)).aside
 }
 
 pub fn Workshop.play(edit self, move: Move) {
@@ -139,22 +155,67 @@ spec fn is_made(move: Move, before: Loom, after: Loom) -> Bool {
   }
 }
 
-pub fn Workshop.start_next(edit self) {
-  claim if old @is_done() { @is_fresh() and @is_fair() }
-  claim if old @is_done() { @panel == old @panel + 1 } else { identical(self, old self) }
-  claim every at, was in old @pieces { identical(@pieces[at].sewn, was.sewn) }
+// Puts a part's unfinished panel on the loom, or its first puzzle if it has had none. Any other
+// choice is ignored, since a tab that has fallen behind may make one.
+pub fn Workshop.choose(edit self, panel: Size) {
+  if panel >= @pieces.size { return }
+  if @pieces[panel].planned.is_empty() { return @begin(panel, robe.loom_for(panel)) }
+  work = @pieces[panel].take_up() else return
+  @put_on_loom(panel, work)
+}
 
+fn Workshop.begin(edit self, panel: Size, take start: Loom) {
+  @pieces[panel].begin(start)
+  @put_on_loom(panel, Work { loom: start, hints: 0 })
+}
+
+fn Workshop.put_on_loom(edit self, panel: Size, take work: Work) {
+  if not @is_done() {
+    @pieces[@panel].set_aside(Work { loom: @loom, hints: @hints })
+  }
+
+  @panel = panel
+  @loom = work.loom
+  @hints = work.hints
+  @outcome = none
+}
+
+pub fn Workshop.offers_robe(self) -> Bool {
+  count_sewn(@robe_panels(@newest_robe())) >= enough_panels
+}
+
+pub fn Workshop.begin_robe(edit self) {
+  if not @offers_robe() { return }
+  pocket = @pieces.size
+  @pieces.grow_by(part_count, Piece.bare())
+  @choose(pocket)
+}
+
+// The part to go on to after the one on the loom, or none if it's time for a new robe.
+pub fn Workshop.next_panel(self) -> Size? {
+  first = @panel - @panel % part_count
+  @first_unsewn(@panel + 1, first + part_count)
+    else @first_unsewn(first, @panel)
+    else @first_unsewn(@pieces.size - part_count, @pieces.size)
+}
+
+fn Workshop.first_unsewn(self, from: Size, to: Size) -> Size? {
+  require to <= @pieces.size
+
+  for panel in from..to {
+    if @pieces[panel].sewn is none { return panel }
+  }
+
+  none
+}
+
+pub fn Workshop.start_next(edit self) {
   // A saved game can always go on. `robe.loom_for` explains the exceptions.
   claim never panics except [robe.first_robe_puzzle, "deep recursion"]
   claim terminates
 
   if not @is_done() { return }
-  if @panel + 1 == @pieces.size { @pieces.grow_by(part_count, Piece.bare()) }
-  @panel += 1
-  @loom = robe.loom_for(@panel)
-  @pieces[@panel].begin(@loom)
-  @hints = 0
-  @outcome = none
+  if @next_panel() is some(panel) { @choose(panel) } else { @begin_robe() }
 }
 
 pub fn count_sewn(panels: [Panel?]) -> Size { panels.count(panel => panel is not none) }

@@ -1,4 +1,4 @@
-import ./player { sewn }
+import ./player { game_with, sewn, solve }
 import ./samples
 import ./weaves
 
@@ -21,7 +21,7 @@ test "a panel is sewn on by the move that finishes it, and only once" {
   expect game == finished
 }
 
-test "an unfinished panel can't be skipped" {
+test "there's no going on from an unfinished panel" {
   var game = first_panel_lettered("TEX")
   game.start_next()
   expect game == first_panel_lettered("TEX")
@@ -85,4 +85,80 @@ test "an earlier release's save is read wherever on a robe it stopped, unless it
   expect game.panel == panel and game.is_done() == (count > panel)
   expect game.newest_robe() == panel / 7
   expect every at, piece in game.pieces { (piece.sewn is not none) == (at < count) }
+}
+
+test "a part's first puzzle and jumble don't depend on the order of play" {
+  var game = game_with([6, 5, 4, 2, 1, 0, 9])
+  panel = each(3, 7, 8, 13)
+  game.choose(panel)
+  expect game.panel == panel and game.loom == robe.loom_for(panel) and game.hints == 0
+}
+
+test "any number of panels can be set aside, and each comes back from a save as it was left" {
+  var game = Workshop(), left = List<Work>()
+  for panel in 0..7 {
+    game.choose(panel)
+    for _ in 0..panel { game.play(:hint) }
+    game.play(:write(2, 'Q'))
+    left.push(Work { loom: game.loom, hints: panel })
+  }
+
+  game = read_saved(json.encode(game)) else panic("it's refused")
+  for panel, work in left {
+    game.choose(panel)
+    expect game.panel == panel and game.loom == work.loom and game.hints == work.hints
+  }
+}
+
+test "choosing a sewn part, or one of a robe that isn't begun, changes nothing" {
+  var game = game_with([0, 1])
+  if each(true, false) { game.start_next() }
+  before = copy game
+  game.choose(each(0, 1, 7))
+  expect game == before
+}
+
+test "going on tries the rest of the robe, then the newest robe, and then a new one" {
+  cases: List<(List<Size>, Size)> = [
+    ([3], 4),
+    ([4, 3], 5),
+    ([6], 0),
+    ([0, 6, 5], 1),
+    ([0, 1, 2, 4, 5, 6], 3),
+    ([0, 1, 2, 4, 5, 6, 3], 7),
+    ([0, 1, 2, 4, 5, 6, 7, 9, 3], 8),
+    ([0, 1, 2, 4, 5, 6, 7, 8, 9, 10, 11, 12, 13], 14),
+    ([0, 1, 2, 4, 5, 6, 7, 8, 9, 10, 11, 12, 14, 3], 15),
+  ]
+
+  (finished, next) = each(cases)
+  var game = game_with(finished)
+  game.start_next()
+  expect game.panel == next and not game.is_done() and game.newest_robe() == next / 7
+}
+
+test "a new robe can be begun at six panels, and sets aside the one on the loom" {
+  var game = game_with([0, 1, 2, 4, 5])
+  game.begin_robe()
+  expect not game.offers_robe() and game == game_with([0, 1, 2, 4, 5])
+
+  game.choose(6)
+  solve(edit game)
+  game.choose(3)
+  game.play(:hint)
+  game.begin_robe()
+  game.begin_robe()
+  expect game.panel == 7 and game.newest_robe() == 1 and game.work_on(3)?.hints == 1
+}
+
+// This is the save of someone who wrote TEA before it was listed. Letters are saved in base64.
+test "a panel that's set aside is sewn on if a newly listed word has finished it" {
+  var game = first_panel_lettered("")
+  game.play(:hint)
+  game.play(:write(1, 'E'))
+  game.play(:write(2, 'X'))
+  game.choose(6)
+  game = read_saved(json.encode(game).replace(`"VEVY"`, `"VEVB"`)) else panic("it's refused")
+  expect sewn(game).map(panel => (panel.motto.utf8_lossy(), panel.hints)) == [("TEA", 1)]
+  expect game.work_on(0) is none and game.panel == 6 and not game.is_done()
 }
