@@ -43,6 +43,7 @@ main {
   flex-direction: column;
   gap: 0.5rem;
   padding: 1rem 1.5rem;
+  outline: none;
   background: radial-gradient(closest-side, var(--dusk), transparent);
 }
 
@@ -53,6 +54,7 @@ main {
   .workshop > header { padding-inline: 0.75rem 0.25rem }
   main { display: block }
   .bench { height: calc(100svh - 4rem); min-height: 36rem; padding: 0.6rem 0.5rem }
+  .bench.arriving { pointer-events: none }
 }
 
 /* On a phone that's held sideways, the advice and the tools go beside the loom. Several of the views'

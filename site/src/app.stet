@@ -17,7 +17,13 @@ view Page() {
       if session.is_unreadable {
         <Unreadable/>
       } else {
-        <section class="bench" aria-label="Loom">
+        <section
+          id="bench"
+          class="bench"
+          class.arriving={session.return_to_loom.running}
+          aria-label="Loom"
+          tabindex="-1"
+        >
           <Advice/>
           // The key also ends any press that began on an earlier panel.
           <div class="loom-room"><LoomView key={session.game.panel}/></div>

@@ -3,6 +3,7 @@ import json
 import test_tabs { BrowserTab, css, open_blank_tab, wait }
 import ./loom { Position }
 import ./pieces { Panel }
+import ./robe { Part }
 import ./samples
 import ./workshop { Workshop }
 
@@ -81,6 +82,34 @@ pub fn game_at(panel: Size) -> Workshop {
   }
 
   game
+}
+
+pub fn open_game(game: Workshop) -> BrowserTab { open_saved(json.encode(game)) }
+
+pub fn labels(tab: BrowserTab) -> List<Text> { tab.texts(css(".stand li")) }
+
+// The button on the stand for one of the parts of the robe that's there.
+pub fn label(part: Part) -> Text { css(".stand li:nth-child({Int(part) + 1}) button") }
+
+// Lays the strips as they were planned and letters the missing one, by the keys. The game is only
+// read for its plan.
+pub fn finish_unaided(tab: BrowserTab) {
+  start = saved_game(tab).loom
+  for strip in start.pinned..start.puzzle.width() {
+    at = saved_game(tab).loom.position(strip)
+    press_keys(tab, "left ".repeat(5) + "right ".repeat(at.place))
+    press_keys(tab, "shift+left ".repeat(at.place - strip))
+    lift = start.puzzle.strips[strip].start - at.slide
+    press_keys(tab, if lift > 0 { "up ".repeat(lift) } else { "down ".repeat(-lift) })
+  }
+
+  press_keys(tab, "left ".repeat(5) + "right ".repeat(start.puzzle.gap) + "up ".repeat(5))
+  type_letters(tab, start.puzzle.missing()[start.stitched..].utf8_lossy().lower_ascii())
+}
+
+pub fn saved_game(tab: BrowserTab) -> Workshop {
+  text = tab.stored(:local, "workshop") else return Workshop()
+  workshop.read_saved(text) else panic("the save can't be read")
 }
 
 pub fn skip_to(tab: BrowserTab, panel: Size) {

@@ -3,6 +3,7 @@
 .wood { fill: #8a5a32; stroke: #5d3a1e }
 
 .calico { fill: #f8efdc; stroke: #a88f6c; stroke-dasharray: 5 4; transition: fill 0.6s }
+:global(.alcove) .calico { cursor: pointer }
 .calico.current { fill: #ffd873; stroke: #8a5a32 }
 .seam { stroke: #2a1a1299; stroke-width: 1.2; stroke-linejoin: round }
 [data-part="pocket"] { filter: drop-shadow(0 1px 2px #0007) }

@@ -6,8 +6,8 @@ import ./weaves { Weave }
 import ./workshop { count_sewn }
 
 // `panels` has what's sewn on each part, and `working_on` is the part that's on the
-// loom.
-pub view RobeView(number: Size, panels: [Panel?], working_on: Part? = none) {
+// loom. `on.choose` is told which unsewn part was clicked.
+pub view RobeView(number: Size, panels: [Panel?], working_on: Part? = none, on.choose: Part) {
   <svg
     class="robe"
     viewBox="0 0 440 500"
@@ -18,7 +18,7 @@ pub view RobeView(number: Size, panels: [Panel?], working_on: Part? = none) {
     for part in cuts.back_to_front {
       cut = cuts.cut_of(part)
       <g data-part={part.name}>
-        <polygon class="calico" class.current={working_on == part} points={cut.shape.points()}/>
+        <polygon class="calico" class.current={working_on == part} points={cut.shape.points()} role="presentation" on.click={on.choose(part)}/>
         if panels[Int(part)] is some(panel) {
           <SewnPanel
             panel={panel}

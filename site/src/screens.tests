@@ -1,8 +1,12 @@
 // All that's needed to play is on the screen at once, whichever way a phone is held.
 import json
-import test_tabs { BoundingBox, BrowserTab, css }
+import test_tabs { BoundingBox, BrowserTab, css, wait }
 import ./loom { Position }
-import ./player { finish_by_hints, game_at, open_saved, type_letters }
+import ./player {
+  finish_by_hints, game_at, game_with, label, labels, open_game, open_saved, saved_game,
+  type_letters,
+}
+import ./robe { Part }
 
 with test_tabs
 
@@ -88,4 +92,42 @@ test "even a chest isn't shrunk out of use to make it fit, and the page never sc
     expect tab.bounding_boxes(css(".tools button")).all(key => min(key.width, key.height) >= 24.0)
     expect not tab.overflows_horizontally(css("html"))
   }
+}
+
+test "whatever is chosen on the stand, the whole loom and its tools come into view" {
+  set_time_limit(120s)
+  (width, height) = each((390, 844), (667, 375))
+  tab = open_game(game_with([0, 1, 2, 3, 4, 5]))
+  tab.set_reduced_motion(true)
+  tab.resize(width, height)
+
+  // The chest is already on the loom the second time.
+  for choice in [label(:chest), label(:chest), "Start a new robe"] {
+    tab.scroll_by(css(".advice"), 0.0, 2000.0)
+    expect not is_within(tab.bounding_box(css("#loom")), width, height)
+    tab.click(choice)
+    all = "#loom, .advice > *, .tools button"
+    expect expect_in_plain_view(tab, all, width, height) == 3 + 33
+    wait(1s)
+  }
+}
+
+test "a double tap on the stand presses none of the tools that it brings under the finger" {
+  set_time_limit(120s)
+  tab = open_game(game_with([0]))
+  tab.resize(390, 844)
+  tab.double_click(label(each(Part.right_side, Part.skirt, Part.chest)))
+  expect labels(tab).any(text => text.ends_with("on the loom"))
+  game = saved_game(tab)
+  expect game.loom == robe.loom_for(game.panel)
+}
+
+test "the way on to another robe's part fits any phone" {
+  set_time_limit(120s)
+  tab = open_game(game_with([0, 1, 2, 4, 5, 6, 7, 8, 3]))
+  tab.set_reduced_motion(true)
+  expect tab.is_visible("Weave robe 2’s right sleeve")
+  expect_playable_on_phones(tab, 1)
+  tab.resize(340, 700)
+  expect not tab.overflows_horizontally(css(".tools"))
 }

@@ -43,20 +43,24 @@ fn with_hold(take laid: Loom, held: Hold?) -> Loom {
 
 fn play(move: Move) {
   @hold = none
-  change(it => it.play(move))
+  change_if_unmoved(it => it.play(move))
 }
 
-// Another tab may have gone on to a new panel, which a move that was meant for this one mustn't
-// touch. Nor may a move replace a save that can't be read, which could hold all of the player's
-// robes.
-fn change(make_change: pure fn(edit Workshop)) {
+// Another tab may have put a different panel on the loom, which a move that was meant for this one
+// mustn't touch.
+fn change_if_unmoved(make_change: pure fn(edit Workshop)) {
   seen = @game.panel
-  @saved.read_again()
-  if @is_unreadable { return reset_hands() }
-  @saved.change(it => {
+  change(it => {
     if it.panel == seen { make_change(edit it) }
   })
+}
 
+// No change may replace a save that can't be read, which could hold all of the player's robes.
+fn change(make_change: pure fn(edit Workshop)) {
+  @saved.read_again()
+  if @is_unreadable { return reset_hands() }
+  seen = @game.panel
+  @saved.change(it => make_change(edit it))
   if @game.panel != seen { reset_hands() }
 }
 
@@ -147,5 +151,26 @@ pub action start_next() {
   skip if running
 
   await sleep(400ms)
-  change(it => it.start_next())
+  change_if_unmoved(it => it.start_next())
+}
+
+pub fn choose_panel(panel: Size) {
+  change(it => it.choose(panel))
+  return_to_loom()
+}
+
+pub fn begin_robe() {
+  change(it => it.begin_robe())
+  return_to_loom()
+}
+
+// On a phone, this scrolls the tools to where the finger is. They ignore it while this runs, so
+// that a double tap on the stand can't take a hint.
+pub action return_to_loom() {
+  restart if running
+
+  start_next.stop()
+  Window.focus("bench")
+  Window.scroll_into_view("bench")
+  await sleep(400ms)
 }

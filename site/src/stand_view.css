@@ -12,6 +12,8 @@ header { display: flex; align-items: center; justify-content: center; gap: 1.5re
 h2 { margin: 0; font: 700 1.3rem var(--font-heading) }
 hgroup p { margin: 0; color: #5d3a1e }
 
+.offer { align-self: center; border-color: #8a5a32; background: var(--cotton); color: var(--ink) }
+
 .alcove { position: relative; isolation: isolate; flex: 1 1 0; min-height: 0 }
 
 /* The sun comes out behind a finished robe. */
@@ -30,19 +32,31 @@ hgroup p { margin: 0; color: #5d3a1e }
 ol { display: flex; flex-wrap: wrap; justify-content: center; gap: 6px; margin: 0; padding: 0 }
 
 li {
-  display: grid;
-  align-content: center;
   width: calc(25% - 5px);
   height: 3.7rem;
   margin: 0;
   border: 1px dashed #8a5a32;
   border-radius: 4px;
+  list-style: none;
+}
+
+li > button {
+  display: grid;
+  place-content: center;
+  place-items: center;
+  gap: 0;
+  width: 100%;
+  height: 100%;
+  padding: 0;
   color: #4a2d17;
   font-size: clamp(0.66rem, 1vw, 0.8rem);
   line-height: 1.25;
   white-space: nowrap;
 }
 
+li > button:disabled { opacity: 1; cursor: default }
+li > button:enabled:hover { background: #fff6 }
+li > button:focus-visible { outline: 2px solid var(--ink); outline-offset: 1px }
 li.current { background: #ffd873 }
 li.sewn { border-color: transparent; background: var(--cotton); box-shadow: 0 1px 2px #0004 }
 .motto { color: var(--ink); font: 700 clamp(0.85rem, 1.3vw, 1.05rem) var(--font-heading) }

@@ -4,25 +4,26 @@ import ./pieces { Panel }
 import ./robe { Part, part_count }
 import ./robe_view { RobeView }
 import ./session
-import ./workshop { count_sewn }
+import ./workshop { Progress, count_sewn }
 
 pub view StandView() {
-  // The player can look back through the robes that they've finished.
-  var robes_back = 0
+  // The stand shows the robe that's being woven, until the player turns it to another.
+  var turned_to: Size? = none
 
   live newest = session.game.newest_robe()
-  live number: Size = max(@newest - @robes_back, 0)
+  live woven = robe.robe_of(session.game.panel)
+  live number: Size = min(@turned_to else @woven, @newest)
   live panels = session.game.robe_panels(@number)
-  live working_on: Part? = if session.game.is_done() or @number != @newest {
+  live working_on: Part? = if session.game.is_done() or @number != @woven {
     none
   } else {
     robe.part_of(session.game.panel)
   }
 
-  task return_to_newest {
+  task follow_the_loom {
     restart on session.game.outcome, session.game.panel
 
-    @robes_back = 0
+    @turned_to = none
   }
 
   <section class="stand light" aria-label="Robe">
@@ -32,7 +33,7 @@ pub view StandView() {
           class="ghost icon"
           aria-label="Earlier robe"
           disabled={@number == 0}
-          on.click={@robes_back += 1}
+          on.click={@turned_to = @number - 1}
         >
           <Icon name={icons.chevron_left}/>
         </button>
@@ -46,33 +47,56 @@ pub view StandView() {
           class="ghost icon"
           aria-label="Later robe"
           disabled={@number == @newest}
-          on.click={@robes_back -= 1}
+          on.click={@turned_to = @number + 1}
         >
           <Icon name={icons.chevron_right}/>
         </button>
       }
     </header>
+    if session.game.offers_robe() {
+      <button class="offer" on.click={session.begin_robe()}>
+        <Icon name={icons.plus}/>
+        "Start a new robe"
+      </button>
+    }
     <div class="alcove" class.complete={count_sewn(@panels) == part_count}>
-      <RobeView key={@number} number={@number} panels={@panels} working_on={@working_on}/>
+      <RobeView
+        key={@number}
+        number={@number}
+        panels={@panels}
+        working_on={@working_on}
+        on.choose={session.choose_panel(robe.panel_of(@number, value))}
+      />
     </div>
     <ol aria-label="Panels">
       for part in Part.all {
-        <Label part={part} panel={@panels[Int(part)]} is_current={@working_on == part}/>
+        panel = robe.panel_of(@number, part)
+        <Label
+          part={part}
+          sewn={@panels[Int(part)]}
+          progress={session.game.progress(panel)}
+          on.choose={session.choose_panel(panel)}
+        />
       }
     </ol>
   </section>
 }
 
-view Label(part: Part, panel: Panel?, is_current: Bool) {
-  <li class.sewn={panel is not none} class.current={is_current}>
-    <div>{part.title}</div>
-    if panel is some(sewn) {
-      <div class="motto">{sewn.motto.utf8_lossy()}</div>
-      <div>
-        if sewn.hints == 0 { "★ unaided" } else { {sewn.hints.with_noun("hint", "hints")} }
-      </div>
-    } else if is_current {
-      <div><strong>"on the loom"</strong></div>
-    }
+view Label(part: Part, sewn: Panel?, progress: Progress, on.choose) {
+  <li class.sewn={sewn is not none} class.current={progress == :on_loom}>
+    <button class="plain" disabled={sewn is not none} on.click={on.choose()}>
+      <span>{part.title}</span>
+      if sewn is some(panel) {
+        <span class="motto">{panel.motto.utf8_lossy()}</span>
+        <span>
+          if panel.hints == 0 { "★ unaided" } else { {panel.hints.with_noun("hint", "hints")} }
+        </span>
+      }
+      match progress {
+        :on_loom => <strong>"on the loom"</strong>
+        :set_aside => <em>"set aside"</em>
+        :idle => {}
+      }
+    </button>
   </li>
 }

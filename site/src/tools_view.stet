@@ -19,17 +19,16 @@ pub view Tools() {
 }
 
 view Onward() {
-  part = robe.part_of(session.game.panel + 1)
-
   number = robe.robe_of(session.game.panel)
 
   <div class="onward">
     <div class="glimpse"><RobeView number={number} panels={session.robe_panels}/></div>
     <button class="primary" autofocus on.click={session.start_next()}>
-      if session.is_robe_finished {
-        "Begin a new robe"
+      if session.game.next_panel() is some(next) {
+        owner = if robe.robe_of(next) == number { "the" } else { "robe {robe.robe_of(next) + 1}’s" }
+        "Weave {owner} {robe.part_of(next).title.lower_ascii()}"
       } else {
-        "Weave the {part.title.lower_ascii()}"
+        "Begin a new robe"
       }
       <Icon name={icons.arrow_right}/>
     </button>

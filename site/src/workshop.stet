@@ -98,6 +98,16 @@ pub fn Workshop.robe_panels(self, number: Size) -> List<Panel?> {
   List.filled_by(part_count, part => @pieces[number * part_count + part].sewn)
 }
 
+// Where a part's unfinished panel is, if it has one.
+pub type Progress = idle | on_loom | set_aside
+
+pub fn Workshop.progress(self, panel: Size) -> Progress {
+  require panel < @pieces.size
+
+  if panel == @panel and not @is_done() { return :on_loom }
+  if @pieces[panel].aside is none { :idle } else { :set_aside }
+}
+
 // A part's unfinished panel, whether that's on the loom or set aside.
 pub fn Workshop.work_on(self, panel: Size) -> Work? {
   if panel == @panel and not @is_done() { return Work { loom: @loom, hints: @hints } }
