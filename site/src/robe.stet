@@ -27,8 +27,8 @@ pub fn part_of(panel: Size) -> Part { Part.all[panel % part_count] }
 pub fn robe_of(panel: Size) -> Size { panel / part_count }
 pub fn panel_of(robe: Size, part: Part) -> Size { robe * part_count + Int(part) }
 
-// If the generator finds nothing, the part has its puzzle from the first robe again. Panels can't
-// be skipped, so without that a saved game would be stuck for good.
+// If the generator finds nothing, the part has its puzzle from the first robe again. Without that,
+// its robe could never be finished.
 pub fn puzzle_for(panel: Size, rounds: Size = most_rounds) -> Puzzle {
   claim solutions.is_fair(result, part_of(panel).pins)
 
@@ -43,10 +43,14 @@ pub fn first_robe_puzzle(part: Part) -> Puzzle {
 // A panel's number is its seed, so everyone gets the same puzzles and can compare notes.
 fn own_puzzle(panel: Size, rounds: Size) -> Puzzle? {
   part = part_of(panel)
-  shape = Shape { width: part.width, height: part.height, slack: part.slack, pins: part.pins }
+  shape = shape_of(part)
   if part == :pocket { return pockets.puzzle_for(robe_of(panel), shape) }
   var rng = random.stream(robe_of(panel), Int(part))
   generator.generate(shape, mottoes_for(panel), rounds, edit rng)
+}
+
+fn shape_of(part: Part) -> Shape {
+  Shape { width: part.width, height: part.height, slack: part.slack, pins: part.pins }
 }
 
 // The mottoes are dealt out among a robe's parts like cards, so that no two parts share one.
@@ -62,7 +66,7 @@ fn mottoes_for(panel: Size) -> List<Letters> {
   hand
 }
 
-// Lays a panel's strips on the loom in a jumble.
+// A part's first puzzle, laid on the loom.
 pub fn loom_for(panel: Size) -> Loom {
   claim result.is_bare() and result.pinned == part_of(panel).pins
   claim solutions.is_fair(result.puzzle, result.pinned)
@@ -71,8 +75,37 @@ pub fn loom_for(panel: Size) -> Loom {
   claim never panics except [first_robe_puzzle, "deep recursion"]
   claim terminates
 
-  var start = Loom(puzzle_for(panel)), rng = random.new(panel)
-  for _ in 0..part_of(panel).pins { _ = start.pin_next() }
+  var rng = random.new(panel)
+  jumbled(puzzle_for(panel), part_of(panel).pins, edit rng)
+}
+
+// A fresh puzzle for a part that has already had some. `planned` has their words, and the new one's
+// isn't among `barred`.
+pub fn reweaving_for(panel: Size, planned: [Letters], barred: [Letters]) -> Loom {
+  claim result.is_bare() and result.pinned == part_of(panel).pins
+  claim solutions.is_fair(result.puzzle, result.pinned)
+
+  // A save from an earlier release doesn't say what was planned, so the first word is looked up.
+  first = puzzle_for(panel)
+  var rng = random.stream(panel, planned.size)
+  var hand = mottoes_for(panel).filter(motto => motto != first.missing() and not barred.has(motto))
+  rng.shuffle(edit hand)
+
+  // A small word has few puzzles, so it waits for all the others before it comes back.
+  hand.sort_by(motto => planned.count(word => word == motto))
+
+  part = part_of(panel)
+  for motto in hand {
+    made = generator.generate(shape_of(part), [motto], most_rounds, edit rng) else continue
+    return jumbled(made, part.pins, edit rng)
+  }
+
+  panic("a part has many mottoes that can be woven")
+}
+
+fn jumbled(take made: Puzzle, pins: Size, edit rng: Rng) -> Loom {
+  var start = Loom(made)
+  for _ in 0..pins { _ = start.pin_next() }
 
   // Some small puzzles look plausible however they lie, so this can't go on until it succeeds.
   for _ in 0..most_jumbles {

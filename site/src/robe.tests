@@ -87,3 +87,34 @@ test "no two of the first 100 pockets have the same rows, in any order" {
   set_time_limit(120s)
   expect Set.of(List.filled_by(100, robe => pocket(robe).rows.sorted())).size == 100
 }
+
+test "a reweaving has its part's size, slack and pins, and starts unsolved" (
+  panel: u32,
+  weavings: u8,
+) {
+  set_time_limit(120s)
+  part = part_of(panel)
+  start = reweaving_for(panel, List.filled(1 + weavings, letters("")), [])
+  made = start.puzzle
+  expect made.width() == part.width and made.height() == part.height and start.pinned == part.pins
+  expect every strip in 0..part.width { strip == made.gap or made.slack(strip) == part.slack }
+  expect start.finishing_words().is_empty() and made.missing() != puzzle_for(panel).missing()
+}
+
+// Three parts share a height, and each can bar its sewn word and its last five.
+test "a reweaving is found though as many of its hand are barred as ever can be" {
+  set_time_limit(120s)
+  panel = each(0..14)
+  hand = mottoes_for(panel)
+  for first in 0..hand.size {
+    barred = (hand + hand)[first..first + 18]
+    word = reweaving_for(panel, barred[..1], barred).puzzle.missing()
+    expect hand.has(word) and not barred.has(word)
+  }
+}
+
+test "a pocket is rewoven with every other word before any comes back" {
+  var planned: List<Letters> = [letters("ELM")]
+  for _ in 1..34 { planned.push(reweaving_for(0, planned, []).puzzle.missing()) }
+  expect planned.sorted() == words.mottoes(3).sorted()
+}

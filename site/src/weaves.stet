@@ -41,8 +41,10 @@ pub table Motif | outline: Literal {
 pub data Weave { ground: Dye, accent: Dye, motif: Motif }
 
 // A weave for each of a panel's strips. They're shuffled, so the colors are no clue to the order.
-pub fn for_panel(panel: Size) -> List<Weave> {
-  var rng = random.new(panel)
+// `weaving` counts a part's puzzles from 0. Each has its own shuffle, or the old panel on the robe
+// would be a clue.
+pub fn for_panel(panel: Size, weaving: Size = 0) -> List<Weave> {
+  var rng = if weaving == 0 { random.new(panel) } else { random.stream(panel, weaving) }
   dyes = dye_sets[robe.robe_of(panel) % dye_sets.size]
   motifs = rng.sample(Motif.all, dyes.size)
 
