@@ -4,6 +4,9 @@ import ./loom { Loom }
 import ./puzzle
 import ./words { Letters }
 
+// A reweaving's planned word isn't that of any of this many puzzles before it.
+const word_rest = 5
+
 // A panel as the player finished it, which needn't be the way that the generator had in mind.
 pub type Panel {
   pub readonly rows: List<Letters>,
@@ -11,6 +14,8 @@ pub type Panel {
   pub readonly motto_place: Int,
   pub readonly order: List<Size>,
   pub readonly hints: Size,
+  // Which of its part's puzzles it was, counting from 0. Its colors come from this.
+  pub readonly weaving: Size = 0,
 }
   // Its words were listed when it was sewn on, though some may have been withdrawn since.
   claim words.was_ever_listed(@motto) and every row in @rows { words.was_ever_listed(row) }
@@ -22,8 +27,11 @@ pub type Panel {
 
 pub Panel is Json
 
-// What became of a panel when it was finished.
-pub type Outcome = sewn_on
+pub fn Panel.has_star(self) -> Bool { @hints == 0 }
+
+// What became of a panel when it was finished: it went on a bare part, or it replaced the old
+// panel, or the old one was kept.
+pub type Outcome = sewn_on | replaced | kept
 
 pub Outcome is Json
 
@@ -49,6 +57,20 @@ pub fn Piece.carried_over(take sewn: Panel?, take planned: Letters) -> Piece {
   Piece { sewn, planned: [planned] }
 }
 
+// The number of its latest puzzle, counting from 0.
+pub fn Piece.weaving(self) -> Size {
+  require not @planned.is_empty()
+
+  @planned.size - 1
+}
+
+// The words that no reweaving on this robe may be planned with.
+pub fn Piece.barred_words(self) -> List<Letters> {
+  var barred: List<Letters> = @planned[max(@planned.size - word_rest, 0)..]
+  if @sewn is some(panel) { barred.push(panel.motto) }
+  barred
+}
+
 pub fn Piece.begin(edit self, start: Loom) { @planned.push(start.puzzle.missing()) }
 
 pub fn Piece.set_aside(edit self, take work: Work) {
@@ -67,9 +89,15 @@ pub fn Piece.sew_if_finished(edit self) {
   @aside = none
 }
 
-// Takes in a finished panel.
+// Sews on a finished panel, unless there's one here already that took no more hints.
 pub fn Piece.receive(edit self, cloth: Loom, hints: Size) -> Outcome {
   require cloth.is_finished() and not @planned.is_empty()
+
+  outcome: Outcome = match @sewn {
+    none => :sewn_on
+    some(there) if hints < there.hints => :replaced
+    some(_) => return :kept
+  }
 
   @sewn = Panel {
     rows: cloth.rows(),
@@ -77,9 +105,10 @@ pub fn Piece.receive(edit self, cloth: Loom, hints: Size) -> Outcome {
     motto_place: cloth.position(cloth.puzzle.gap).place,
     order: cloth.order,
     hints,
+    weaving: @weaving(),
   }
 
-  :sewn_on
+  outcome
 }
 
 // The panel is just what's on the loom, and its word runs down the place of the missing strip.

@@ -61,6 +61,13 @@ pub fn solve(edit game: Workshop) {
   for down, letter in made.missing() { game.play(:write(down, letter)) }
 }
 
+// Takes this many hints, and then finishes the panel.
+pub fn solve_with(edit game: Workshop, hints: Size) {
+  for _ in 0..hints { game.play(:hint) }
+
+  solve(edit game)
+}
+
 // A new game, once these panels have been chosen in turn and finished unaided.
 pub fn game_with(panels: [Size]) -> Workshop {
   var game = Workshop()

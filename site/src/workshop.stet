@@ -84,8 +84,11 @@ pub fn read_saved(text: Str) -> Workshop? {
   game
 }
 
-// A finished panel goes onto the robe at once, and also stays on the loom to be admired.
+// The tailor deals with a finished panel at once, and it also stays on the loom to be admired.
 pub fn Workshop.is_done(self) -> Bool { @outcome is not none }
+
+// Which of its part's puzzles is on the loom, counting from 0.
+pub fn Workshop.weaving(self) -> Size { @pieces[@panel].weaving() }
 
 pub fn Workshop.newest_robe(self) -> Size { robe.robe_of(@pieces.size - 1) }
 
@@ -174,6 +177,19 @@ pub fn Workshop.choose(edit self, panel: Size) {
   @put_on_loom(panel, work)
 }
 
+// A part can only have one reweaving at a time.
+pub fn Workshop.offers_reweaving(self, panel: Size) -> Bool {
+  @pieces.get(panel)?.sewn is some(sewn) and not sewn.has_star() and @progress(panel) == :idle
+}
+
+// If the part doesn't offer a reweaving, this just chooses it, which resumes any that it has.
+pub fn Workshop.reweave(edit self, panel: Size) {
+  if not @offers_reweaving(panel) { return @choose(panel) }
+  first = panel - panel % part_count
+  barred = @pieces[first..first + part_count].flat_map(piece => piece.barred_words())
+  @begin(panel, robe.reweaving_for(panel, @pieces[panel].planned, barred))
+}
+
 fn Workshop.begin(edit self, panel: Size, take start: Loom) {
   @pieces[panel].begin(start)
   @put_on_loom(panel, Work { loom: start, hints: 0 })
@@ -229,3 +245,7 @@ pub fn Workshop.start_next(edit self) {
 }
 
 pub fn count_sewn(panels: [Panel?]) -> Size { panels.count(panel => panel is not none) }
+
+pub fn count_stars(panels: [Panel?]) -> Size {
+  panels.count(panel => panel is some(sewn) and sewn.has_star())
+}

@@ -1,4 +1,4 @@
-import ./player { game_with, sewn, solve }
+import ./player { game_with, sewn, solve, solve_with }
 import ./samples
 import ./weaves
 
@@ -161,4 +161,95 @@ test "a panel that's set aside is sewn on if a newly listed word has finished it
   game = read_saved(json.encode(game).replace(`"VEVY"`, `"VEVB"`)) else panic("it's refused")
   expect sewn(game).map(panel => (panel.motto.utf8_lossy(), panel.hints)) == [("TEA", 1)]
   expect game.work_on(0) is none and game.panel == 6 and not game.is_done()
+}
+
+fn hinted_pocket(hints: Size) -> Workshop {
+  var game = Workshop()
+  solve_with(edit game, hints)
+  game
+}
+
+test "a reweaving replaces the sewn panel only if it takes fewer hints" {
+  (had, takes) = (each(1..=3), each(0..=3))
+  var game = hinted_pocket(had)
+  before = sewn(game)
+  game.reweave(0)
+  expect game.hints == 0 and not game.is_done() and sewn(game) == before
+
+  solve_with(edit game, takes)
+  expect game.hints == takes and game.outcome == if takes < had { :replaced } else { :kept }
+  if takes >= had {
+    expect sewn(game) == before
+  } else {
+    expect sewn(game).map(panel => (panel.rows, panel.hints)) == [(game.loom.rows(), takes)]
+  }
+
+  expect game.offers_reweaving(0) == (takes > 0)
+}
+
+test "a starred part can't be rewoven, and a reweaving can't be swapped for another" {
+  var game = hinted_pocket(each(0, 1))
+  game.reweave(0)
+  game.play(:hint)
+  before = copy game
+  game.reweave(0)
+  expect game == before and game.weaving() == if sewn(game)[0].hints == 0 { 0 } else { 1 }
+
+  game.choose(1)
+  game.reweave(0)
+  expect game.work_on(0) == before.work_on(0)
+}
+
+test "a reweaving's word isn't the sewn one, any of its last five, or another part's" {
+  set_time_limit(120s)
+  var game = Workshop(), planned = List<List<Text>>()
+  for panel in 0..7 {
+    game.choose(panel)
+    planned.push([game.loom.puzzle.missing().utf8_lossy()])
+    solve_with(edit game, 1)
+  }
+
+  // That's long enough for every part's words to come round again.
+  for _ in 0..40 {
+    for panel in 0..7 {
+      game.reweave(panel)
+      word = game.loom.puzzle.missing().utf8_lossy()
+      expect word != planned[panel][0]
+        and not planned[panel][max(planned[panel].size - 5, 0)..].has(word)
+      expect every other, theirs in planned { other == panel or not theirs.has(word) }
+      planned[panel].push(word)
+      solve_with(edit game, 1)
+    }
+  }
+}
+
+// An earlier release dealt the mottoes differently, so another part may wear one of this one's.
+test "nor is it a word that an earlier release put on another part of the robe" {
+  var game = hinted_pocket(1)
+  game.reweave(0)
+  word = copy game.loom.puzzle.missing()
+  rows = copy game.loom.puzzle.rows
+
+  first = samples.panel_text(["ITS", "PEG", "NAP"].map(samples.letters), 1)
+  panels = [first.replace(`"hints":0`, `"hints":1`), samples.panel_text(rows, game.loom.puzzle.gap)]
+  loom = samples.loom_text(["DOG", "HAT", "FRY"].map(samples.letters), 1, "___")
+  game = read_saved(samples.game_text(2, loom, panels)) else panic("it's refused")
+  game.reweave(0)
+  expect game.panel == 0 and game.loom.puzzle.missing() != word
+}
+
+test "a reweaving that a newly listed word has finished is judged, on the loom or set aside" {
+  var game = hinted_pocket(2)
+  game.reweave(0)
+  (word, takes) = (copy game.loom.puzzle.missing(), each(1, 2))
+  for _ in 0..takes { game.play(:hint) }
+  var lettered = copy game
+  solve(edit lettered)
+  if each(true, false) { game.choose(1) }
+
+  unfinished = game.work_on(0) else panic("it's finished")
+  text = json.encode(game).replace(json.encode(unfinished.loom), json.encode(lettered.loom))
+  game = read_saved(text) else panic("it's refused")
+  expect game.work_on(0) is none and sewn(game)[0].hints == takes
+  expect sewn(game)[0].motto == if takes == 1 { word } else { samples.letters("ELM") }
 }
