@@ -14,6 +14,7 @@ pub view Advice() {
 
   live part = robe.part_of(session.game.panel)
   live motto = session.game.loom.lettering.utf8_lossy()
+  live hints = session.game.hints.with_noun("hint", "hints")
 
   <div class="advice" role="status">
     match @stage {
@@ -46,6 +47,18 @@ pub view Advice() {
       :wrong_strip => {
         <h2>"The rows are words, but {@motto} isn’t listed"</h2>
         <p>"The new strip has to read as a word too. Which rows would take another letter?"</p>
+      }
+      :finished if session.game.outcome == :kept => {
+        <h2>"You wove {@motto}, but the old panel was kept"</h2>
+        <p>"This one took {@hints}, and the old {@part.title.lower_ascii()} took no more than that."</p>
+      }
+      :finished if session.game.outcome == :replaced => {
+        if session.game.hints == 0 {
+          <h2>"You wove {@motto}, and earned the star"</h2>
+        } else {
+          <h2>"You wove {@motto}, with fewer hints"</h2>
+        }
+        <p>"The tailor has replaced the robe’s old {@part.title.lower_ascii()} with this panel."</p>
       }
       :finished if session.is_robe_finished => {
         <h2>"You wove {@motto}, and the robe is finished"</h2>

@@ -25,8 +25,10 @@ view Page() {
           tabindex="-1"
         >
           <Advice/>
-          // The key also ends any press that began on an earlier panel.
-          <div class="loom-room"><LoomView key={session.game.panel}/></div>
+          // The key also ends any press that began on an earlier puzzle.
+          <div class="loom-room">
+            <LoomView key={(session.game.panel, session.game.weaving())}/>
+          </div>
           <Tools/>
         </section>
         <StandView/>

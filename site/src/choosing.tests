@@ -24,7 +24,7 @@ test "a panel that's set aside comes back as it was left, even after a reload" {
   expect tab.count(css("#loom .pin")) == 1 and tab.count(css("[data-place='0'] .pin")) == 1
 
   finish_unaided(tab)
-  expect advice(tab) == "You wove CORAL" and labels(tab)[6] == "Chest CORAL 1 hint"
+  expect advice(tab) == "You wove CORAL" and labels(tab)[6] == "Chest CORAL 1 hint Reweave"
   expect tab.is_visible("1 of 7 panels sewn") and tab.count(css(".embroidered")) == 0
   expect tab.is_visible("Weave the pocket")
   go_on(tab)

@@ -66,7 +66,7 @@ test "a game that the third release saved keeps its puzzle, its hint and its poc
   expect tab.texts(css("[data-place='0'] .letter")).join("") == "BSSO"
   expect tab.texts(css("[data-place='1'] .letter")).join("") == "PKUU"
   press_keys(tab, "a i r")
-  expect tab.texts(css(".stand li"))[0] == "Pocket AIR 1 hint"
+  expect tab.texts(css(".stand li"))[0] == "Pocket AIR 1 hint Reweave"
 
   tab.click("Earlier robe")
   for robe in ["Robe 2", "Robe 1"] {

@@ -18,12 +18,19 @@ pub view RobeView(number: Size, panels: [Panel?], working_on: Part? = none, on.c
     for part in cuts.back_to_front {
       cut = cuts.cut_of(part)
       <g data-part={part.name}>
-        <polygon class="calico" class.current={working_on == part} points={cut.shape.points()} role="presentation" on.click={on.choose(part)}/>
+        <polygon
+          class="calico"
+          class.current={working_on == part}
+          points={cut.shape.points()}
+          role="presentation"
+          on.click={on.choose(part)}
+        />
         if panels[Int(part)] is some(panel) {
           <SewnPanel
+            key={panel.weaving}
             panel={panel}
             cut={cut}
-            strip_weaves={weaves.for_panel(robe.panel_of(number, part))}
+            strip_weaves={weaves.for_panel(robe.panel_of(number, part), panel.weaving)}
           />
         }
       </g>

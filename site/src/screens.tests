@@ -3,7 +3,7 @@ import json
 import test_tabs { BoundingBox, BrowserTab, css, wait }
 import ./loom { Position }
 import ./player {
-  finish_by_hints, game_at, game_with, label, labels, open_game, open_saved, saved_game,
+  finish_by_hints, game_at, game_with, label, labels, open_game, open_saved, saved_game, solve_with,
   type_letters,
 }
 import ./robe { Part }
@@ -130,4 +130,18 @@ test "the way on to another robe's part fits any phone" {
   expect_playable_on_phones(tab, 1)
   tab.resize(340, 700)
   expect not tab.overflows_horizontally(css(".tools"))
+}
+
+test "so does what the tailor says of a reweaving, and its label" {
+  set_time_limit(120s)
+  var game = game_with([])
+  game.choose(2)
+  solve_with(edit game, 2)
+  game.reweave(2)
+  solve_with(edit game, each(0..=2))
+  tab = open_game(game)
+  tab.set_reduced_motion(true)
+  expect_playable_on_phones(tab, 1)
+  tab.resize(340, 700)
+  expect not tab.overflows_horizontally(css(".stand li"))
 }

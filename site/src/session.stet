@@ -2,6 +2,7 @@
 import storage
 import ./layout { Point }
 import ./loom { Loom, Position }
+import ./puzzle { Puzzle }
 import ./robe
 import ./weaves
 import ./words { blank }
@@ -34,7 +35,7 @@ pub var cursor: Size = min(@game.loom.stitched, @game.loom.puzzle.height() - 1)
 pub live cloth = with_hold(@game.loom, @hold)
 pub live robe_panels = @game.robe_panels(robe.robe_of(@game.panel))
 pub live is_robe_finished = workshop.count_sewn(@robe_panels) == robe.part_count
-pub live strip_weaves = weaves.for_panel(@game.panel)
+pub live strip_weaves = weaves.for_panel(@game.panel, @game.weaving())
 
 fn with_hold(take laid: Loom, held: Hold?) -> Loom {
   if held is some(Hold { strip, corner }) { laid.move(strip, layout.nearest(corner)) }
@@ -46,12 +47,17 @@ fn play(move: Move) {
   change_if_unmoved(it => it.play(move))
 }
 
-// Another tab may have put a different panel on the loom, which a move that was meant for this one
+// Which puzzle is on the loom. Its numbers alone could be those of another game's puzzle.
+fn puzzle_on_loom(shown: Workshop) -> (Size, Size, Puzzle) {
+  (shown.panel, shown.weaving(), shown.loom.puzzle)
+}
+
+// Another tab may have put a different puzzle on the loom, which a move that was meant for this one
 // mustn't touch.
 fn change_if_unmoved(make_change: pure fn(edit Workshop)) {
-  seen = @game.panel
+  seen = puzzle_on_loom(@game)
   change(it => {
-    if it.panel == seen { make_change(edit it) }
+    if puzzle_on_loom(it) == seen { make_change(edit it) }
   })
 }
 
@@ -59,9 +65,9 @@ fn change_if_unmoved(make_change: pure fn(edit Workshop)) {
 fn change(make_change: pure fn(edit Workshop)) {
   @saved.read_again()
   if @is_unreadable { return reset_hands() }
-  seen = @game.panel
+  seen = puzzle_on_loom(@game)
   @saved.change(it => make_change(edit it))
-  if @game.panel != seen { reset_hands() }
+  if puzzle_on_loom(@game) != seen { reset_hands() }
 }
 
 // Gives up a save that can't be read, unless another tab has since put a good one there. A copy is
@@ -123,8 +129,9 @@ pub fn aim_at(down: Int) {
 
 pub fn write(letter: u8) {
   @chosen = @game.loom.puzzle.gap
+  seen = puzzle_on_loom(@game)
   play(:write(@cursor, letter))
-  aim_at(@cursor + 1)
+  if puzzle_on_loom(@game) == seen { aim_at(@cursor + 1) }
 }
 
 // Unpicks the letter at the cursor, or if there's none, the one above it.
@@ -156,6 +163,11 @@ pub action start_next() {
 
 pub fn choose_panel(panel: Size) {
   change(it => it.choose(panel))
+  return_to_loom()
+}
+
+pub fn reweave(panel: Size) {
+  change(it => it.reweave(panel))
   return_to_loom()
 }
 

@@ -39,7 +39,7 @@ test "a reload keeps the strips, the letters, the hints and the robe" {
   go_on(tab)
   tab.reload()
   expect rows(tab) == "TM_E DP_M SG_A ET_I"
-    and tab.texts(css(".stand li"))[0] == "Pocket TEA 1 hint"
+    and tab.texts(css(".stand li"))[0] == "Pocket TEA 1 hint Reweave"
 }
 
 // The first release wrote this, partway through the second panel. Don't write it afresh.

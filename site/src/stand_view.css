@@ -33,7 +33,7 @@ ol { display: flex; flex-wrap: wrap; justify-content: center; gap: 6px; margin: 
 
 li {
   width: calc(25% - 5px);
-  height: 3.7rem;
+  height: 4.7rem;
   margin: 0;
   border: 1px dashed #8a5a32;
   border-radius: 4px;
@@ -57,8 +57,9 @@ li > button {
 li > button:disabled { opacity: 1; cursor: default }
 li > button:enabled:hover { background: #fff6 }
 li > button:focus-visible { outline: 2px solid var(--ink); outline-offset: 1px }
-li.current { background: #ffd873 }
 li.sewn { border-color: transparent; background: var(--cotton); box-shadow: 0 1px 2px #0004 }
+li.current { background: #ffd873 }
+.reweave { padding: 0 0.5em; border-radius: 1em; background: var(--dusk); color: var(--cotton) }
 .motto { color: var(--ink); font: 700 clamp(0.85rem, 1.3vw, 1.05rem) var(--font-heading) }
 
 @media (max-width: 56rem), (orientation: landscape) and (max-width: 62rem) and (max-height: 30rem) {

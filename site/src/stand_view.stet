@@ -21,7 +21,7 @@ pub view StandView() {
   }
 
   task follow_the_loom {
-    restart on session.game.outcome, session.game.panel
+    restart on session.game.outcome, session.game.panel, session.game.weaving()
 
     @turned_to = none
   }
@@ -71,31 +71,39 @@ pub view StandView() {
     <ol aria-label="Panels">
       for part in Part.all {
         panel = robe.panel_of(@number, part)
+        offers_reweaving = session.game.offers_reweaving(panel)
         <Label
           part={part}
           sewn={@panels[Int(part)]}
           progress={session.game.progress(panel)}
-          on.choose={session.choose_panel(panel)}
+          offers_reweaving={offers_reweaving}
+          on.choose={
+            if offers_reweaving { session.reweave(panel) } else { session.choose_panel(panel) }
+          }
         />
       }
     </ol>
   </section>
 }
 
-view Label(part: Part, sewn: Panel?, progress: Progress, on.choose) {
+view Label(part: Part, sewn: Panel?, progress: Progress, offers_reweaving: Bool, on.choose) {
   <li class.sewn={sewn is not none} class.current={progress == :on_loom}>
-    <button class="plain" disabled={sewn is not none} on.click={on.choose()}>
+    <button
+      class="plain"
+      disabled={sewn is some(panel) and panel.has_star()}
+      on.click={on.choose()}
+    >
       <span>{part.title}</span>
       if sewn is some(panel) {
         <span class="motto">{panel.motto.utf8_lossy()}</span>
         <span>
-          if panel.hints == 0 { "★ unaided" } else { {panel.hints.with_noun("hint", "hints")} }
+          if panel.has_star() { "★ unaided" } else { {panel.hints.with_noun("hint", "hints")} }
         </span>
       }
       match progress {
         :on_loom => <strong>"on the loom"</strong>
         :set_aside => <em>"set aside"</em>
-        :idle => {}
+        :idle => if offers_reweaving { <span class="reweave">"Reweave"</span> }
       }
     </button>
   </li>

@@ -54,7 +54,7 @@ test "seven panels finish a robe, and then a bare one takes its place" {
   finish_by_hints(tab)
   expect advice(tab) == "You wove CORAL, and the robe is finished"
   expect tab.texts(css(".motto")) == ["ELM", "HAND", "SNOW", "GRACE", "SOUL", "GLEAM", "CORAL"]
-  expect tab.texts(css(".stand li"))[0] == "Pocket ELM 4 hints"
+  expect tab.texts(css(".stand li"))[0] == "Pocket ELM 4 hints Reweave"
   expect tab.count(css(".stand .band")) == 30 and tab.count(css(".stand .embroidered")) == 1
   for (part, motto) in [("left_sleeve", "HAND"), ("left_side", "GRACE"), ("chest", "CORAL")] {
     expect tab.texts(css(".stand [data-part={part}] text")).join("") == motto

@@ -69,7 +69,8 @@ test "a hint helps to finish strips that are laid another way" {
   expect rows(tab) == "SKY SU_ OU_"
   type_letters(tab, "e")
   tab.click("Hint")
-  expect advice(tab) == "You wove YET" and tab.texts(css(".stand li"))[0] == "Pocket YET 2 hints"
+  expect advice(tab) == "You wove YET"
+    and tab.texts(css(".stand li"))[0] == "Pocket YET 2 hints Reweave"
 }
 
 test "the next panel starts once, however often it's asked for, with the cursor at the top" {

@@ -1,0 +1,162 @@
+// Weaving a part again, for its star.
+import json
+import test_tabs { BrowserTab, css, open_tab }
+import ./player {
+  advice, finish_by_hints, finish_unaided, go_on, label, labels, open_game, open_saved, rows,
+  saved_game, sewn, solve_with, type_letters,
+}
+import ./samples
+import ./workshop { Workshop }
+
+with test_tabs
+
+fn planned_word(tab: BrowserTab) -> Text {
+  game = saved_game(tab)
+  game.loom.puzzle.missing().utf8_lossy()
+}
+
+fn worn_on_pocket(tab: BrowserTab) -> Text {
+  tab.texts(css(".stand [data-part=pocket] text")).join("")
+}
+
+test "a reweaving with fewer hints replaces the panel, and one with none earns the star" {
+  tab = open_tab("/")
+  finish_by_hints(tab)
+  expect labels(tab)[0] == "Pocket ELM 4 hints Reweave"
+  tab.click(label(:pocket))
+  second = planned_word(tab)
+  expect tab.count(css("[data-place]")) == 3 and rows(tab).words().list().size == 3
+  expect tab.count(css("#loom .pin")) == 1 and second != "ELM" and worn_on_pocket(tab) == "ELM"
+  expect labels(tab)[0] == "Pocket ELM 4 hints on the loom" and tab.is_visible("1 of 7 panels sewn")
+
+  tab.click("Hint")
+  tab.click("Hint")
+  finish_unaided(tab)
+  expect advice(tab) == "You wove {second}, with fewer hints" and worn_on_pocket(tab) == second
+  expect tab.has_text(css(".advice"), "replaced the robe’s old pocket")
+  expect labels(tab)[0] == "Pocket {second} 2 hints Reweave"
+    and tab.is_visible("1 of 7 panels sewn")
+
+  tab.click(label(:pocket))
+  third = planned_word(tab)
+  finish_unaided(tab)
+  expect advice(tab) == "You wove {third}, and earned the star"
+    and third != second
+    and third != "ELM"
+  expect labels(tab)[0] == "Pocket {third} ★ unaided" and tab.is_disabled(label(:pocket))
+  expect tab.is_visible("1 of 7 panels sewn")
+}
+
+test "a reweaving can be set aside, and if it's no better the old panel is kept" {
+  set_time_limit(120s)
+  tab = open_tab("/")
+  tab.click("Hint")
+  expect rows(tab) == "AR_ IL_ GU_"
+  type_letters(tab, "elm")
+  tab.click(label(:pocket))
+  tab.click("Hint")
+  left = rows(tab)
+  tab.click("Skirt")
+  tab.reload()
+  tab.click("Pocket ELM 1 hint set aside")
+  expect rows(tab) == left
+
+  var planned = Set<Text>()
+  for round in 0..6 {
+    if round > 0 {
+      tab.click("Pocket ELM 1 hint Reweave")
+      tab.click("Hint")
+    }
+
+    if round % 2 == 0 { finish_unaided(tab) } else { finish_by_hints(tab) }
+    planned.add(planned_word(tab))
+    tab.reload()
+
+    // Hints may lead to a solution that wasn't planned.
+    woven = saved_game(tab).loom.lettering.utf8_lossy()
+    expect advice(tab) == "You wove {woven}, but the old panel was kept"
+    expect round > 0 or tab.has_text(css(".advice"), "This one took 1 hint,")
+    expect worn_on_pocket(tab) == "ELM"
+  }
+
+  expect planned.size == 6 and not planned.has("ELM")
+}
+
+// The third release wrote this on robe 4's pocket, after one hint. Don't write it afresh.
+const third_release_save: Str = embed "third_release/panel_21.json"
+
+test "an earlier release's panel can be rewoven, and its loom waits as it was" {
+  set_time_limit(120s)
+  tab = open_saved(third_release_save)
+  before = sewn(saved_game(tab))
+  for _ in 0..3 { tab.click("Earlier robe") }
+  tab.click("Pocket TEA 5 hints Reweave")
+  word = planned_word(tab)
+  finish_unaided(tab)
+  expect word != "TEA" and labels(tab)[0] == "Pocket {word} ★ unaided" and tab.is_visible("Robe 1")
+  expect before.size == 21 and sewn(saved_game(tab))[1..] == before[1..]
+
+  expect tab.is_visible("Weave robe 4’s pocket")
+  go_on(tab)
+  expect rows(tab) == "SP_ SK_ OU_"
+  type_letters(tab, "air")
+  expect labels(tab)[0] == "Pocket AIR 1 hint Reweave" and tab.is_visible("Robe 4")
+}
+
+fn reweaving_pocket() -> Workshop {
+  var game = Workshop()
+  solve_with(edit game, 1)
+  game.reweave(0)
+  game
+}
+
+test "a move that was made on one reweaving doesn't land on the next" {
+  text = json.encode(reweaving_pocket())
+
+  // The first tab is in a browser of its own, so that the second can be kept from hearing it.
+  (first, second) = (open_saved(text, browser: "elsewhere"), open_saved(text))
+  first.click("Hint")
+  finish_unaided(first)
+  first.click("Pocket ELM 1 hint Reweave")
+  second.store(:local, "workshop", json.encode(saved_game(first)), is_heard: false)
+  expect rows(second) != rows(first)
+
+  if each(true, false) { second.press("q") } else { second.click("Hint") }
+  expect saved_game(second) == saved_game(first) and rows(second) == rows(first)
+  expect second.count(css(".vacancy")) == 3
+  second.press("q")
+  expect saved_game(second).loom.lettering == "Q__".bytes
+}
+
+test "nor on another game's puzzle for the same part" {
+  tab = open_tab("/")
+  tab.store(:local, "workshop", samples.tea_game, is_heard: false)
+  tab.click("Hint")
+  expect rows(tab) == "IT_ PS_ NG_" and saved_game(tab).hints == 0
+}
+
+test "two tabs that both ask to reweave a part get one puzzle, with its hints" {
+  var game = Workshop()
+  solve_with(edit game, 1)
+  tab = open_game(game)
+  game.reweave(0)
+  game.play(:hint)
+  game.choose(3)
+  tab.store(:local, "workshop", json.encode(game), is_heard: false)
+  tab.click("Pocket ELM 1 hint Reweave")
+  expect saved_game(tab).work_on(0) == game.work_on(0) and saved_game(tab).panel == 0
+}
+
+fn colors(tab: BrowserTab, selector: fn(Int) -> Text) -> List<Text?> {
+  List.filled_by(3, place => tab.attribute(css(selector(place)), "fill"))
+}
+
+test "the old panel's colors don't give away a reweaving's order, and the new one keeps its own" {
+  tab = open_game(reweaving_pocket())
+  before = colors(tab, place => ".stand .band:nth-of-type({place + 1}) .length")
+  finish_unaided(tab)
+  woven = colors(tab, place => "[data-place='{place}'] [data-down='0'] .ground")
+  tab.reload()
+  expect woven != before
+  expect colors(tab, place => ".stand .band:nth-of-type({place + 1}) .length") == woven
+}
