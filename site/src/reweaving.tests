@@ -36,6 +36,7 @@ test "a reweaving with fewer hints replaces the panel, and one with none earns t
   expect tab.has_text(css(".advice"), "replaced the robe’s old pocket")
   expect labels(tab)[0] == "Pocket {second} 2 hints Reweave"
     and tab.is_visible("1 of 7 panels sewn")
+  expect tab.texts(css(".stars")) == ["0 stars"]
 
   tab.click(label(:pocket))
   third = planned_word(tab)
@@ -44,7 +45,7 @@ test "a reweaving with fewer hints replaces the panel, and one with none earns t
     and third != second
     and third != "ELM"
   expect labels(tab)[0] == "Pocket {third} ★ unaided" and tab.is_disabled(label(:pocket))
-  expect tab.is_visible("1 of 7 panels sewn")
+  expect tab.is_visible("1 of 7 panels sewn") and tab.texts(css(".stars")) == ["1 star"]
 }
 
 test "a reweaving can be set aside, and if it's no better the old panel is kept" {
@@ -159,4 +160,25 @@ test "the old panel's colors don't give away a reweaving's order, and the new on
   tab.reload()
   expect woven != before
   expect colors(tab, place => ".stand .band:nth-of-type({place + 1}) .length") == woven
+}
+
+// The fourth release wrote this, with a finished chest on the loom. Don't write it afresh.
+const fourth_release_save: Str = embed "fourth_release/panel_6.json"
+
+test "a robe's seventh star gives it a golden hem, and the next robe starts with none" {
+  set_time_limit(120s)
+  tab = open_saved(fourth_release_save)
+  expect tab.texts(css(".stars")) == ["6 stars"] and tab.count(css(".hem")) == 0
+  tab.click("Chest CORAL 9 hints Reweave")
+  finish_unaided(tab)
+  for _ in 0..2 {
+    expect tab.texts(css(".stars")) == ["7 stars"] and tab.count(css(".stand .hem")) == 1
+    expect tab.name_of(css(".stand .robe")) == "A robe with 7 of its 7 panels, and a golden hem"
+    tab.reload()
+  }
+
+  go_on(tab)
+  expect tab.texts(css(".stars")) == ["0 stars"] and tab.count(css(".hem")) == 0
+  tab.click("Earlier robe")
+  expect tab.texts(css(".stars")) == ["7 stars"] and tab.count(css(".hem")) == 1
 }

@@ -27,3 +27,8 @@ text { fill: var(--ink); font: 700 13px var(--font-heading); text-anchor: middle
   stroke-dasharray: 0 9.5;
   stroke-linecap: round;
 }
+
+.hem { filter: drop-shadow(0 0 4px var(--gold)); animation: gild 1s 1s backwards }
+.braid { fill: var(--gold); stroke: #8a5a00; stroke-width: 1.5; stroke-linejoin: round }
+.beads { fill: none; stroke: #8a5a00; stroke-width: 5; stroke-dasharray: 0 9.5; stroke-linecap: round }
+@keyframes gild { from { opacity: 0 } }

@@ -3,16 +3,19 @@ import ./cuts { Cut, Quad }
 import ./pieces { Panel }
 import ./robe { Part, part_count }
 import ./weaves { Weave }
-import ./workshop { count_sewn }
+import ./workshop { count_sewn, count_stars }
 
 // `panels` has what's sewn on each part, and `working_on` is the part that's on the
 // loom. `on.choose` is told which unsewn part was clicked.
 pub view RobeView(number: Size, panels: [Panel?], working_on: Part? = none, on.choose: Part) {
+  has_hem = count_stars(panels) == part_count
+  hem = if has_hem { ", and a golden hem" } else { "" }
+
   <svg
     class="robe"
     viewBox="0 0 440 500"
     role="img"
-    aria-label="A robe with {count_sewn(panels)} of its {part_count} panels"
+    aria-label="A robe with {count_sewn(panels)} of its {part_count} panels{hem}"
   >
     <Stand/>
     for part in cuts.back_to_front {
@@ -35,6 +38,7 @@ pub view RobeView(number: Size, panels: [Panel?], working_on: Part? = none, on.c
         }
       </g>
     }
+    if has_hem { <Hem/> }
     <Collar is_embroidered={count_sewn(panels) == part_count}/>
   </svg>
 }
@@ -57,6 +61,13 @@ view Collar(is_embroidered: Bool) {
     <path class="needlework" d="M184 50C184 115 256 115 256 50"/>
     <path class="opening" d="M193 48C193 102 247 102 247 48z"/>
     <rect class="wood" x="212" y="33" width="16" height="54"/>
+  </g>
+}
+
+view Hem() {
+  <g class="hem">
+    <path class="braid" d="M83 418L156 430H284L357 418L359 436L284 448H156L81 436z"/>
+    <path class="beads" d="M88 428L156 439H284L352 428"/>
   </g>
 }
 

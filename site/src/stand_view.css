@@ -8,9 +8,10 @@
   text-align: center;
 }
 
-header { display: flex; align-items: center; justify-content: center; gap: 1.5rem }
+header { display: flex; align-items: center; justify-content: center; gap: min(1.5rem, 2vw) }
 h2 { margin: 0; font: 700 1.3rem var(--font-heading) }
 hgroup p { margin: 0; color: #5d3a1e }
+hgroup span { white-space: nowrap }
 
 .offer { align-self: center; border-color: #8a5a32; background: var(--cotton); color: var(--ink) }
 

@@ -4,7 +4,7 @@ import ./pieces { Panel }
 import ./robe { Part, part_count }
 import ./robe_view { RobeView }
 import ./session
-import ./workshop { Progress, count_sewn }
+import ./workshop { Progress, count_sewn, count_stars }
 
 pub view StandView() {
   // The stand shows the robe that's being woven, until the player turns it to another.
@@ -40,7 +40,11 @@ pub view StandView() {
       }
       <hgroup>
         <h2>"Robe {@number + 1}"</h2>
-        <p>"{count_sewn(@panels)} of {part_count} panels sewn"</p>
+        <p>
+          <span>"{count_sewn(@panels)} of {part_count} panels sewn"</span>
+          " · "
+          <span class="stars">{count_stars(@panels).with_noun("star", "stars")}</span>
+        </p>
       </hgroup>
       if @newest > 0 {
         <button
