@@ -106,8 +106,8 @@ test "whatever is chosen on the stand, the whole loom and its tools come into vi
     tab.scroll_by(css(".advice"), 0.0, 2000.0)
     expect not is_within(tab.bounding_box(css("#loom")), width, height)
     tab.click(choice)
-    all = "#loom, .advice > *, .tools button"
-    expect expect_in_plain_view(tab, all, width, height) == 3 + 33
+    all = "h1, #loom, .advice > *, .tools button"
+    expect expect_in_plain_view(tab, all, width, height) == 4 + 33
     wait(1s)
   }
 }

@@ -183,6 +183,7 @@ pub action return_to_loom() {
 
   start_next.stop()
   Window.focus("bench")
+  Window.scroll("html", 0, 0)
   Window.scroll_into_view("bench")
   await sleep(400ms)
 }
