@@ -48,4 +48,14 @@ view Steps() {
     </li>
   </ol>
   <p>"If you’re stuck, a hint mends a strip or a letter. Finish without one to earn a star."</p>
+  <p>
+    <strong>"Work in any order. "</strong>
+    "Choose any unsewn part on the stand, and the panel on the loom is set aside until you come "
+    "back to it. With six panels sewn, you can start a new robe and fill the gap later."
+  </p>
+  <p>
+    <strong>"Reweave for a star. "</strong>
+    "A part that took hints can be woven again, from a fresh puzzle. The new panel replaces the "
+    "old one if it takes fewer hints. Seven stars give a robe a golden hem."
+  </p>
 }

@@ -24,3 +24,11 @@ test "the help opens at its heading, however short the screen is" with test_tabs
   (sheet, heading) = (tab.bounding_box(css("dialog")), tab.bounding_box(css("dialog h2")))
   expect 0.0 <= sheet.y <= heading.y and heading.y + heading.height <= F64(height)
 }
+
+test "the help explains setting aside, reweaving and the hem" with test_tabs {
+  tab = open_tea_game()
+  tab.click("How to play")
+  for words in ["set aside", "start a new robe", "Reweave", "fewer hints", "golden hem"] {
+    expect tab.has_text(css("dialog"), words)
+  }
+}
