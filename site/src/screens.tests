@@ -6,7 +6,6 @@ import ./player {
   finish_by_hints, game_at, game_with, label, labels, open_game, open_saved, saved_game, solve_with,
   type_letters,
 }
-import ./robe { Part }
 
 with test_tabs
 
@@ -112,14 +111,19 @@ test "whatever is chosen on the stand, the whole loom and its tools come into vi
   }
 }
 
-test "a double tap on the stand presses none of the tools that it brings under the finger" {
+test "a double tap on the stand doesn't press a tool that the first tap brings under the finger" {
   set_time_limit(120s)
-  tab = open_game(game_with([0]))
+  tab = open_game(game_with([]))
   tab.resize(390, 844)
-  tab.double_click(label(each(Part.right_side, Part.skirt, Part.chest)))
-  expect labels(tab).any(text => text.ends_with("on the loom"))
-  game = saved_game(tab)
-  expect game.loom == robe.loom_for(game.panel)
+  (main, hint) = (tab.bounding_box(css("main")), tab.bounding_box("Hint"))
+  tab.click("Chest")
+  for hints in [0, 1] {
+    tab.point_at(css("main"), hint.x - main.x + 20.0, hint.y - main.y + 20.0)
+    tab.pointer_down()
+    tab.pointer_up()
+    expect saved_game(tab).hints == hints
+    wait(1s)
+  }
 }
 
 test "the way on to another robe's part fits any phone" {
