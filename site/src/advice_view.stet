@@ -50,7 +50,9 @@ pub view Advice() {
       }
       :finished if session.game.outcome == :kept => {
         <h2>"You wove {@motto}, but the old panel was kept"</h2>
-        <p>"This one took {@hints}, and the old {@part.title.lower_ascii()} took no more than that."</p>
+        <p>
+          "This one took {@hints}, and the old {@part.title.lower_ascii()} took no more than that."
+        </p>
       }
       :finished if session.game.outcome == :replaced => {
         if session.game.hints == 0 {

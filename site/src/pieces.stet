@@ -71,7 +71,11 @@ pub fn Piece.barred_words(self) -> List<Letters> {
   barred
 }
 
-pub fn Piece.begin(edit self, start: Loom) { @planned.push(start.puzzle.missing()) }
+// A new puzzle waits to be taken up, like any other.
+pub fn Piece.begin(edit self, take start: Loom) {
+  @planned.push(start.puzzle.missing())
+  @aside = Work { loom: start, hints: 0 }
+}
 
 pub fn Piece.set_aside(edit self, take work: Work) {
   require not @planned.is_empty()
@@ -83,6 +87,14 @@ pub fn Piece.take_up(edit self) -> Work? { @aside.take() }
 
 // A word that has been listed since a panel was set aside may have finished it.
 pub fn Piece.sew_if_finished(edit self) {
+  claim @planned == old @planned
+  claim if old @aside is some(work) and work.loom.is_finished() {
+    @aside is none
+      and any outcome: Outcome { is_judged(outcome, old @sewn, @sewn, work.loom, work.hints) }
+  } else {
+    identical(self, old self)
+  }
+
   work = @aside else return
   if not work.loom.is_finished() { return }
   _ = @receive(work.loom, work.hints)
@@ -92,6 +104,8 @@ pub fn Piece.sew_if_finished(edit self) {
 // Sews on a finished panel, unless there's one here already that took no more hints.
 pub fn Piece.receive(edit self, cloth: Loom, hints: Size) -> Outcome {
   require cloth.is_finished() and not @planned.is_empty()
+  claim is_judged(result, old @sewn, @sewn, cloth, hints)
+  claim identical(self, Piece { ..old self, sewn: @sewn })
 
   outcome: Outcome = match @sewn {
     none => :sewn_on
@@ -111,8 +125,25 @@ pub fn Piece.receive(edit self, cloth: Loom, hints: Size) -> Outcome {
   outcome
 }
 
+// What a part wears before and after a finished panel is offered for it.
+pub spec fn is_judged(
+  outcome: Outcome,
+  before: Panel?,
+  after: Panel?,
+  cloth: Loom,
+  hints: Size,
+) -> Bool {
+  is_sewn_on =
+    after is some(panel) and panel.is_cut_from(cloth) and panel.hints == hints and panel.is_listed()
+  match outcome {
+    :sewn_on => before is none and is_sewn_on
+    :replaced => before is some(there) and hints < there.hints and is_sewn_on
+    :kept => before is some(there) and hints >= there.hints and identical(after, before)
+  }
+}
+
 // The panel is just what's on the loom, and its word runs down the place of the missing strip.
-pub spec fn Panel.is_cut_from(self, cloth: Loom) -> Bool {
+spec fn Panel.is_cut_from(self, cloth: Loom) -> Bool {
   @motto == cloth.lettering
     and @order == cloth.order
     and @order.get(@motto_place) == cloth.puzzle.gap
@@ -124,7 +155,7 @@ pub spec fn Panel.is_cut_from(self, cloth: Loom) -> Bool {
 }
 
 // Nothing but the words that are listed today gets onto a robe today.
-pub spec fn Panel.is_listed(self) -> Bool {
+spec fn Panel.is_listed(self) -> Bool {
   words.is_word(@motto) and every row in @rows { words.is_word(row) }
 }
 

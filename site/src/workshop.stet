@@ -28,6 +28,7 @@ pub type Workshop {
   claim every at, piece in @pieces {
     at == @panel or piece.planned.is_empty() or piece.sewn is not none or piece.aside is not none
   }
+  claim every method { @does_no_harm(old self) }
 
 pub Workshop is Json {
   is_saved = true
@@ -58,6 +59,44 @@ pub WorkshopV1 is Json
 // fails it.
 spec fn Workshop.is_fair(self) -> Bool { solutions.is_fair(@loom.puzzle, @loom.pinned) }
 
+spec fn Workshop.sewn_on(self, panel: Size) -> Panel? { (try @pieces.get(panel)).sewn }
+
+// Whatever the player does, no part goes bare or gains hints. Unfinished work keeps its puzzle and
+// its count of hints until it's finished, and only then can it be sewn on, with that count.
+spec fn Workshop.does_no_harm(self, before: Workshop) -> Bool {
+  every panel: Size {
+    (had, has) = (before.sewn_on(panel), @sewn_on(panel))
+    is_no_worse = if had is some(was) { has is some(now) and now.hints <= was.hints } else { true }
+    is_no_worse and match (before.work_on(panel), @work_on(panel)) {
+      (none, _) => identical(has, had)
+      (some(was), some(now)) => {
+        identical(has, had)
+          and identical(now.loom.puzzle, was.loom.puzzle)
+          and now.hints >= was.hints
+      }
+      (some(was), none) => {
+        panel == @panel
+          and @loom.is_finished()
+          and identical(@loom.puzzle, was.loom.puzzle)
+          and (identical(has, had) or (has is some(now) and now.hints >= was.hints))
+      }
+    }
+  }
+}
+
+// This part's unfinished panel is now on the loom. If it had none, it has a fresh and fair one.
+// Every other panel is just as it was, whether it's sewn on or not.
+spec fn Workshop.has_turned_to(self, panel: Size, before: Workshop) -> Bool {
+  @panel == panel and not @is_done() and every at: Size {
+    identical(@sewn_on(at), before.sewn_on(at))
+      and if at == panel and before.work_on(at) is none {
+        @is_fresh() and @is_fair()
+      } else {
+        identical(@work_on(at), before.work_on(at))
+      }
+  }
+}
+
 // The tailor has given no help yet, beyond the pins that this part starts with.
 spec fn Workshop.is_fresh(self) -> Bool {
   @hints == 0 and @loom.is_bare() and @loom.pinned == robe.part_of(@panel).pins
@@ -67,16 +106,20 @@ pub fn Workshop.new() -> Workshop {
   claim result.is_fresh() and result.is_fair()
   claim every piece in result.pieces { piece.sewn is none }
 
-  start = robe.loom_for(0)
   var first_robe = List.filled(part_count, Piece.bare())
-  first_robe[0].begin(start)
-  Workshop { loom: start, pieces: first_robe }
+  first_robe[0].begin(robe.loom_for(0))
+  work = first_robe[0].take_up() else panic("it has just been begun")
+  Workshop { loom: work.loom, pieces: first_robe }
 }
 
 // Reads a saved game. Words may have been listed since, and one of those may finish the panel on
 // the loom or one that's set aside.
 pub fn read_saved(text: Str) -> Workshop? {
-  claim if result is some(game) { game.is_done() or not game.loom.is_finished() }
+  claim if result is some(game) {
+    every panel: Size {
+      not (game.work_on(panel) is some(work) and work.loom.is_finished())
+    }
+  }
 
   var game = try json.try_decode<Workshop>(text)
   game.sew_if_finished()
@@ -124,12 +167,9 @@ pub fn Workshop.play(edit self, move: Move) {
     identical(@pieces[at], was) or (at == @panel and @is_done())
   }
 
-  claim if @outcome != old @outcome {
-    @pieces[@panel].sewn is some(sewn)
-      and sewn.is_cut_from(@loom)
-      and sewn.hints == @hints
-      and sewn.is_listed()
-      and (sewn.keeps_secret() or not old @is_fair())
+  claim identical(@pieces[@panel].planned, old @pieces[@panel].planned)
+  claim if not old @is_done() and @outcome is some(outcome) {
+    pieces.is_judged(outcome, old @sewn_on(@panel), @sewn_on(@panel), @loom, @hints)
   }
 
   claim if not old @is_done() { is_made(move, old @loom, @loom) }
@@ -139,6 +179,9 @@ pub fn Workshop.play(edit self, move: Move) {
   claim move == :hint or (@loom.pinned == old @loom.pinned and @loom.stitched == old @loom.stitched)
 
   claim if old @is_fair() { @is_fair() }
+  claim if old @is_fair() and not old @is_done() and @outcome is some(:sewn_on | :replaced) {
+    @sewn_on(@panel) is some(sewn) and sewn.keeps_secret()
+  }
 
   if @is_done() { return }
   match move {
@@ -171,35 +214,57 @@ spec fn is_made(move: Move, before: Loom, after: Loom) -> Bool {
 // Puts a part's unfinished panel on the loom, or its first puzzle if it has had none. Any other
 // choice is ignored, since a tab that has fallen behind may make one.
 pub fn Workshop.choose(edit self, panel: Size) {
+  claim @pieces.size == old @pieces.size
+  claim if panel < @pieces.size
+      and (old @sewn_on(panel) is none or old @work_on(panel) is not none) {
+    @has_turned_to(panel, old self)
+  } else {
+    identical(self, old self)
+  }
+
   if panel >= @pieces.size { return }
-  if @pieces[panel].planned.is_empty() { return @begin(panel, robe.loom_for(panel)) }
-  work = @pieces[panel].take_up() else return
-  @put_on_loom(panel, work)
+  if @pieces[panel].planned.is_empty() {
+    @put_on_loom(panel, robe.loom_for(panel))
+  } else if @pieces[panel].aside is not none {
+    @put_on_loom(panel, none)
+  }
 }
 
 // A part can only have one reweaving at a time.
 pub fn Workshop.offers_reweaving(self, panel: Size) -> Bool {
+  claim result == (@sewn_on(panel) is some(sewn) and sewn.hints > 0 and @work_on(panel) is none)
+
   @pieces.get(panel)?.sewn is some(sewn) and not sewn.has_star() and @progress(panel) == :idle
 }
 
 // If the part doesn't offer a reweaving, this just chooses it, which resumes any that it has.
 pub fn Workshop.reweave(edit self, panel: Size) {
+  claim @pieces.size == old @pieces.size
+  claim if old @offers_reweaving(panel)
+      or old @work_on(panel) is not none
+      or (panel < @pieces.size and old @sewn_on(panel) is none) {
+    @has_turned_to(panel, old self)
+  } else {
+    identical(self, old self)
+  }
+
   if not @offers_reweaving(panel) { return @choose(panel) }
   first = panel - panel % part_count
   barred = @pieces[first..first + part_count].flat_map(piece => piece.barred_words())
-  @begin(panel, robe.reweaving_for(panel, @pieces[panel].planned, barred))
+  @put_on_loom(panel, robe.reweaving_for(panel, @pieces[panel].planned, barred))
 }
 
-fn Workshop.begin(edit self, panel: Size, take start: Loom) {
-  @pieces[panel].begin(start)
-  @put_on_loom(panel, Work { loom: start, hints: 0 })
-}
+// Takes up a fresh puzzle for this part, or else the panel that's set aside for it.
+fn Workshop.put_on_loom(edit self, panel: Size, take fresh: Loom?) {
+  require panel < @pieces.size
+  require @progress(panel) == if fresh is none { :set_aside } else { :idle }
 
-fn Workshop.put_on_loom(edit self, panel: Size, take work: Work) {
   if not @is_done() {
     @pieces[@panel].set_aside(Work { loom: @loom, hints: @hints })
   }
 
+  if fresh is some(start) { @pieces[panel].begin(start) }
+  work = @pieces[panel].take_up() else panic("there's a panel to take up")
   @panel = panel
   @loom = work.loom
   @hints = work.hints
@@ -207,10 +272,18 @@ fn Workshop.put_on_loom(edit self, panel: Size, take work: Work) {
 }
 
 pub fn Workshop.offers_robe(self) -> Bool {
+  claim result == (@pieces[@pieces.size - 7..].count(piece => piece.sewn is none) <= 1)
+
   count_sewn(@robe_panels(@newest_robe())) >= enough_panels
 }
 
 pub fn Workshop.begin_robe(edit self) {
+  claim if old @offers_robe() {
+    @has_turned_to(old @pieces.size, old self) and @pieces.size == old @pieces.size + part_count
+  } else {
+    identical(self, old self)
+  }
+
   if not @offers_robe() { return }
   pocket = @pieces.size
   @pieces.grow_by(part_count, Piece.bare())
@@ -219,6 +292,26 @@ pub fn Workshop.begin_robe(edit self) {
 
 // The part to go on to after the one on the loom, or none if it's time for a new robe.
 pub fn Workshop.next_panel(self) -> Size? {
+  spec has_gap = any at, piece in @pieces {
+    at != @panel and at / 7 == @panel / 7 and piece.sewn is none
+  }
+
+  // Nothing unsewn is passed over on the way round this robe, or from the newest robe's pocket.
+  claim if result is some(next) { next < @pieces.size and @pieces[next].sewn is none }
+  claim if has_gap {
+    result is some(next)
+      and next != @panel
+      and next / 7 == @panel / 7
+      and every at, piece in @pieces {
+        if at / 7 == @panel / 7 and 0 < (at - @panel + 7) % 7 < (next - @panel + 7) % 7 {
+          piece.sewn is not none
+        }
+      }
+  } else {
+    (result else @pieces.size) >= @pieces.size - 7
+      and every at in @pieces.size - 7..(result else @pieces.size) { @pieces[at].sewn is not none }
+  }
+
   first = @panel - @panel % part_count
   @first_unsewn(@panel + 1, first + part_count)
     else @first_unsewn(first, @panel)
@@ -227,6 +320,8 @@ pub fn Workshop.next_panel(self) -> Size? {
 
 fn Workshop.first_unsewn(self, from: Size, to: Size) -> Size? {
   require to <= @pieces.size
+  claim if result is some(found) { from <= found < to and @pieces[found].sewn is none }
+  claim every at in from..(result else to) { @pieces[at].sewn is not none }
 
   for panel in from..to {
     if @pieces[panel].sewn is none { return panel }
@@ -236,6 +331,12 @@ fn Workshop.first_unsewn(self, from: Size, to: Size) -> Size? {
 }
 
 pub fn Workshop.start_next(edit self) {
+  claim if old @is_done() {
+    @has_turned_to(old @next_panel() else old @pieces.size, old self)
+  } else {
+    identical(self, old self)
+  }
+
   // A saved game can always go on. `robe.loom_for` explains the exceptions.
   claim never panics except [robe.first_robe_puzzle, "deep recursion"]
   claim terminates
