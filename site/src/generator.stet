@@ -18,6 +18,7 @@ pub data Shape { width: Size, height: Size, slack: Size, pins: Size = 0 }
 // Each round tries them all, and the result is none if no round finds one.
 pub fn generate(shape: Shape, mottoes: [Letters], rounds: Size, edit rng: Rng) -> Puzzle? {
   require shape.width > 0
+  claim if result is some(made) { mottoes.has(made.missing()) }
   claim if result is some(made) { solutions.is_fair(made, shape.pins) }
 
   for _ in 0..rounds {
@@ -110,8 +111,8 @@ type Crossing = List<List<RowChoice>>
 
 fn cross(motto: Letters, gap: Size, choices: [RowChoice]) -> Crossing {
   claim result.size == motto.size
-  claim every options in result {
-    every choice in options { choices.has(choice) }
+  claim every down, options in result {
+    every choice in options { choices.has(choice) and choice.word.get(gap) == motto[down] }
   }
 
   motto.map(letter => choices.filter(choice => choice.word[gap] == letter))
@@ -130,6 +131,7 @@ fn build_around(
 ) -> Puzzle? {
   require gap < shape.width and every choice in choices { choice.word.size == shape.width }
   claim if result is some(made) { solutions.is_fair(made, shape.pins) }
+  claim if result is some(made) { made.missing() == motto }
   claim never panics except ["deep recursion"]
 
   crossing = cross(motto, gap, choices)
@@ -143,6 +145,7 @@ fn build_around(
     var picked = List<RowChoice>()
     for at, options in crossing {
       invariant picked.size == at and every choice in picked { choice.word.size == shape.width }
+      invariant every down, choice in picked { choice.word.get(gap) == motto[down] }
 
       picked.push(try rng.choice(options))
     }
@@ -163,6 +166,11 @@ fn build_from(
   require every choice in picked { choice.word.size == shape.width }
   require every rival in rivals { rival.size == picked.size }
   claim if result is some(made) { solutions.is_fair(made, shape.pins) }
+  claim if result is some(made) {
+    made.height() == picked.size
+      and every down, choice in picked { choice.word.get(gap) == made.missing()[down] }
+  }
+
   claim never panics except ["deep recursion"]
 
   // Though no row settles the missing word alone, all of them together should.

@@ -66,9 +66,17 @@ pub fn Piece.weaving(self) -> Size {
 
 // The words that no reweaving on this robe may be planned with.
 pub fn Piece.barred_words(self) -> List<Letters> {
+  claim every word: Letters { result.has(word) == @has_lately_had(word) }
+
   var barred: List<Letters> = @planned[max(@planned.size - word_rest, 0)..]
   if @sewn is some(panel) { barred.push(panel.motto) }
   barred
+}
+
+// It's the word that's sewn here, or the planned word of one of the last five puzzles.
+pub spec fn Piece.has_lately_had(self, word: [u8]) -> Bool {
+  (@sewn is some(panel) and panel.motto == word)
+    or any at, earlier in @planned { at >= @planned.size - 5 and earlier == word }
 }
 
 // A new puzzle waits to be taken up, like any other.

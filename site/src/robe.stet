@@ -84,6 +84,7 @@ pub fn loom_for(panel: Size) -> Loom {
 pub fn reweaving_for(panel: Size, planned: [Letters], barred: [Letters]) -> Loom {
   claim result.is_bare() and result.pinned == part_of(panel).pins
   claim solutions.is_fair(result.puzzle, result.pinned)
+  claim not barred.has(result.puzzle.missing())
 
   // A save from an earlier release doesn't say what was planned, so the first word is looked up.
   first = puzzle_for(panel)
@@ -104,6 +105,8 @@ pub fn reweaving_for(panel: Size, planned: [Letters], barred: [Letters]) -> Loom
 }
 
 fn jumbled(take made: Puzzle, pins: Size, edit rng: Rng) -> Loom {
+  claim identical(result.puzzle, old made) and result.is_bare() and result.pinned == pins
+
   var start = Loom(made)
   for _ in 0..pins { _ = start.pin_next() }
 

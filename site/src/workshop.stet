@@ -5,6 +5,7 @@ import ./loom { Loom, Position }
 import ./pieces { Outcome, Panel, Piece, Work }
 import ./robe { part_count }
 import ./solutions
+import ./words { Letters }
 
 pub type Move = shift(strip: Size, to: Position) | write(down: Size, letter: u8) | unpick | hint
 
@@ -61,6 +62,10 @@ spec fn Workshop.is_fair(self) -> Bool { solutions.is_fair(@loom.puzzle, @loom.p
 
 spec fn Workshop.sewn_on(self, panel: Size) -> Panel? { (try @pieces.get(panel)).sewn }
 
+spec fn Workshop.planned_on(self, panel: Size) -> List<Letters> {
+  @pieces.get(panel)?.planned else []
+}
+
 // Whatever the player does, no part goes bare or gains hints. Unfinished work keeps its puzzle and
 // its count of hints until it's finished, and only then can it be sewn on, with that count.
 spec fn Workshop.does_no_harm(self, before: Workshop) -> Bool {
@@ -85,14 +90,16 @@ spec fn Workshop.does_no_harm(self, before: Workshop) -> Bool {
 }
 
 // This part's unfinished panel is now on the loom. If it had none, it has a fresh and fair one.
-// Every other panel is just as it was, whether it's sewn on or not.
+// Its word is noted, and every other panel is just as it was, whether it's sewn on or not.
 spec fn Workshop.has_turned_to(self, panel: Size, before: Workshop) -> Bool {
   @panel == panel and not @is_done() and every at: Size {
     identical(@sewn_on(at), before.sewn_on(at))
       and if at == panel and before.work_on(at) is none {
-        @is_fresh() and @is_fair()
+        @is_fresh()
+          and @is_fair()
+          and @planned_on(at) == before.planned_on(at) + [@loom.puzzle.missing()]
       } else {
-        identical(@work_on(at), before.work_on(at))
+        identical(@work_on(at), before.work_on(at)) and @planned_on(at) == before.planned_on(at)
       }
   }
 }
@@ -246,6 +253,12 @@ pub fn Workshop.reweave(edit self, panel: Size) {
     @has_turned_to(panel, old self)
   } else {
     identical(self, old self)
+  }
+
+  claim if old @offers_reweaving(panel) {
+    every at, piece in old @pieces {
+      at / 7 != panel / 7 or not piece.has_lately_had(@loom.puzzle.missing())
+    }
   }
 
   if not @offers_reweaving(panel) { return @choose(panel) }
