@@ -205,6 +205,10 @@ pub fn Workshop.play(edit self, move: Move) {
 }
 
 fn Workshop.sew_if_finished(edit self) {
+  claim if not old @is_done() and @outcome is some(outcome) {
+    pieces.is_judged(outcome, old @sewn_on(@panel), @sewn_on(@panel), @loom, @hints)
+  }
+
   if @is_done() or not @loom.is_finished() { return }
   @outcome = @pieces[@panel].receive(@loom, @hints)
 }
