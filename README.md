@@ -32,6 +32,7 @@ It's written in Stet, whose pages are experimental. It has only been tried in Ch
 **Reweaving.** A part that was sewn with hints can be rewoven, and a starred part can't.
 
 - It gets a fresh puzzle of its size, slack and pins, with no hints counted. The planned word isn't the one that's sewn there, nor that of any of the part's last five puzzles on that robe, nor another part's on that robe.
+- Otherwise the words that the part has had least come first, so a small puzzle doesn't soon come back.
 - Its colors are shuffled afresh, since the old panel would otherwise show the order of its strips.
 - The old panel stays on the robe meanwhile. A reweaving can be set aside, and only finishing it makes way for another.
 - If it's finished with fewer hints than the sewn panel, it replaces that panel. Otherwise the old one stays, and the tailor says which happened. Nothing else changes a sewn panel.
@@ -49,6 +50,9 @@ It's written in Stet, whose pages are experimental. It has only been tried in Ch
 
 - A save that's edited by hand may hold another panel's puzzle, whose word may not fit its part of the robe.
 - An old save keeps the puzzle that it was partway through, even one that would be discarded today.
+- An earlier release didn't save a sewn panel's planned word. A reweaving avoids the word that was woven, and the one that's planned for that part today, which may both differ from it.
+- A rewoven pocket may have the word, or even the rows, of another robe's pocket.
+- The release before this one can't read today's saves. It says so, and leaves them alone.
 - The game is saved after every move, in the browser's local storage, and a browser that's killed may lose the last minute of that.
 
 ## How the rules are kept
@@ -60,13 +64,17 @@ These hold for every call that returns.
 - **Letters never change order within a supplied strip.** No move changes a strip, each row further down reads its next letter, and no strip is lost or doubled.
 - **A move does just what was asked.** A strip goes as near as it can to where it's sent, and the others keep their slides and their order. Writing changes one letter, and clearing changes only the player's own.
 - **A panel is finished exactly when every full row and the new strip are listed words.** A full row is one that every strip reaches, and those are always the missing strip's rows. Any such solution counts, planned or not.
-- **However a new panel is finished, no row fails the test for guessing above.** The generator only proposes puzzles, and each is checked as it's made. The check is proved to mean those three conditions, and to miss no solution. In a puzzle that's read from a save, only the planned solution is checked, and withdrawn words count in its favor.
+- **However a new panel is finished, first or rewoven, no row fails the test for guessing above.** The generator only proposes puzzles, and each is checked as it's made. The check is proved to mean those three conditions, and to miss no solution. In a puzzle that's read from a save, only the planned solution is checked, and withdrawn words count in its favor.
 - **Every puzzle has a solution.** What a hint has pinned or stitched is right and stays put, and a panel that's wholly fixed is finished.
 - **A hint changes one strip or one letter, and never moves strips that would do as they lie.** In an unplanned layout that would do, it writes a letter of a word that would finish the panel. Anywhere else it pins or stitches more. It only finds nothing to change if the panel is finished.
-- **The move that finishes a panel sews it on,** with the player's rows, order and word, the word's place, and the count of hints. A panel starts with just its part's pins, and every hint is counted. Only words that are listed at the time are sewn on. No panel is skipped, sewn on twice or changed afterward. If a saved game's panel is finished by a word that has been listed since, it's sewn on as the game is read.
+- **The move that finishes a panel sews it on, unless the part has one that took no more hints.** It goes on with the player's rows, order and word, the word's place, and the count of hints. Only words that are listed at the time are sewn on. If a word that has been listed since finishes a saved game's panel, on the loom or set aside, that's treated the same way as the game is read.
+- **A star is only given for a puzzle on which no hint was taken.** A puzzle starts with just its part's pins, and every hint is counted. The count stays with it until it's finished, and never goes down.
+- **Nothing that a player does loses unfinished work, leaves a sewn part bare, or raises a sewn panel's hints.** Choosing, reweaving, going on and beginning a robe leave every sewn panel and every unfinished one exactly as it was. That a save reads back as it was written is only tested.
+- **Any unsewn part of a begun robe can be chosen,** and so can a reweaving that's set aside. A reweaving is offered just for a part that was sewn with hints and has none under way. Its planned word isn't sewn anywhere on that robe, and isn't that of any part's last five puzzles there.
+- **Going on follows the order above,** and a new robe can be begun exactly when the newest has six panels or more.
 - **The tailor's advice is true.** It sends the player back to the strips exactly when no word would finish the panel as they lie. A row or a strip that it calls unlisted is unlisted. That it calls a sewn panel finished, though one of its words has been withdrawn, is only tested.
 - **A thread runs exactly as far as its row could begin a listed word** of the row's length. Its knot counts the listed words that the row could become, is tied if the row is one, and is a cross if there are none.
-- **The next panel can always be started.** Starting a panel is proved to end, and not to panic as long as the first robe's seven puzzles can be made, which are the ones to fall back on, and the stack has room for a call for each strip.
+- **The next panel can always be started.** Starting a panel is proved to end, and not to panic as long as the first robe's seven puzzles can be made, which are the ones to fall back on, and the stack has room for a call for each strip. That's for going on. That a reweaving can be found is only tested.
 
 ### Where the proofs stop
 
@@ -84,21 +92,23 @@ A saved game is checked against the claims of its types as it's read. If it brea
 ### Only tested
 
 - That the generator finds a puzzle of the right size for each panel, and that a robe's planned words all differ. The tests try the first 200 robes and others at random.
+- That a part's first puzzle is the same in any order of play.
+- That a reweaving is found, with its part's size and slack and colors of its own, and that its word isn't one that a part yet to be begun will have. If none were found, the page would report an error and leave the game as it was.
 - That pockets stay fresh. The tests try every pocket of the first 200 robes, and later runs of 21 at random.
 - That a part has its puzzle from the first robe again if the generator finds nothing. The pocket does so too, but no test makes its search fail.
 - That a puzzle's rows are common words, that together they leave just one word for the strip, and that it doesn't start with its strips in place.
 - That hints in an unplanned layout follow the word that's nearest to the player's, and so finish the panel.
 - That the search for solutions refuses no fair puzzle, and that 5 of the first 280 panels have an unplanned solution. Both use a model that tries every layout.
-- That games which earlier releases saved can be carried on, whichever of the withdrawn words they hold or their puzzle relied on.
-- All that's drawn, including the words for each piece of advice, that the loom and its tools fit on a phone either way up, and that no part of the robe covers another's word, and all that the page does with the pointer, the keys, storage and other tabs.
+- That games which earlier releases saved open with their robes, stars and loom, and can be carried on and rewoven, whichever of the withdrawn words they hold or their puzzle relied on.
+- All that's drawn, including the words for each piece of advice, the count of stars, the collar and the hem, that the loom and its tools fit on a phone either way up, and that no part of the robe covers another's word, and all that the page does with the pointer, the keys, storage and other tabs, such as dropping a move that was made on another puzzle.
 
 ## The code
 
-It's all in site/src, and each file's tests are beside it. corrections.tests and withdrawn.tests cover changes to the word list, and screens.tests covers phones.
+It's all in site/src, and each file's tests are beside it. corrections.tests and withdrawn.tests cover changes to the word list, choosing.tests and reweaving.tests cover what's done on the stand, and screens.tests covers phones.
 
 | Files | What they have |
 |-|-|
-| words, puzzle, loom, solutions, workshop | The rules and their claims, from one word up to a whole game |
+| words, puzzle, loom, solutions, pieces, workshop | The rules and their claims, from one word up to a whole game |
 | generator, pockets, robe, weaves | Each panel's puzzle and colors, from its number |
 | reading | What the threads and the tailor have to say |
 | session, commands | The page's state, and the keys |
@@ -110,10 +120,10 @@ It's all in site/src, and each file's tests are beside it. corrections.tests and
 **To withdraw a word,** or to add one:
 
 1. Move it from other.txt to withdrawn.txt, and never just delete it. A new word simply goes in other.txt, or in common.txt if puzzles may be made of it.
-2. Don't withdraw a word that has ever been in common.txt, since a panel on someone's loom may have no solution without it. To keep such a word out of new puzzles, move it to other.txt, and take it out of mottoes.txt.
-3. Run `stet accept`. It can't prove that old saves still pass, and names up to four types to vouch for: Puzzle, Loom, Panel and Workshop. Run it again with the `:same` that it gives for each, never with `:lost`, and commit what it writes in saved/.
+2. Don't withdraw a word that has ever been in common.txt, since someone's unfinished panel may have no solution without it. To keep such a word out of new puzzles, move it to other.txt, and take it out of mottoes.txt.
+3. Run `stet accept`. It can't prove that old saves still pass, and names up to seven types to vouch for: Puzzle, Loom, Panel, Work, Piece, Workshop and WorkshopV1. Run it again with the `:same` that it gives for each, never with `:lost`, and commit what it writes in saved/.
 4. Run the tests with `--scripts`. test/released_words.sh checks steps 1 and 2 against the lists of every release. Puzzles that nobody has begun may change, and a few tests name those.
 
-An older release can't read a save that has used a newer word, and leaves it alone. The saves in site/src/first_release and site/src/third_release were written by those releases, so don't write them afresh.
+An older release can't read a save that has used a newer word, and leaves it alone. The saves in site/src/first_release, third_release and fourth_release were written by those releases, so don't write them afresh.
 
 **Stet's parts.** The page uses the starter's look, icons, dialog, tooltips and shortcuts, and extra/sortable's `dragging`. It leaves `Sortable` itself, which orders HTML rows along one axis, since a strip is SVG and moves along two in one drag. It leaves toasts because the tailor's advice and the notice of an unreadable save have to stay on show, and extra/undo because any move but a hint can simply be made the other way, until the panel is finished.
