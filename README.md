@@ -32,7 +32,7 @@ It's written in Stet, whose pages are experimental. It has only been tried in Ch
 **Reweaving.** A part that was sewn with hints can be rewoven, and a starred part can't.
 
 - It gets a fresh puzzle of its size, slack and pins, with no hints counted. The planned word isn't the one that's sewn there, nor that of any of the part's last five puzzles on that robe, nor another part's on that robe.
-- Otherwise the words that the part has had least come first, so a small puzzle doesn't soon come back.
+- Of the words that are left, those that the part has had least come first, so a small puzzle doesn't soon come back.
 - Its colors are shuffled afresh, since the old panel would otherwise show the order of its strips.
 - The old panel stays on the robe meanwhile. A reweaving can be set aside, and only finishing it makes way for another.
 - If it's finished with fewer hints than the sewn panel, it replaces that panel. Otherwise the old one stays, and the tailor says which happened. Nothing else changes a sewn panel.
