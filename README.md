@@ -38,6 +38,14 @@ It's written in Stet, whose pages are experimental. It has only been tried in Ch
 - If it's finished with fewer hints than the sewn panel, it replaces that panel. Otherwise the old one stays, and the tailor says which happened. Nothing else changes a sewn panel.
 - The stand counts each robe's stars, and a robe with seven gets a golden hem.
 
+**Undo** puts the loom back as it was before the last step, and then the one before, with no limit and no redo. It costs no star, and what it leaves is saved. It's a button among the tools, and Ctrl+Z or Cmd+Z.
+
+- A step is a whole drag, a move or slide by an arrow, a letter written or unpicked, or a Clear, so long as it changed the loom.
+- Undoing a strip's move chooses that strip. After undoing a letter, the next one goes in that row, and after undoing a Clear, in the first unlettered row, or else the last.
+- During a drag it only cancels the drag, even if there's no step to undo. Otherwise, with nothing to undo, it's disabled. A finished panel can't be undone.
+- A hint isn't a step. Undo goes back past it, but the hint stays counted, and what it pinned or stitched stays put. A step that this leaves with nothing to change is passed over. A letter that a hint wrote without stitching it goes back like the player's own.
+- The steps belong to one tab. They're forgotten on a reload, when the panel leaves the loom, and when another tab changes the loom.
+
 **Tabs share one game,** and a move lands only on the puzzle that it was made on. If another tab has since put a different one on the loom, the move is dropped.
 
 **Pockets stay fresh.** This is about first puzzles, and not reweavings. No pocket has the planned word of any of the 20 before it, and no two of the first 100 have the same three planned rows, in any order. Their words are the 34 of three letters in mottoes.txt, which are common and fit to be worn. A game from an earlier release keeps the pockets that it has, and the new ones that follow may repeat one of those.
