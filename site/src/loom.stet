@@ -312,6 +312,33 @@ fn Loom.stitch_next(edit self) -> Bool {
   was_wrong
 }
 
+// Whether this could be an earlier state of that loom, since help is never taken away.
+pub fn Loom.could_precede(self, later: Loom) -> Bool {
+  @puzzle == later.puzzle and @pinned <= later.pinned and @stitched <= later.stitched
+}
+
+// Puts the strips and the letters back as they once were, but for those that the tailor has pinned
+// or stitched since.
+pub fn Loom.go_back(edit self, earlier: Loom) {
+  require earlier.could_precede(self)
+  claim @is_put_back(old self, earlier)
+
+  var back = copy earlier
+  while back.pinned < @pinned { _ = back.pin_next() }
+  while back.stitched < @stitched { _ = back.stitch_next() }
+  self = back
+}
+
+pub spec fn Loom.is_put_back(self, before: Loom, earlier: Loom) -> Bool {
+  @has_same_help(before)
+    and loose(@order, @pinned) == loose(earlier.order, @pinned)
+    and (every strip in @pinned..@slides.size { earlier.slides.get(strip) == @slides[strip] })
+    and (every at in @stitched..@lettering.size { earlier.lettering.get(at) == @lettering[at] })
+}
+
+// The strips that aren't pinned, from left to right.
+spec fn loose(order: [Size], pinned: Int) -> List<Size> { order.filter(strip => strip >= pinned) }
+
 pub fn Loom.take_hint(edit self) {
   claim identical(@puzzle, old @puzzle)
   claim @is_helped(old self)

@@ -102,6 +102,23 @@ test "pins and stitches hold" {
   expect shown(loom) == ["DOG", "H_T", "F_Y"]
 }
 
+test "going back brings back every strip and letter, but for what the tailor has fixed since" {
+  var earlier = lettered("QUX")
+  earlier.move(0, Position { place: 2, slide: 0 })
+  earlier.move(2, Position { place: 0, slide: 2 })
+  expect shown(earlier) == ["YQP", "EUD", "NXH"]
+
+  (hints, expected) =
+    each((0, "YQP EUD NXH"), (1, "DYQ HEU FNX"), (2, "DQG HUT FXY"), (3, "DOG HUT FXY"))
+  var loom = Loom(oar_puzzle())
+  loom.move(2, Position { place: 2, slide: 1 })
+  loom.move(0, Position { place: 1, slide: 0 })
+  for _ in 0..hints { loom.take_hint() }
+  help = (loom.pinned, loom.stitched)
+  loom.go_back(earlier)
+  expect shown(loom).join(" ") == expected and (loom.pinned, loom.stitched) == help
+}
+
 test "hints finish a panel from any layout, and leave one that would do as it is" (
   moves: List<(u8, u8, u8)>,
   guesses: [u8; 3],

@@ -7,7 +7,12 @@ import ./robe { part_count }
 import ./solutions
 import ./words { Letters }
 
-pub type Move = shift(strip: Size, to: Position) | write(down: Size, letter: u8) | unpick | hint
+pub type Move =
+  | shift(strip: Size, to: Position)
+  | write(down: Size, letter: u8)
+  | unpick
+  | hint
+  | go_back(to: Loom)
 
 // A new robe can be begun once the newest has this many panels.
 const enough_panels = 6
@@ -195,6 +200,7 @@ pub fn Workshop.play(edit self, move: Move) {
     :shift(strip, to) => @loom.move(strip, to)
     :write(down, letter) => @loom.write(down, letter)
     :unpick => @loom.unpick()
+    :go_back(earlier) => @loom.go_back(earlier)
     :hint => {
       @loom.take_hint()
       @hints += 1
@@ -218,6 +224,7 @@ spec fn is_made(move: Move, before: Loom, after: Loom) -> Bool {
     :shift(strip, to) => after.is_moved(before, strip, to)
     :write(down, letter) => after.is_written(before, down, letter)
     :unpick => after.is_unpicked(before)
+    :go_back(earlier) => after.is_put_back(before, earlier)
     :hint => after.is_helped(before)
   }
 }

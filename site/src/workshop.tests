@@ -33,6 +33,17 @@ test "unpicking clears the letters and leaves the strips" {
   expect game == first_panel_lettered("")
 }
 
+test "going back keeps the count of hints, and sews on a panel that it finishes" {
+  var game = first_panel_lettered("")
+  game.play(:shift(2, Position { place: 2, slide: 0 }))
+  for down, letter in "TEA".bytes { game.play(:write(down, letter)) }
+  lettered = copy game.loom
+  game.play(:unpick)
+  game.play(:hint)
+  game.play(:go_back(lettered))
+  expect sewn(game).map(panel => (panel.motto.utf8_lossy(), panel.hints)) == [("TEA", 1)]
+}
+
 test "hints alone finish two robes, and are counted for each panel" {
   var game = Workshop()
   for panel in 0..14 {
