@@ -10,6 +10,7 @@ pub table Command | label: Str                      | keys: Str {
   slide_up        | "Slide up"                      | "up"
   slide_down      | "Slide down"                    | "down"
   erase           | "Unpick a letter"               | "backspace"
+  undo            | "Undo"                          | "mod+z"
   put_back        | "Cancel a drag"                 | "escape"
 }
 
@@ -26,6 +27,7 @@ pub fn run(command: Command) {
     :slide_up => session.slide_chosen(1)
     :slide_down => session.slide_chosen(-1)
     :erase => session.erase()
+    :undo => session.undo()
     :put_back => session.put_back()
   }
 }

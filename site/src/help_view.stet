@@ -23,6 +23,9 @@ pub view Help() {
         <summary>"Keys"</summary>
         <shortcuts.Sheet commands={commands.all}/>
         <p>"On the missing strip, up and down choose the row to letter."</p>
+        <p>
+          "Ctrl+Z and Cmd+Z both undo, a step at a time. That’s free, and the tailor’s pins and stitches stay."
+        </p>
       </details>
       <button class="primary" on.click={@is_open = false}>"Back to the loom"</button>
     </dialog.Dialog>

@@ -14,6 +14,18 @@ test "the help lists the keys, and keeps them from the loom while it's open" wit
   expect rows(tab) == "IAT P_S N_G"
 }
 
+test "the help lists Undo under Keys, and nothing is undone while it's open" with test_tabs {
+  tab = open_tea_game()
+  tab.press("q")
+  tab.click("How to play")
+  tab.click(css("summary"))
+  expect tab.has_text(css("details dl"), "Undo")
+    and tab.has_text(css("details"), "Ctrl+Z and Cmd+Z")
+  tab.press("ctrl+z")
+  tab.click("Back to the loom")
+  expect rows(tab) == "ITQ PS_ NG_"
+}
+
 test "the help opens at its heading, however short the screen is" with test_tabs {
   set_time_limit(120s)
   (width, height) = each((667, 375), (844, 300), (390, 844))

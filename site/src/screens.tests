@@ -1,6 +1,6 @@
 // All that's needed to play is on the screen at once, whichever way a phone is held.
 import json
-import test_tabs { BoundingBox, BrowserTab, css, wait }
+import test_tabs { BoundingBox, BrowserTab, css, open_blank_tab, wait }
 import ./loom { Position }
 import ./player {
   finish_by_hints, game_at, game_with, label, labels, open_game, open_saved, saved_game, solve_with,
@@ -46,12 +46,28 @@ test "a phone that's held sideways shows a whole chest, the advice and every too
   tab = open_stretched(6)
   tab.resize(width, height)
 
-  // That's 33 letters, two lines of advice, four arrows, 27 keys, Hint and Clear.
+  // That's 33 letters, two lines of advice, four arrows, 27 keys, Hint, Clear and Undo.
   all = "#loom .patch, #loom .vacancy, .advice > *, .tools button"
-  expect expect_in_plain_view(tab, all, width, height) == 33 + 2 + 4 + 27 + 2
+  expect expect_in_plain_view(tab, all, width, height) == 33 + 2 + 4 + 27 + 3
 
   finish_by_hints(tab)
   expect expect_in_plain_view(tab, "h1, #loom, .advice > *, .onward button", width, height) == 5
+}
+
+// Buttons are larger on a touch screen.
+test "a chest, the advice and every tool fit a phone either way up, with or without touch" {
+  set_time_limit(120s)
+  tab = open_blank_tab()
+  if each(true, false) { tab.add_touch_screen() }
+  tab.store(:local, "workshop", json.encode(game_at(6)))
+  tab.visit("/")
+  for (width, height) in [(360, 700), (667, 375), (568, 320), (768, 1024)] {
+    tab.resize(width, height)
+    all = "#loom, .advice > *, .tools button"
+    expect expect_in_plain_view(tab, all, width, height) == 3 + 34
+    expect is_within(tab.bounding_box("Undo"), width, height)
+    expect not tab.overflows_horizontally("Undo") and not tab.overflows_horizontally(css("html"))
+  }
 }
 
 // Small, middling and large phones, and two with the browser's own bars taken off.
@@ -71,13 +87,13 @@ fn expect_playable_on_phones(tab: BrowserTab, buttons: Int) {
 test "any panel can be played on any phone, from its first advice to its last" {
   set_time_limit(120s)
   tab = open_stretched(each(0..7))
-  expect_playable_on_phones(tab, 33)
+  expect_playable_on_phones(tab, 34)
   type_letters(tab, "w")
-  expect_playable_on_phones(tab, 33)
+  expect_playable_on_phones(tab, 34)
   while tab.count(css(".tacking")) == 0 { tab.click("Hint") }
-  expect_playable_on_phones(tab, 33)
+  expect_playable_on_phones(tab, 34)
   type_letters(tab, "ww")
-  expect_playable_on_phones(tab, 33)
+  expect_playable_on_phones(tab, 34)
   finish_by_hints(tab)
   expect_playable_on_phones(tab, 1)
 }
@@ -106,7 +122,7 @@ test "whatever is chosen on the stand, the whole loom and its tools come into vi
     expect not is_within(tab.bounding_box(css("#loom")), width, height)
     tab.click(choice)
     all = "h1, #loom, .advice > *, .tools button"
-    expect expect_in_plain_view(tab, all, width, height) == 4 + 33
+    expect expect_in_plain_view(tab, all, width, height) == 4 + 34
     wait(1s)
   }
 }

@@ -1,5 +1,6 @@
 // The page's state, and everything that changes it.
 import storage
+import ./history { History }
 import ./layout { Point }
 import ./loom { Loom, Position }
 import ./puzzle { Puzzle }
@@ -31,6 +32,10 @@ pub var chosen: Size = @game.loom.puzzle.gap
 // The row of the missing strip that the next letter goes in.
 pub var cursor: Size = min(@game.loom.stitched, @game.loom.puzzle.height() - 1)
 
+var steps = History()
+
+pub live can_undo = @hold is not none or @steps.last_step(@game) is not none
+
 // The loom as it would be if the held strip were let go. The game only changes when it really is.
 pub live cloth = with_hold(@game.loom, @hold)
 pub live robe_panels = @game.robe_panels(robe.robe_of(@game.panel))
@@ -44,7 +49,7 @@ fn with_hold(take laid: Loom, held: Hold?) -> Loom {
 
 fn play(move: Move) {
   @hold = none
-  change_if_unmoved(it => it.play(move))
+  change_if_unmoved((it, taken) => taken.play(edit it, move))
 }
 
 // Which puzzle is on the loom. Its numbers alone could be those of another game's puzzle.
@@ -54,19 +59,27 @@ fn puzzle_on_loom(shown: Workshop) -> (Size, Size, Puzzle) {
 
 // Another tab may have put a different puzzle on the loom, which a move that was meant for this one
 // mustn't touch.
-fn change_if_unmoved(make_change: pure fn(edit Workshop)) {
+fn change_if_unmoved(make_change: pure fn(edit Workshop, edit History)) {
   seen = puzzle_on_loom(@game)
-  change(it => {
-    if puzzle_on_loom(it) == seen { make_change(edit it) }
+  change((it, taken) => {
+    if puzzle_on_loom(it) == seen { make_change(edit it, edit taken) }
   })
 }
 
 // No change may replace a save that can't be read, which could hold all of the player's robes.
-fn change(make_change: pure fn(edit Workshop)) {
+fn change(make_change: pure fn(edit Workshop, edit History)) {
   @saved.read_again()
   if @is_unreadable { return reset_hands() }
   seen = puzzle_on_loom(@game)
-  @saved.change(it => make_change(edit it))
+  so_far = @steps
+
+  // This runs again if another tab saves meanwhile, so each try has its own copy of the steps.
+  @steps = @saved.change(it => {
+    var taken = copy so_far
+    make_change(edit it, edit taken)
+    taken
+  })
+
   if puzzle_on_loom(@game) != seen { reset_hands() }
 }
 
@@ -81,6 +94,7 @@ pub fn start_over() {
 }
 
 fn reset_hands() {
+  @steps = History()
   @hold = none
   @chosen = @game.loom.puzzle.gap
   aim_at(0)
@@ -145,6 +159,19 @@ pub fn unpick() {
   aim_at(0)
 }
 
+// The hands go to the step first, so that they're reset if another tab turns out to have moved.
+pub fn undo() {
+  if @hold is not none { return put_back() }
+  step = @steps.last_step(@game) else return
+  match step.move {
+    :shift(strip, _) => choose(strip)
+    :write(down, _) => aim_at(down)
+    else => aim_at(step.before.lettering.find(blank) else step.before.lettering.size)
+  }
+
+  change((it, taken) => taken.undo(edit it))
+}
+
 // If the hint is a letter at the cursor, the cursor moves on, so that it isn't typed over.
 pub fn ask_for_hint() {
   was = @game.loom.lettering[@cursor]
@@ -158,21 +185,21 @@ pub action start_next() {
   skip if running
 
   await sleep(400ms)
-  change_if_unmoved(it => it.start_next())
+  change_if_unmoved((it, _) => it.start_next())
 }
 
 pub fn choose_panel(panel: Size) {
-  change(it => it.choose(panel))
+  change((it, _) => it.choose(panel))
   return_to_loom()
 }
 
 pub fn reweave(panel: Size) {
-  change(it => it.reweave(panel))
+  change((it, _) => it.reweave(panel))
   return_to_loom()
 }
 
 pub fn begin_robe() {
-  change(it => it.begin_robe())
+  change((it, _) => it.begin_robe())
   return_to_loom()
 }
 

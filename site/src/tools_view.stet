@@ -45,6 +45,10 @@ view Helps() {
       <Icon name={icons.scissors}/>
       "Clear"
     </button>
+    <button disabled={not session.can_undo} on.click={session.undo()}>
+      <Icon name={icons.undo_2}/>
+      "Undo"
+    </button>
   </div>
 }
 

@@ -1,0 +1,151 @@
+// Undo, as a player meets it.
+import test_tabs { BrowserTab, css, open_tab, wait }
+import ./player { drag, label, labels, point, press_keys, rows, type_letters }
+
+with test_tabs
+
+const new_pocket = "A_E I_R G_L"
+
+// The rows after each of this many presses of Ctrl+Z.
+fn undo_times(tab: BrowserTab, count: Size) -> List<Text> {
+  var seen = List<Text>()
+  for _ in 0..count {
+    tab.press("ctrl+z")
+    seen.push(rows(tab))
+  }
+
+  seen
+}
+
+test "a whole drag is one step" {
+  tab = open_tab("/")
+  expect tab.is_disabled("Undo")
+  point(tab, 2.0, 1.0)
+  tab.pointer_down()
+  point(tab, 1.0, 1.0)
+  point(tab, 1.0, 0.0)
+  tab.pointer_up()
+  expect rows(tab) == "AR_ IL_ GU_"
+  tab.click("Undo")
+  expect rows(tab) == new_pocket and tab.is_disabled("Undo")
+
+  // The keys still work, though the button that had the focus is disabled.
+  tab.press("q")
+  expect rows(tab) == "AQE I_R G_L"
+}
+
+test "each move, slide and letter is a step, and the strip whose move is undone is chosen" {
+  tab = open_tab("/")
+  press_keys(tab, "right shift+left up e l")
+  expect rows(tab) == "ARE ILL GU_"
+  expect undo_times(tab, 5) == ["ARE IL_ GU_", "AR_ IL_ GU_", "AE_ IR_ GL_", new_pocket, new_pocket]
+  tab.press("up")
+  expect rows(tab) == "A_R I_L G_U"
+}
+
+test "Cmd+Z undoes too, a plain Z is written, and there's no redo" {
+  tab = open_tab("/")
+  press_keys(tab, "z z meta+z")
+  expect rows(tab) == "AZE I_R G_L"
+  press_keys(tab, "ctrl+shift+z meta+shift+z ctrl+y")
+  expect rows(tab) == "AZE I_R G_L"
+}
+
+test "Clear is one step, Undo costs no star, and a finished panel can't be undone" {
+  tab = open_tab("/")
+  press_keys(tab, "right shift+left up m l")
+  expect rows(tab) == "ARM ILL GU_"
+  tab.click("Clear")
+  expect undo_times(tab, 3) == ["ARM ILL GU_", "ARM IL_ GU_", "AR_ IL_ GU_"]
+
+  type_letters(tab, "elm")
+  finished = tab.stored(:local, "workshop")
+  expect undo_times(tab, 1) == ["ARE ILL GUM"] and labels(tab)[0] == "Pocket ELM ★ unaided"
+  expect tab.stored(:local, "workshop") == finished
+}
+
+test "the next letter goes in the row that was undone, or after those that Clear had wiped" {
+  tab = open_tab("/")
+  press_keys(tab, "q x backspace up ctrl+z")
+  expect rows(tab) == "AQE IXR G_L"
+  tab.press("j")
+  expect rows(tab) == "AQE IJR G_L"
+
+  tab.click("Clear")
+  press_keys(tab, "ctrl+z v")
+  expect rows(tab) == "AQE IJR GVL"
+}
+
+test "what leaves the loom as it was isn't a step, and during a drag Undo only cancels that" {
+  tab = open_tab("/")
+  press_keys(tab, "q up q right down left left shift+right up")
+  drag(tab, (0.0, 1.0), (2.0, 0.0))
+  drag(tab, (2.0, 1.0), (2.3, 1.0))
+  point(tab, 2.0, 1.0)
+  tab.pointer_down()
+  point(tab, 1.0, 0.0)
+  expect rows(tab) == "ARQ IL_ GU_"
+  tab.press("ctrl+z")
+  point(tab, 1.0, 1.0)
+  tab.pointer_up()
+  expect rows(tab) == "AQE I_R G_L"
+  tab.click("Undo")
+  expect rows(tab) == new_pocket and tab.is_disabled("Undo")
+}
+
+test "the button cancels a finger's drag too, even the first" {
+  tab = open_tab("/")
+  has_step = each(true, false)
+  if has_step { tab.press("q") }
+  before = rows(tab)
+  tab.finger_down(css("#loom"), 198.0, 96.0)
+  tab.finger_move(css("#loom"), 118.0, 32.0)
+  expect rows(tab) != before
+  tab.click("Undo")
+  tab.finger_up()
+  expect rows(tab) == before and tab.is_disabled("Undo") == not has_step
+}
+
+test "what Undo leaves is saved, but a reload forgets the steps" {
+  tab = open_tab("/")
+  tab.click("Chest")
+  wait(1s)
+  expect rows(tab) == "EPCI_ OVDI_ LNSE_ EWCO_ RCSH_"
+  drag(tab, (0.0, 1.0), (3.0, 3.0))
+  tab.press("s")
+  expect rows(tab) == "PCIIS VDIG_ NSEE_ WCOO_ CSHL_"
+  tab.click("Undo")
+  tab.reload()
+  expect rows(tab) == "PCII_ VDIG_ NSEE_ WCOO_ CSHL_" and tab.is_disabled("Undo")
+}
+
+test "the steps are forgotten when the panel leaves the loom, and not if it's chosen again" {
+  tab = open_tab("/")
+  tab.press("q")
+  tab.click(label(:pocket))
+  expect not tab.is_disabled("Undo")
+  tab.click("Chest")
+  expect tab.is_disabled("Undo")
+  tab.click(label(:pocket))
+  expect tab.is_disabled("Undo") and undo_times(tab, 1) == ["AQE I_R G_L"]
+}
+
+test "Undo leaves a hint's pins and its count, so it wins no star back" {
+  tab = open_tab("/")
+  press_keys(tab, "q right up")
+  tab.click("Hint")
+  expect rows(tab) == "ARQ IL_ GU_"
+  tab.click("Undo")
+  expect rows(tab) == "AR_ IL_ GU_" and tab.is_disabled("Undo")
+  expect tab.count(css("#loom .pin")) == 2
+  type_letters(tab, "elm")
+  expect labels(tab)[0] == "Pocket ELM 1 hint Reweave"
+}
+
+test "Undo goes back more than 200 steps, even when the game can't be saved" {
+  set_time_limit(120s)
+  tab = open_tab("/")
+  tab.set_storage_full(each(false, true))
+  press_keys(tab, "q right " + "up down ".repeat(105) + "ctrl+z ".repeat(210))
+  expect rows(tab) == "AQE I_R G_L" and undo_times(tab, 1) == [new_pocket]
+}
