@@ -1,6 +1,10 @@
 // Undo, as a player meets it.
+import json
+import random
 import test_tabs { BrowserTab, css, open_tab, wait }
-import ./player { drag, label, labels, point, press_keys, rows, type_letters }
+import ./player { drag, label, labels, point, press_keys, rows, saved_game, type_letters }
+import ./loom { Position }
+import ./workshop { Workshop }
 
 with test_tabs
 
@@ -148,4 +152,80 @@ test "Undo goes back more than 200 steps, even when the game can't be saved" {
   tab.set_storage_full(each(false, true))
   press_keys(tab, "q right " + "up down ".repeat(105) + "ctrl+z ".repeat(210))
   expect rows(tab) == "AQE I_R G_L" and undo_times(tab, 1) == [new_pocket]
+}
+
+test "another tab's move makes this one forget its steps, and only that tab can undo it" {
+  (first, second) = (open_tab("/"), open_tab("/"))
+  first.press("q")
+  press_keys(second, "right up")
+  expect first.is_disabled("Undo") and undo_times(first, 1) == ["AQR I_L G_U"]
+  expect undo_times(second, 2) == ["AQE I_R G_L", "AQE I_R G_L"]
+
+  // The loom is again as the first tab left it, but its step stays forgotten.
+  expect first.is_disabled("Undo") and undo_times(first, 1) == ["AQE I_R G_L"]
+}
+
+test "a tab that has fallen behind undoes nothing, whatever the other did" {
+  tab = open_tab("/")
+  tab.click("Chest")
+  press_keys(tab, "shift+left a b c d e")
+  var ahead = saved_game(tab)
+  match each("letter", "hint", "other part", "there and back", "new game") {
+    "letter" => ahead.play(:write(0, 'X'))
+    "hint" => ahead.play(:hint)
+    "other part" => ahead.choose(0)
+    "there and back" => {
+      ahead.choose(1)
+      ahead.choose(6)
+    }
+    else => ahead = Workshop()
+  }
+
+  tab.store(:local, "workshop", json.encode(ahead), is_heard: false)
+  press_keys(tab, "ctrl+z ctrl+z")
+  expect saved_game(tab) == ahead and tab.is_disabled("Undo")
+  tab.press("q")
+  expect rows(tab).has('Q')
+}
+
+test "a step that's taken while behind is undone as far as the other tab's work" {
+  tab = open_tab("/")
+  tab.press("q")
+  var ahead = saved_game(tab)
+  ahead.play(:shift(1, Position { place: 2, slide: 1 }))
+  tab.store(:local, "workshop", json.encode(ahead), is_heard: false)
+  tab.press("x")
+  expect rows(tab) == "AQR IXL G_U" and undo_times(tab, 2) == ["AQR I_L G_U", "AQR I_L G_U"]
+}
+
+test "Undo doesn't replace a save that can't be read" {
+  tab = open_tab("/")
+  tab.press("q")
+  tab.store(:local, "workshop", "null", is_heard: each(true, false))
+  tab.press("ctrl+z")
+  expect tab.stored(:local, "workshop") == "null"
+}
+
+const keys: List<Text> = ["left", "right", "shift+left", "up", "down", "q", "backspace", "ctrl+z"]
+
+test "two tabs that take turns at random each undo only their own latest run of steps" {
+  set_time_limit(120s)
+  tabs = [open_tab("/"), open_tab("/")]
+  var rng = random.new(each(1, 2, 3)), run = List<Text>(), owner = 0, at = 0
+  for _ in 0..200 {
+    if rng.below(6) == 0 { at = 1 - at }
+    (key, before) = (keys[rng.below(keys.size)], rows(tabs[at]))
+    tabs[at].press(key)
+    if key == "ctrl+z" {
+      expected = if at == owner { run.pop() else before } else { before }
+      expect rows(tabs[at]) == expected
+    } else if rows(tabs[at]) != before {
+      if at != owner { run.clear() }
+      owner = at
+      run.push(before)
+    }
+
+    expect rows(tabs[0]) == rows(tabs[1]) and tabs[1 - owner].is_disabled("Undo")
+    expect tabs[owner].is_disabled("Undo") == run.is_empty()
+  }
 }
