@@ -12,7 +12,8 @@ fn sight_of(game: Workshop) -> Sight {
 }
 
 pub type History {
-  steps: List<Step> = [],
+  // These are shared, since the page copies its history for every move.
+  steps: List<Frozen<Step>> = [],
   // How this tab left the loom. The steps only lead back from there.
   left: Sight? = none,
 }
@@ -24,7 +25,10 @@ pub fn History.play(edit self, edit game: Workshop, move: Move) {
   found = sight_of(game)
   if @left != found { @steps.clear() }
   game.play(move)
-  if move != :hint and game.loom != found.loom { @steps.push(Step { move, before: found.loom }) }
+  if move != :hint and game.loom != found.loom {
+    @steps.push(Frozen.of(Step { move, before: found.loom }))
+  }
+
   @left = sight_of(game)
 }
 
