@@ -324,13 +324,29 @@ pub fn Loom.go_back(edit self, earlier: Loom) {
   claim @is_put_back(old self, earlier)
 
   var back = copy earlier
-  while back.pinned < @pinned { _ = back.pin_next() }
-  while back.stitched < @stitched { _ = back.stitch_next() }
+  while back.pinned < @pinned {
+    invariant loose(back.order, @pinned) == loose(earlier.order, @pinned)
+
+    proof pinned_strip_is_not_loose(back.order, back.pinned, @pinned)
+    _ = back.pin_next()
+    proof pinned_strip_is_not_loose(back.order, back.pinned - 1, @pinned)
+  }
+
+  while back.stitched < @stitched {
+    invariant every at in @stitched..@lettering.size {
+      earlier.lettering.get(at) == back.lettering[at]
+    }
+
+    _ = back.stitch_next()
+  }
+
   self = back
 }
 
 pub spec fn Loom.is_put_back(self, before: Loom, earlier: Loom) -> Bool {
+  is_unhelped = earlier.pinned == before.pinned and earlier.stitched == before.stitched
   @has_same_help(before)
+    and (if is_unhelped { identical(self, earlier) })
     and loose(@order, @pinned) == loose(earlier.order, @pinned)
     and (every strip in @pinned..@slides.size { earlier.slides.get(strip) == @slides[strip] })
     and (every at in @stitched..@lettering.size { earlier.lettering.get(at) == @lettering[at] })
@@ -338,6 +354,15 @@ pub spec fn Loom.is_put_back(self, before: Loom, earlier: Loom) -> Bool {
 
 // The strips that aren't pinned, from left to right.
 spec fn loose(order: [Size], pinned: Int) -> List<Size> { order.filter(strip => strip >= pinned) }
+
+proof fn pinned_strip_is_not_loose(order: [Size], strip: Int, pinned: Int) {
+  require strip < pinned
+  claim loose(others(order, strip), pinned) == loose(order, pinned)
+
+  if order.size > 0 {
+    pinned_strip_is_not_loose(order[..order.size - 1], strip, pinned)
+  }
+}
 
 pub fn Loom.take_hint(edit self) {
   claim identical(@puzzle, old @puzzle)
