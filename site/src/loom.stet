@@ -120,6 +120,7 @@ spec fn Loom.is_full(self, down: Int) -> Bool {
 pub proof fn Loom.full_rows_cross_the_missing_strip(self, down: Int) {
   claim @is_full(down) == (0 <= down < @puzzle.height())
 
+  // The missing strip can't slide.
   prove @slides[@puzzle.gap] == 0
 }
 
@@ -188,6 +189,7 @@ pub fn Loom.finishing_words(self) -> List<Letters> {
 pub proof fn Loom.planned_word_fits_stitches(self) {
   claim @stitched == 0 or @is_solved_by(@puzzle.missing())
 
+  // With every strip pinned, the rows are the planned ones.
   prove every down, letter in @puzzle.missing() {
     @stitched == 0 or @row_with(down, letter) == @puzzle.rows[down]
   }
@@ -250,6 +252,7 @@ proof fn passing_keeps_others(before: [Size], after: [Size], left: Int, strip: I
   require after == before.with_item_at(left, before[left + 1]).with_item_at(left + 1, before[left])
   claim others(after, strip) == others(before, strip)
 
+  // Only the two neighbors have changed places.
   prove after == before[..left] + [before[left + 1]] + [before[left]] + before[left + 2..]
 }
 
