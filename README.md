@@ -6,7 +6,7 @@ A word puzzle in HTML and SVG. A tailor is joining handwoven strips into a robe,
 2. **Follow the threads.** One runs along each row for as long as its letters could begin a word. If it gets across, its knot counts the letters that would fill the gap.
 3. **Letter the missing strip,** so that every row is a word and the strip reads downward as a word too.
 
-Each finished panel goes onto the robe, with its colors and the word that you wove. Seven panels make a robe, growing from three strips to five, and the next robe has other dyes. A hint mends one strip or one letter, and never moves strips that would do as they lie. A panel that takes none earns a star. The parts can be woven in any order, and one that took hints can be rewoven for its star. Everyone gets the same first puzzle for each part, and the game is kept in the browser.
+Each finished panel goes onto the robe, with its colors and the word that you wove. Seven panels make a robe, growing from three strips to five, and the next robe has other dyes. A hint mends one strip or one letter, and never moves strips that would do as they lie. A panel that takes none earns a star, and Undo is free. The parts can be woven in any order, and one that took hints can be rewoven for its star. Everyone gets the same first puzzle for each part, and the game is kept in the browser.
 
 It's written in Stet, whose pages are experimental. It has only been tried in Chromium.
 
@@ -60,7 +60,8 @@ It's written in Stet, whose pages are experimental. It has only been tried in Ch
 - An old save keeps the puzzle that it was partway through, even one that would be discarded today.
 - An earlier release didn't save a sewn panel's planned word. A reweaving avoids the word that was woven, and the one that's planned for that part today, which may both differ from it.
 - A rewoven pocket may have the word, or even the rows, of another robe's pocket.
-- The release before this one can't read today's saves. It says so, and leaves them alone.
+- The fourth release can't read today's saves. It says so, and leaves them alone.
+- A tab that was asleep can't tell that another has played if the save has come back to exactly what it was, so it keeps its steps.
 - The game is saved after every move, in the browser's local storage, and a browser that's killed may lose the last minute of that.
 
 ## How the rules are kept
@@ -80,6 +81,8 @@ These hold for every call that returns.
 - **Nothing that a player does loses unfinished work, leaves a sewn part bare, or raises a sewn panel's hints.** Choosing, reweaving, going on and beginning a robe leave every sewn panel and every unfinished one exactly as it was. That a save reads back as it was written is only tested.
 - **Any unsewn part of a begun robe can be chosen,** and so can a reweaving that's set aside. A reweaving is offered just for a part that was sewn with hints and has none under way. Its planned word isn't sewn anywhere on that robe, and isn't that of any part's last five puzzles there.
 - **Going on follows the order above,** and a new robe can be begun exactly when the newest has six panels or more.
+- **A step and then Undo leave the whole game just as it was,** unless the step finished the panel. Every move but a hint is remembered as a step if it changed the loom, and nothing else is.
+- **Undo only changes the puzzle that's on the loom, and only if that lies just as this tab left it.** A move on a loom that was changed elsewhere forgets all the steps before it. Undo leaves a finished panel alone, and never changes the count of hints or what's pinned or stitched. The other strips and letters go back as they were, and if that finishes the panel, it's treated like any move that does.
 - **The tailor's advice is true.** It sends the player back to the strips exactly when no word would finish the panel as they lie. A row or a strip that it calls unlisted is unlisted. That it calls a sewn panel finished, though one of its words has been withdrawn, is only tested.
 - **A thread runs exactly as far as its row could begin a listed word** of the row's length. Its knot counts the listed words that the row could become, is tied if the row is one, and is a cross if there are none.
 - **The next panel can always be started.** Starting a panel is proved to end, and not to panic as long as the first robe's seven puzzles can be made, which are the ones to fall back on, and the stack has room for a call for each strip. That's for going on. That a reweaving can be found is only tested.
@@ -91,7 +94,7 @@ The claims speak of the word list as it's packed into the page, and looking word
 - The packed list has just the words in the files. Each is in capitals and is listed once, which is why a knot's count of words is also a count of letters. No withdrawn word is among them.
 - The first robe's seven puzzles can be made.
 
-`stet prove` also assumes that `Puzzle.slack`, `Loom.letters` and `Loom.row` return where a claim calls them.
+`stet prove` also assumes that `Puzzle.slack`, `Loom.letters`, `Loom.row` and `after_step_and_undo` return where a claim calls them.
 
 ### Checked as the page runs
 
@@ -107,17 +110,19 @@ A saved game is checked against the claims of its types as it's read. If it brea
 - That a puzzle's rows are common words, that together they leave just one word for the strip, and that it doesn't start with its strips in place.
 - That hints in an unplanned layout follow the word that's nearest to the player's, and so finish the panel.
 - That the search for solutions refuses no fair puzzle, and that 5 of the first 280 panels have an unplanned solution. Both use a model that tries every layout.
+- That Undo pressed again goes back through the steps in order, and passes over just those that a hint has overruled. The tests try 1,000 steps. What the page does around it is only tested too: making a drag one step, choosing the strip or the row, and forgetting the steps when the panel leaves the loom or another tab is heard from.
 - That games which earlier releases saved open with their robes, stars and loom, and can be carried on and rewoven, whichever of the withdrawn words they hold or their puzzle relied on.
 - All that's drawn, including the words for each piece of advice, the count of stars, the collar and the hem, that the loom and its tools fit on a phone either way up, and that no part of the robe covers another's word, and all that the page does with the pointer, the keys, storage and other tabs, such as dropping a move that was made on another puzzle.
 
 ## The code
 
-It's all in site/src, and each file's tests are beside it. corrections.tests and withdrawn.tests cover changes to the word list, choosing.tests and reweaving.tests cover what's done on the stand, and screens.tests covers phones.
+It's all in site/src, and each file's tests are beside it. corrections.tests and withdrawn.tests cover changes to the word list, choosing.tests and reweaving.tests cover what's done on the stand, undoing.tests covers Undo on the page, and screens.tests covers phones.
 
 | Files | What they have |
 |-|-|
 | words, puzzle, loom, solutions, pieces, workshop | The rules and their claims, from one word up to a whole game |
 | generator, pockets, robe, weaves | Each panel's puzzle and colors, from its number |
+| history | One tab's steps, and the rules and claims of Undo |
 | reading | What the threads and the tailor have to say |
 | session, commands | The page's state, and the keys |
 | layout, cuts | The geometry of the loom and the robe |
@@ -134,4 +139,4 @@ It's all in site/src, and each file's tests are beside it. corrections.tests and
 
 An older release can't read a save that has used a newer word, and leaves it alone. The saves in site/src/first_release, third_release and fourth_release were written by those releases, so don't write them afresh.
 
-**Stet's parts.** The page uses the starter's look, icons, dialog, tooltips and shortcuts, and extra/sortable's `dragging`. It leaves `Sortable` itself, which orders HTML rows along one axis, since a strip is SVG and moves along two in one drag. It leaves toasts because the tailor's advice and the notice of an unreadable save have to stay on show, and extra/undo because any move but a hint can simply be made the other way, until the panel is finished.
+**Stet's parts.** The page uses the starter's look, icons, dialog, tooltips and shortcuts, and extra/sortable's `dragging`. It leaves `Sortable` itself, which orders HTML rows along one axis, since a strip is SVG and moves along two in one drag. It leaves toasts because the tailor's advice and the notice of an unreadable save have to stay on show, and extra/undo because it doesn't show its steps. Without them, the page couldn't pass over those that a hint has overruled, or tell when that leaves nothing to undo.
