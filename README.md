@@ -68,24 +68,25 @@ It's written in Stet, whose pages are experimental. It has only been tried in Ch
 
 ### Proved
 
-These hold for every call that returns.
+The proofs are about the game's rules. The page around them is only tested: turning drags and keys into moves, drawing, saving the game and reading it back, and keeping tabs in step. Apart from the last rule here, they don't rule out an action stopping with an error.
 
 - **Letters never change order within a supplied strip.** No move changes a strip, each row further down reads its next letter, and no strip is lost or doubled.
 - **A move does just what was asked.** A strip goes as near as it can to where it's sent, and the others keep their slides and their order. Writing changes one letter, and clearing changes only the player's own.
 - **A panel is finished exactly when every full row and the new strip are listed words.** A full row is one that every strip reaches, and those are always the missing strip's rows. Any such solution counts, planned or not.
-- **However a new panel is finished, first or rewoven, no row fails the test for guessing above.** The generator only proposes puzzles, and each is checked as it's made. The check is proved to mean those three conditions, and to miss no solution. In a puzzle that's read from a save, only the planned solution is checked, and withdrawn words count in its favor.
+- **No row of a new puzzle gives its word away,** in any of the three ways under "What a guess is". That covers reweavings and unplanned solutions. Each puzzle is checked as it's made, and the check is proved to miss no solution. A puzzle from a save gets a weaker check, of just its planned solution and with withdrawn words counted as listed.
 - **Every puzzle has a solution.** What a hint has pinned or stitched is right and stays put, and a panel that's wholly fixed is finished.
-- **A hint changes one strip or one letter, and never moves strips that would do as they lie.** In an unplanned layout that would do, it writes a letter of a word that would finish the panel. Anywhere else it pins or stitches more. It only finds nothing to change if the panel is finished.
-- **The move that finishes a panel sews it on, unless the part has one that took no more hints.** It goes on with the player's rows, order and word, the word's place, and the count of hints. Only words that are listed at the time are sewn on. If a word that has been listed since finishes a saved game's panel, on the loom or set aside, that's treated the same way as the game is read.
+- **A hint changes one strip or one letter, and never moves strips that would do as they lie.** If they would do but aren't laid as planned, it writes a letter of a word that would finish the panel. Otherwise it pins or stitches what it mends, and may do so to what was already right too. On an unfinished panel, it always changes something.
+- **The move that finishes a panel sews it on,** unless that part already has one that took as few hints or fewer. It's sewn just as the player laid and lettered it, with its count of hints, and only with words that are listed at the time. The same goes for a saved panel that a newly listed word finishes, when the game is opened.
 - **A star is only given for a puzzle on which no hint was taken.** A puzzle starts with just its part's pins, and every hint is counted. The count stays with it until it's finished, and never goes down.
-- **Nothing that a player does loses unfinished work, leaves a sewn part bare, or raises a sewn panel's hints.** Choosing, reweaving, going on and beginning a robe leave every sewn panel and every unfinished one exactly as it was. That a save reads back as it was written is only tested.
+- **Nothing in play throws away an unfinished panel, leaves a sewn part bare, or raises a sewn panel's hints.** Choosing, reweaving, going on and beginning a robe leave every panel exactly as it was, sewn or not.
 - **Any unsewn part of a begun robe can be chosen,** and so can a reweaving that's set aside. A reweaving is offered just for a part that was sewn with hints and has none under way. Its planned word isn't sewn anywhere on that robe, and isn't that of any part's last five puzzles there.
 - **Going on follows the order above,** and a new robe can be begun exactly when the newest has six panels or more.
-- **A step and then Undo leave the whole game just as it was,** unless the step finished the panel. Every move but a hint is remembered as a step if it changed the loom, and nothing else is.
-- **Undo only changes the puzzle that's on the loom, and only if that lies just as this tab left it.** A move on a loom that was changed elsewhere forgets all the steps before it. Undo leaves a finished panel alone, and never changes the count of hints or what's pinned or stitched. The other strips and letters go back as they were, and if that finishes the panel, it's treated like any move that does.
-- **The tailor's advice is true.** It sends the player back to the strips exactly when no word would finish the panel as they lie. A row or a strip that it calls unlisted is unlisted. That it calls a sewn panel finished, though one of its words has been withdrawn, is only tested.
+- **A step and then Undo leave the whole game just as it was,** unless the step finished the panel. A move is a step exactly when it changes the loom and isn't a hint. Which step Undo goes back to after a hint, or after another Undo, is only tested.
+- **Undo only changes the puzzle that's on the loom, and only if that lies just as this tab left it.** If it lies any other way, this tab's next move forgets the earlier steps. Undo leaves a finished panel alone.
+- **Undo never changes the count of hints, or what's pinned or stitched.** Everything else on the loom goes back to how it lay before a step, even a letter that a hint wrote without stitching it. If that finishes the panel, it counts like any other finish.
+- **The tailor's advice on an unfinished panel is true.** It sends the player back to the strips exactly when no word would finish the panel as they lie. A row or a strip that it calls unlisted is unlisted. What it says of a finished panel is only tested.
 - **A thread runs exactly as far as its row could begin a listed word** of the row's length. Its knot counts the listed words that the row could become, is tied if the row is one, and is a cross if there are none.
-- **The next panel can always be started.** Starting a panel is proved to end, and not to panic as long as the first robe's seven puzzles can be made, which are the ones to fall back on, and the stack has room for a call for each strip. That's for going on. That a reweaving can be found is only tested.
+- **Going on from a finished panel always starts another,** with no hang or error. This takes two things as given: that the first robe's seven puzzles can be made, since they're the ones to fall back on, and that the browser's stack has room for a call for each strip. That a reweaving can be started is only tested.
 
 ### Where the proofs stop
 
@@ -110,7 +111,7 @@ A saved game is checked against the claims of its types as it's read. If it brea
 - That a puzzle's rows are common words, that together they leave just one word for the strip, and that it doesn't start with its strips in place.
 - That hints in an unplanned layout follow the word that's nearest to the player's, and so finish the panel.
 - That the search for solutions refuses no fair puzzle, and that 5 of the first 280 panels have an unplanned solution. Both use a model that tries every layout.
-- That Undo pressed again goes back through the steps in order, and passes over just those that a hint has overruled. The tests try 1,000 steps. What the page does around it is only tested too: making a drag one step, choosing the strip or the row, and forgetting the steps when the panel leaves the loom or another tab is heard from.
+- That Undo, pressed again or after a hint, goes back through the steps in order, and passes over just those that a hint has overruled. The tests try 1,000 steps. What the page does around it is only tested too: making a drag one step, choosing the strip or the row, and forgetting the steps when the panel leaves the loom or another tab is heard from.
 - That games which earlier releases saved open with their robes, stars and loom, and can be carried on and rewoven, whichever of the withdrawn words they hold or their puzzle relied on.
 - All that's drawn, including the words for each piece of advice, the count of stars, the collar and the hem, that the loom and its tools fit on a phone either way up, and that no part of the robe covers another's word, and all that the page does with the pointer, the keys, storage and other tabs, such as dropping a move that was made on another puzzle.
 
