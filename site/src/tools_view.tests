@@ -1,5 +1,7 @@
-import test_tabs { css, wait }
-import ./player { advice, open_saved, open_tea_game, press_keys, rows, type_letters }
+import test_tabs { BrowserTab, css, open_tab, role, wait }
+import ./player {
+  advice, labels, open_saved, open_tea_game, press_keys, rows, saved_game, type_letters,
+}
 
 with test_tabs
 
@@ -93,4 +95,43 @@ test "the next panel starts once, however often it's asked for, with the cursor 
   wait(1s)
   type_letters(tab, "x")
   expect rows(tab) == "TMXE DP_M SG_A ET_I"
+}
+
+test "Enter and Space take no hint after a click on Hint, and Enter goes on from a finished panel" {
+  tab = open_tab("/")
+  tab.click("Hint")
+  press_keys(tab, "e enter space")
+  expect rows(tab) == "ARE IL_ GU_" and saved_game(tab).hints == 1
+  type_letters(tab, "lm")
+  expect labels(tab)[0] == "Pocket ELM 1 hint Reweave"
+  tab.press("enter")
+  wait(1s)
+  expect rows(tab) == "TM_E DP_M SG_A ET_I"
+}
+
+test "Enter doesn't repeat a click on a letter or on Undo" {
+  tab = open_tab("/")
+  press_keys(tab, "right shift+left up")
+  tab.click(role(:button, "E"))
+  tab.press("enter")
+  expect rows(tab) == "ARE IL_ GU_"
+  type_letters(tab, "lq")
+  tab.click("Undo")
+  tab.press("enter")
+  expect rows(tab) == "ARE ILL GU_"
+}
+
+fn tab_to(tab: BrowserTab, tool: Str) {
+  for _ in 0..40 {
+    if not tab.is_focused(tool) { tab.press("tab") }
+  }
+
+  expect tab.is_focused(tool)
+}
+
+test "a player who reaches Hint by Tab can press it again and again, with Enter or Space" {
+  tab = open_tab("/")
+  tab_to(tab, "Hint")
+  press_keys(tab, each("enter enter", "space space"))
+  expect rows(tab) == "ARE IL_ GU_" and saved_game(tab).hints == 2
 }
