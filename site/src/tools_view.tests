@@ -135,3 +135,37 @@ test "a player who reaches Hint by Tab can press it again and again, with Enter 
   press_keys(tab, each("enter enter", "space space"))
   expect rows(tab) == "ARE IL_ GU_" and saved_game(tab).hints == 2
 }
+
+const tools: List<Text> = [
+  "Move left", "Slide up", "Slide down", "Move right", "Hint", "Clear", "Undo", "E",
+  "Unpick a letter",
+]
+
+test "however a pointer last touched a tool, Enter and Space leave the game as it is" {
+  set_time_limit(120s)
+  (way, was_on_hint) = (each("click", "tap", "slide off"), each(false, true))
+  tab = open_tab("/")
+  for name in tools {
+    tab.store(:local, "workshop", none)
+    tab.click("Chest")
+    press_keys(tab, "q q q left left up")
+    if was_on_hint { tab_to(tab, "Hint") }
+    tool = role(:button, name)
+    match way {
+      "click" => tab.click(tool)
+      "tap" => tab.tap(tool)
+      else => {
+        tab.hover(tool)
+        tab.pointer_down()
+        tab.point_at(css(".advice"), 1.0, 1.0)
+        tab.pointer_up()
+      }
+    }
+
+    before = saved_game(tab)
+    expect before.hints == Int(name == "Hint" and way != "slide off")
+    expect tab.count(css(".tools :focus")) == 0
+    press_keys(tab, "enter space")
+    expect saved_game(tab) == before
+  }
+}
