@@ -1,4 +1,5 @@
 // The controls below the loom.
+import browser
 import icons { Icon }
 import ./commands { Command }
 import ./robe
@@ -7,7 +8,7 @@ import ./session
 import ./tray_view { LetterTray }
 
 pub view Tools() {
-  <div class="tools">
+  <div class="tools" on.mousedown.prevent={keep_focus_off_tools()}>
     if session.game.is_done() {
       <Onward/>
     } else {
@@ -16,6 +17,14 @@ pub view Tools() {
       <Helps/>
     }
   </div>
+}
+
+// A tool that had the focus after a click or a tap would be pressed again by Enter or Space. The
+// way on from a finished panel keeps it, since Enter is meant to press that. `Window.focus` would
+// scroll a short window, and take the tool from under the pointer.
+fn keep_focus_off_tools() {
+  if session.game.is_done() { return }
+  if document.get_element_by_id("bench") is some(bench) { bench.focus(prevent_scroll: true) }
 }
 
 view Onward() {

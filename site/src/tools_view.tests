@@ -123,10 +123,11 @@ test "Enter doesn't repeat a click on a letter or on Undo" {
 
 fn tab_to(tab: BrowserTab, tool: Str) {
   for _ in 0..40 {
-    if not tab.is_focused(tool) { tab.press("tab") }
+    if tab.is_focused(tool) { return }
+    tab.press("tab")
   }
 
-  expect tab.is_focused(tool)
+  panic("Tab doesn't reach {tool}")
 }
 
 test "a player who reaches Hint by Tab can press it again and again, with Enter or Space" {
@@ -168,4 +169,26 @@ test "however a pointer last touched a tool, Enter and Space leave the game as i
     press_keys(tab, "enter space")
     expect saved_game(tab) == before
   }
+}
+
+test "Enter goes on from a panel that a clicked or tapped tool has finished" {
+  tab = open_tab("/")
+  press_keys(tab, "right shift+left up e l")
+  tool = role(:button, each("M", "Hint"))
+  if each(true, false) { tab.click(tool) } else { tab.tap(tool) }
+  tab.press("enter")
+  wait(1s)
+  expect rows(tab) == "TM_E DP_M SG_A ET_I"
+}
+
+test "in a short window that's scrolled to the tools, a click doesn't scroll it" {
+  set_time_limit(120s)
+  (width, height) = each((375, 553), (1093, 500))
+  tab = open_tab("/")
+  tab.set_reduced_motion(true)
+  tab.resize(width, height)
+  tab.scroll_by(css(".advice"), 0.0, 300.0)
+  before = tab.bounding_box("Hint")
+  tab.click("Hint")
+  expect tab.bounding_box("Hint") == before and saved_game(tab).hints == 1
 }
