@@ -118,3 +118,22 @@ test "a pocket is rewoven with every other word before any comes back" {
   for _ in 1..34 { planned.push(reweaving_for(0, planned, []).puzzle.missing()) }
   expect planned.sorted() == words.mottoes(3).sorted()
 }
+
+fn strips_of(made: Puzzle) -> Text {
+  made.strips.map(strip => strip.letters.utf8_lossy()).join(" ")
+}
+
+expect not strips_of(puzzle_for(panel_of(57, :skirt))).contains("RAPE")
+
+// These are as they've been released, and a change to the generator mustn't disturb them.
+test "the first robe's puzzles stay as they are" {
+  expect Part.all.map(part => strips_of(first_robe_puzzle(part))) == [
+    "EAIG ERLU ELM",
+    "TDSED HAND EMAIG MPGTE",
+    "LLPPNF OOOAAL SNOW RRTYKN",
+    "JFVCZH REOIOW SOELNS GRACE",
+    "TSVSD HCAHA EOLAA SOUL HETEL",
+    "TBCPFMM ITLALEO INUDDOR OINEKIE GLEAM",
+    "OTCDSCS IIEOHCL PVNWCAN IGEOLER CORAL",
+  ]
+}
