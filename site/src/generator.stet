@@ -2,6 +2,7 @@
 // `solutions.are_all_fair` decide.
 import random { Rng }
 import ./puzzle { Puzzle, Strip }
+import ./screening
 import ./solutions
 import ./words { Letters }
 
@@ -19,7 +20,9 @@ pub data Shape { width: Size, height: Size, slack: Size, pins: Size = 0 }
 pub fn generate(shape: Shape, mottoes: [Letters], rounds: Size, edit rng: Rng) -> Puzzle? {
   require shape.width > 0
   claim if result is some(made) { mottoes.has(made.missing()) }
-  claim if result is some(made) { solutions.is_fair(made, shape.pins) }
+  claim if result is some(made) {
+    solutions.is_fair(made, shape.pins) and screening.is_clean(made)
+  }
 
   for _ in 0..rounds {
     gap = rng.below(shape.width)
@@ -37,7 +40,10 @@ pub fn generate(shape: Shape, mottoes: [Letters], rounds: Size, edit rng: Rng) -
 // so this draws from them all.
 pub fn variations(shape: Shape, motto: Letters, count: Size, edit rng: Rng) -> List<Puzzle> {
   require motto.size == 3
-  claim every made in result { solutions.is_fair(made, shape.pins) }
+  claim every made in result {
+    solutions.is_fair(made, shape.pins) and screening.is_clean(made)
+  }
+
   claim never panics except ["deep recursion"]
 
   crossings = List.filled_by(shape.width, gap => cross(motto, gap, row_choices(shape.width, gap)))
@@ -130,7 +136,10 @@ fn build_around(
   edit rng: Rng,
 ) -> Puzzle? {
   require gap < shape.width and every choice in choices { choice.word.size == shape.width }
-  claim if result is some(made) { solutions.is_fair(made, shape.pins) }
+  claim if result is some(made) {
+    solutions.is_fair(made, shape.pins) and screening.is_clean(made)
+  }
+
   claim if result is some(made) { made.missing() == motto }
   claim never panics except ["deep recursion"]
 
@@ -165,7 +174,10 @@ fn build_from(
 ) -> Puzzle? {
   require every choice in picked { choice.word.size == shape.width }
   require every rival in rivals { rival.size == picked.size }
-  claim if result is some(made) { solutions.is_fair(made, shape.pins) }
+  claim if result is some(made) {
+    solutions.is_fair(made, shape.pins) and screening.is_clean(made)
+  }
+
   claim if result is some(made) {
     made.height() == picked.size
       and every down, choice in picked { choice.word.get(gap) == made.missing()[down] }

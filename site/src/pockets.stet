@@ -3,6 +3,7 @@
 import random
 import ./generator { Shape }
 import ./puzzle { Puzzle }
+import ./screening
 import ./solutions
 import ./words { Letters }
 
@@ -36,7 +37,9 @@ fn card_for(robe: Size) -> Size {
 
 // For `fresh_laps` laps a motto keeps its seed, and each of them takes its next variation.
 pub fn puzzle_for(robe: Size, shape: Shape) -> Puzzle? {
-  claim if result is some(made) { solutions.is_fair(made, shape.pins) }
+  claim if result is some(made) {
+    solutions.is_fair(made, shape.pins) and screening.is_clean(made)
+  }
 
   (lap, card) = (robe / deck.size, card_for(robe))
   var rng = random.stream(lap / fresh_laps, card)

@@ -4,6 +4,7 @@ import json { Json }
 import ./loom { Loom, Position }
 import ./pieces { Outcome, Panel, Piece, Work }
 import ./robe { part_count }
+import ./screening
 import ./solutions
 import ./words { Letters }
 
@@ -94,14 +95,15 @@ spec fn Workshop.does_no_harm(self, before: Workshop) -> Bool {
   }
 }
 
-// This part's unfinished panel is now on the loom. If it had none, it has a fresh and fair one.
-// Its word is noted, and every other panel is just as it was, whether it's sewn on or not.
+// This part's unfinished panel is now on the loom. If it had none, it has a fresh, fair and clean
+// one. Its word is noted, and every other panel is just as it was, whether it's sewn on or not.
 spec fn Workshop.has_turned_to(self, panel: Size, before: Workshop) -> Bool {
   @panel == panel and not @is_done() and every at: Size {
     identical(@sewn_on(at), before.sewn_on(at))
       and if at == panel and before.work_on(at) is none {
         @is_fresh()
           and @is_fair()
+          and screening.is_clean(@loom.puzzle)
           and @planned_on(at) == before.planned_on(at) + [@loom.puzzle.missing()]
       } else {
         identical(@work_on(at), before.work_on(at)) and @planned_on(at) == before.planned_on(at)
@@ -115,7 +117,7 @@ spec fn Workshop.is_fresh(self) -> Bool {
 }
 
 pub fn Workshop.new() -> Workshop {
-  claim result.is_fresh() and result.is_fair()
+  claim result.is_fresh() and result.is_fair() and screening.is_clean(result.loom.puzzle)
   claim every piece in result.pieces { piece.sewn is none }
 
   var first_robe = List.filled(part_count, Piece.bare())
