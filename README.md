@@ -23,6 +23,8 @@ It's written in Stet, whose pages are experimental. It has only been tried in Ch
 - Its gap takes only one letter, so that it could be filled in without the other rows.
 - Its letter leaves fewer than ten listed words that the strip could be. This counts all listed words, and doesn't allow for a player who has learned the short list of mottoes that missing words come from.
 
+**Strips are screened.** No supplied strip of a new puzzle or a reweaving has a word from screened.txt running down it, counting its spare letters. That's a short list of slurs and obscenities. A puzzle that a saved game has begun stays as it is.
+
 **Unplanned solutions count.** A puzzle may have one, with the strips laid another way, so long as that passes the test for guessing too. Its words needn't be common words or mottoes. A hint in such a layout writes a letter and moves no strip. It can't stitch that letter, so the player can still change or clear it.
 
 **Choosing.** Any unsewn part of any robe that has been begun can be chosen on the stand. It goes on the loom, which comes into view, and the stand turns to its robe. A part's first puzzle and jumble don't depend on the order of play. An unfinished panel that leaves the loom is set aside, and comes back just as it was left, with its hints. Any number may be set aside.
@@ -60,6 +62,7 @@ It's written in Stet, whose pages are experimental. It has only been tried in Ch
 
 - A save that's edited by hand may hold another panel's puzzle, whose word may not fit its part of the robe.
 - An old save keeps the puzzle that it was partway through, even one that would be discarded today.
+- Words that aren't in screened.txt, and whatever the rows spell in passing, aren't screened.
 - An earlier release didn't save a sewn panel's planned word. A reweaving avoids the word that was woven, and the one that's planned for that part today, which may both differ from it.
 - A rewoven pocket may have the word, or even the rows, of another robe's pocket.
 - The fourth release can't read today's saves. It says so, and leaves them alone.
@@ -79,6 +82,7 @@ The proofs are about the game's rules. The page around them is only tested: turn
 - **A move does just what was asked.** A strip goes as near as it can to where it's sent, and the others keep their slides and their order. Writing changes one letter, and clearing changes only the player's own.
 - **A panel is finished exactly when every full row and the new strip are listed words.** A full row is one that every strip reaches, and those are always the missing strip's rows. Any such solution counts, planned or not.
 - **No row of a new puzzle gives its word away,** in any of the three ways under "What a guess is". That covers reweavings and unplanned solutions. Each puzzle is checked as it's made, and the check is proved to miss no solution. A puzzle from a save gets a weaker check, of just its planned solution and with withdrawn words counted as listed.
+- **No new puzzle has a screened word running down a supplied strip,** at any height. That covers reweavings. Each puzzle is checked as it's made, and the check is proved to miss none. A puzzle from a save isn't checked.
 - **Every puzzle has a solution.** What a hint has pinned or stitched is right and stays put, and a panel that's wholly fixed is finished.
 - **A hint changes one strip or one letter, and never moves strips that would do as they lie.** If they would do but aren't laid as planned, it writes a letter of a word that would finish the panel. Otherwise it pins or stitches what it mends, and may do so to what was already right too. On an unfinished panel, it always changes something.
 - **The move that finishes a panel sews it on,** unless that part already has one that took as few hints or fewer. It's sewn just as the player laid and lettered it, with its count of hints, and only with words that are listed at the time. The same goes for a saved panel that a newly listed word finishes, when the game is opened.
@@ -98,7 +102,8 @@ The proofs are about the game's rules. The page around them is only tested: turn
 The claims speak of the word list as it's packed into the page, and looking words up in that is proved. The rest is about fixed data, so tests check all of it:
 
 - The packed list has just the words in the files. Each is in capitals and is listed once, which is why a knot's count of words is also a count of letters. No withdrawn word is among them.
-- The first robe's seven puzzles can be made.
+- The screened words are those in screened.txt, each in capitals.
+- The first robe's seven puzzles can be made, and are the ones that were released.
 
 `stet prove` also assumes that `Puzzle.slack`, `Loom.letters`, `Loom.row` and `after_step_and_undo` return where a claim calls them.
 
@@ -126,7 +131,7 @@ It's all in site/src, and each file's tests are beside it. corrections.tests and
 
 | Files | What they have |
 |-|-|
-| words, puzzle, loom, solutions, pieces, workshop | The rules and their claims, from one word up to a whole game |
+| words, puzzle, loom, solutions, screening, pieces, workshop | The rules and their claims, from one word up to a whole game |
 | generator, pockets, robe, weaves | Each panel's puzzle and colors, from its number |
 | history | One tab's steps, and the rules and claims of Undo |
 | reading | What the threads and the tailor have to say |

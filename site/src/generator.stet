@@ -1,5 +1,5 @@
-// Proposes puzzles at random. Nothing here has to be trusted, since `Puzzle.checked` and
-// `solutions.are_all_fair` decide.
+// Proposes puzzles at random. Nothing here has to be trusted, since `Puzzle.checked`,
+// `screening.passes` and `solutions.are_all_fair` decide.
 import random { Rng }
 import ./puzzle { Puzzle, Strip }
 import ./screening
@@ -193,7 +193,7 @@ fn build_from(
 
   strips = cut_strips(rows, gap, shape, edit rng)
   found = try Puzzle.checked(rows, strips, gap)
-  if solutions.are_all_fair(found, shape.pins) { found } else { none }
+  if screening.passes(found) and solutions.are_all_fair(found, shape.pins) { found } else { none }
 }
 
 // The spare letters come from the same column of other words, so that they look as if they belong.

@@ -16,3 +16,13 @@ pub spec fn is_clean(made: Puzzle) -> Bool {
     }
   }
 }
+
+pub fn passes(made: Puzzle) -> Bool {
+  claim result == is_clean(made)
+
+  for across, strip in made.strips {
+    if across != made.gap and screened.any(word => strip.letters.contains(word)) { return false }
+  }
+
+  true
+}
