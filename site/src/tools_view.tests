@@ -1,4 +1,4 @@
-import test_tabs { BrowserTab, css, open_tab, role, wait }
+import test_tabs { BoundingBox, BrowserTab, css, open_tab, role, wait }
 import ./player {
   advice, labels, open_saved, open_tea_game, press_keys, rows, saved_game, type_letters,
 }
@@ -191,4 +191,25 @@ test "in a short window that's scrolled to the tools, a click doesn't scroll it"
   before = tab.bounding_box("Hint")
   tab.click("Hint")
   expect tab.bounding_box("Hint") == before and saved_game(tab).hints == 1
+}
+
+// Clicks the middle of an element, whatever may have come to lie over it.
+fn click_at(tab: BrowserTab, aim: BoundingBox) {
+  page = tab.bounding_box(css("html"))
+  tab.point_at(css("html"), aim.x + aim.width / 2.0 - page.x, aim.y + aim.height / 2.0 - page.y)
+  tab.pointer_down()
+  tab.pointer_up()
+}
+
+test "a click on Slide up reaches it, though another arrow's tip was showing" {
+  set_time_limit(120s)
+  arrow = each("Slide down", "Move right")
+  tab = open_tab("/")
+  tab.resize(1280, 800)
+  tab.click(css("[data-place='2'] [data-down='1']"))
+  tab.hover(arrow)
+  wait(1s)
+  expect tab.texts(role(:tooltip)) == [arrow]
+  click_at(tab, tab.bounding_box(role(:button, "Slide up")))
+  expect rows(tab) == "A_R I_L G_U"
 }
