@@ -193,12 +193,11 @@ test "in a short window that's scrolled to the tools, a click doesn't scroll it"
   expect tab.bounding_box("Hint") == before and saved_game(tab).hints == 1
 }
 
-// Clicks the middle of an element, whatever may have come to lie over it.
-fn click_at(tab: BrowserTab, aim: BoundingBox) {
-  page = tab.bounding_box(css("html"))
-  tab.point_at(css("html"), aim.x + aim.width / 2.0 - page.x, aim.y + aim.height / 2.0 - page.y)
-  tab.pointer_down()
-  tab.pointer_up()
+// Moves the pointer to the middle of what two boxes share, whatever lies on top there.
+fn point_between(tab: BrowserTab, one: BoundingBox, other: BoundingBox) {
+  x = (max(one.x, other.x) + min(one.x + one.width, other.x + other.width)) / 2.0
+  y = (max(one.y, other.y) + min(one.y + one.height, other.y + other.height)) / 2.0
+  tab.point_at(css("html"), x, y)
 }
 
 test "a click on Slide up reaches it, though another arrow's tip was showing" {
@@ -210,6 +209,39 @@ test "a click on Slide up reaches it, though another arrow's tip was showing" {
   tab.hover(arrow)
   wait(1s)
   expect tab.texts(role(:tooltip)) == [arrow]
-  click_at(tab, tab.bounding_box(role(:button, "Slide up")))
+  up = tab.bounding_box(role(:button, "Slide up"))
+  point_between(tab, up, up)
+  tab.pointer_down()
+  tab.pointer_up()
   expect rows(tab) == "A_R I_L G_U"
+}
+
+test "wherever a tip lies over a tool, it's the tool that's under the pointer" {
+  set_time_limit(120s)
+  tab = open_tab("/")
+  tab.set_reduced_motion(true)
+  var covered = 0
+  for (width, height) in [(1280, 800), (700, 900), (360, 700), (667, 375)] {
+    tab.resize(width, height)
+    buttons = tab.bounding_boxes(css(".tools button"))
+    for owner in tab.bounding_boxes(css("[data-tip]")) {
+      rest_on(tab, owner)
+      tip = tab.bounding_box(role(:tooltip))
+      for aim in buttons.filter(button => button.overlaps(tip)) {
+        rest_on(tab, owner)
+        point_between(tab, tip, aim)
+        expect tab.bounding_boxes(css(".tools button:hover")) == [aim]
+        covered += 1
+      }
+    }
+  }
+
+  expect covered > 0
+}
+
+fn rest_on(tab: BrowserTab, box: BoundingBox) {
+  tab.point_at(css("html"), 1.0, 1.0)
+  point_between(tab, box, box)
+  wait(1s)
+  expect tab.count(role(:tooltip)) == 1
 }
