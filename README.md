@@ -50,6 +50,8 @@ It's written in Stet, whose pages are experimental. It has only been tried in Ch
 
 **A hint is counted only when the player asks for one.** A tool that's clicked or tapped doesn't take the focus, so Enter and Space don't press it again. Either presses a tool that was reached by Tab, and Enter goes on from a finished panel.
 
+**A click that's aimed at a tool reaches it,** whichever tooltip is showing.
+
 **Tabs share one game,** and a move lands only on the puzzle that it was made on. If another tab has since put a different one on the loom, the move is dropped.
 
 **Pockets stay fresh.** This is about first puzzles, and not reweavings. No pocket has the planned word of any of the 20 before it, and no two of the first 100 have the same three planned rows, in any order. Their words are the 34 of three letters in mottoes.txt, which are common and fit to be worn. A game from an earlier release keeps the pockets that it has, and the new ones that follow may repeat one of those.

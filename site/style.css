@@ -49,6 +49,9 @@ main {
 
 .loom-room { flex: 1 1 0; min-height: 0 }
 
+/* A tip may lie over another tool, and mustn't take the click that's meant for it. */
+.tip { pointer-events: none }
+
 @media (max-width: 56rem), (orientation: landscape) and (max-width: 62rem) and (max-height: 30rem) {
   .workshop { display: block; height: auto }
   .workshop > header { padding-inline: 0.75rem 0.25rem }

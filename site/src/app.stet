@@ -35,6 +35,6 @@ view Page() {
       }
     </main>
     <Textures/>
-    <tooltips.Tooltips placement={floating.Placement { side: :top, align: :center }}/>
+    <tooltips.Tooltips popup_class="tip" placement={floating.Placement { side: :top, align: :center }}/>
   </div>
 }
