@@ -1,6 +1,6 @@
 import test_tabs { BrowserTab, css, open_tab, role, wait }
 import ./player {
-  advice, finish_by_hints, go_on, open_saved, open_tea_game, point, press_keys, rows,
+  advice, finish_by_hints, go_on, label, labels, open_saved, open_tea_game, point, press_keys, rows,
 }
 import ./samples
 
@@ -188,4 +188,27 @@ test "the game can still be played when it can't be saved" {
   tab.set_storage_full(true)
   press_keys(tab, "left up shift+right t e a")
   expect advice(tab) == "You wove TEA"
+}
+
+test "coming back to a part-lettered panel, the next letter goes in the row that lacks one" {
+  (first, second) = (open_tab("/"), open_tab("/"))
+  press_keys(first, "right shift+left up e l")
+  way = each("choosing", "reload", "second tab")
+  if way == "reload" { first.reload() }
+  if way == "choosing" {
+    first.click(label(:chest))
+    first.click(label(:pocket))
+  }
+
+  tab = if way == "second tab" { second } else { first }
+  tab.press("m")
+  expect rows(tab) == "ARE ILL GUM" and labels(tab)[0] == "Pocket ELM ★ unaided"
+}
+
+test "if every row has a letter, it goes in the last" {
+  tab = open_tab("/")
+  press_keys(tab, "right shift+left up m l q")
+  tab.reload()
+  tab.press("m")
+  expect rows(tab) == "ARM ILL GUM"
 }
