@@ -1,6 +1,8 @@
+import json
 import test_tabs { BrowserTab, css, open_tab, role, wait }
 import ./player {
-  advice, finish_by_hints, go_on, label, labels, open_saved, open_tea_game, point, press_keys, rows,
+  advice, finish_by_hints, go_on, label, labels, open_game, open_saved, open_tea_game, point,
+  press_keys, rows, saved_game,
 }
 import ./samples
 
@@ -211,4 +213,35 @@ test "if every row has a letter, it goes in the last" {
   tab.reload()
   tab.press("m")
   expect rows(tab) == "ARM ILL GUM"
+}
+
+test "however a lettered panel comes before the player, a key fills its first gap, or the last row" {
+  set_time_limit(120s)
+  (found, typed) = each(
+    ("___", "Z__"),
+    ("Q__", "QZ_"),
+    ("_Q_", "ZQ_"),
+    ("__Q", "Z_Q"),
+    ("QQ_", "QQZ"),
+    ("Q_Q", "QZQ"),
+    ("_QQ", "ZQQ"),
+    ("QQQ", "QQZ"),
+  )
+
+  var left = Workshop()
+  for down, letter in found.bytes { left.play(:write(down, letter)) }
+  way = each("opening", "choosing", "going on", "another tab", "another tab, unheard")
+  if way == "choosing" or way == "going on" { left.choose(6) }
+  if way == "going on" { player.solve(edit left) }
+
+  tab = if way.starts_with("another tab") { open_tab("/") } else { open_game(left) }
+  match way {
+    "opening" => {}
+    "choosing" => tab.click(label(:pocket))
+    "going on" => go_on(tab)
+    else => tab.store(:local, "workshop", json.encode(left), is_heard: way == "another tab")
+  }
+
+  tab.press("z")
+  expect saved_game(tab).loom.lettering == typed.bytes
 }
