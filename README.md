@@ -50,6 +50,8 @@ It's written in Stet, whose pages are experimental. It has only been tried in Ch
 
 **A hint is counted only when the player asks for one.** A tool that's clicked or tapped doesn't take the focus, so Enter and Space don't press it again. Either presses a tool that was reached by Tab, and Enter goes on from a finished panel.
 
+**The cursor** goes to the first unlettered row, or else the last, when a puzzle comes onto the loom, the page opens, or another tab changes the game. A tab that hasn't yet heard of such a change catches up before it writes or unpicks a letter.
+
 **A click that's aimed at a tool reaches it,** whichever tooltip is showing.
 
 **Tabs share one game,** and a move lands only on the puzzle that it was made on. If another tab has since put a different one on the loom, the move is dropped.

@@ -30,7 +30,7 @@ pub var hold: Hold? = none
 pub var chosen: Size = @game.loom.puzzle.gap
 
 // The row of the missing strip that the next letter goes in.
-pub var cursor: Size = min(@game.loom.stitched, @game.loom.puzzle.height() - 1)
+pub var cursor: Size = @game.loom.next_row()
 
 var steps = History()
 
@@ -97,7 +97,7 @@ fn reset_hands() {
   @steps = History()
   @hold = none
   @chosen = @game.loom.puzzle.gap
-  aim_at(0)
+  aim_at(@game.loom.next_row())
 }
 
 pub fn lift(strip: Size) {
@@ -141,7 +141,16 @@ pub fn aim_at(down: Int) {
   @cursor = min(max(down, @game.loom.stitched), @game.loom.puzzle.height() - 1)
 }
 
+// A change that this tab hasn't yet heard of moves the cursor, so it's read before the cursor is
+// used. Returns false if it put another puzzle on the loom.
+fn catch_up() -> Bool {
+  seen = puzzle_on_loom(@game)
+  @saved.read_again()
+  puzzle_on_loom(@game) == seen
+}
+
 pub fn write(letter: u8) {
+  if not catch_up() { return }
   @chosen = @game.loom.puzzle.gap
   seen = puzzle_on_loom(@game)
   play(:write(@cursor, letter))
@@ -150,6 +159,7 @@ pub fn write(letter: u8) {
 
 // Unpicks the letter at the cursor, or if there's none, the one above it.
 pub fn erase() {
+  if not catch_up() { return }
   if @game.loom.lettering[@cursor] == blank { aim_at(@cursor - 1) }
   play(:write(@cursor, blank))
 }
@@ -166,7 +176,7 @@ pub fn undo() {
   match step.move {
     :shift(strip, _) => choose(strip)
     :write(down, _) => aim_at(down)
-    else => aim_at(step.before.lettering.find(blank) else step.before.lettering.size)
+    else => aim_at(step.before.next_row())
   }
 
   change((it, taken) => taken.undo(edit it))

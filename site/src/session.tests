@@ -245,3 +245,13 @@ test "however a lettered panel comes before the player, a key fills its first ga
   tab.press("z")
   expect saved_game(tab).loom.lettering == typed.bytes
 }
+
+test "Backspace in a tab that has fallen behind unpicks the latest letter, and leaves no gap" {
+  tab = open_tab("/")
+  tab.press("e")
+  var ahead = saved_game(tab)
+  ahead.play(:write(1, 'L'))
+  tab.store(:local, "workshop", json.encode(ahead), is_heard: false)
+  press_keys(tab, "backspace z")
+  expect rows(tab) == "AEE IZR G_L"
+}
