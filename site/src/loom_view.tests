@@ -1,4 +1,4 @@
-import test_tabs { BoundingBox, BrowserTab, css }
+import test_tabs { BoundingBox, BrowserTab, css, open_tab }
 import ./player { drag, open_tea_game, point, press_keys, rows, type_letters }
 
 with test_tabs
@@ -49,6 +49,30 @@ test "moving a strip never changes the row that the next letter goes in" {
       expect cursor_row(tab) == "1"
     }
   }
+}
+
+test "a drag that comes back to where it began leaves the cursor, cancelled or not" {
+  tab = open_tab("/")
+  tab.set_reduced_motion(true)
+  press_keys(tab, "right shift+left up")
+  point(tab, 2.0, 2.0)
+  tab.pointer_down()
+  point(tab, 1.0, 2.0)
+  press_keys(tab, each("ctrl+z", "escape", ""))
+  point(tab, 2.0, 2.0)
+  tab.pointer_up()
+  type_letters(tab, "elm")
+  expect rows(tab) == "ARE ILL GUM"
+}
+
+test "a plain click on a row moves the cursor, even after a drag" {
+  tab = open_tab("/")
+  tab.set_reduced_motion(true)
+  press_keys(tab, "right up")
+  drag(tab, (1.0, 2.0), (2.0, 2.0))
+  drag(tab, (2.0, 2.0), (2.0, 2.0))
+  tab.press("m")
+  expect rows(tab) == "AR_ IL_ GUM"
 }
 
 test "a click or a tap chooses its row, even if the hand shakes" {
