@@ -1,5 +1,5 @@
 import test_tabs { BoundingBox, BrowserTab, css, open_tab }
-import ./player { drag, open_tea_game, point, press_keys, rows, type_letters }
+import ./player { drag, open_tea_game, point, press_keys, rows, saved_game, type_letters }
 
 with test_tabs
 
@@ -63,6 +63,63 @@ test "a drag that comes back to where it began leaves the cursor, cancelled or n
   tab.pointer_up()
   type_letters(tab, "elm")
   expect rows(tab) == "ARE ILL GUM"
+}
+
+// How far a drag goes before it ends, in places and rows. The short ones stay on the same letter.
+const reaches: List<(F64, F64)> = [(-1.0, 0.0), (1.0, 0.0), (0.0, -2.0), (0.3, 0.0), (0.0, -0.3)]
+
+test "no drag moves the cursor, whichever way it goes and however it ends" {
+  set_time_limit(120s)
+  (is_pinned, is_finger) = (each(false, true), each(false, true))
+  tab = open_tab("/")
+  tab.set_reduced_motion(true)
+  if is_pinned {
+    for _ in 0..2 { tab.click("Hint") }
+  }
+
+  row = cursor_row(tab)
+  for (across, down) in reaches {
+    for key in ["", "ctrl+z", "escape"] {
+      for comes_back in [true, false] {
+        place = F64(saved_game(tab).loom.position(2).place)
+        far = (place + across, 2.0 + down)
+        end = if comes_back { (place, 2.0) } else { far }
+        wander(tab, is_finger, (place, 2.0), far, key, end)
+        expect cursor_row(tab) == row
+      }
+    }
+  }
+}
+
+test "nor does one that's cancelled as soon as the strip is lifted" {
+  tab = open_tab("/")
+  wander(tab, false, (1.0, 2.0), (1.08, 2.0), each("ctrl+z", "escape"), (1.0, 2.0))
+  expect cursor_row(tab) == "0"
+}
+
+// Presses at `from`, moves to `far`, presses any keys, and lets go at `end`.
+fn wander(
+  tab: BrowserTab,
+  is_finger: Bool,
+  from: (F64, F64),
+  far: (F64, F64),
+  keys: Str,
+  end: (F64, F64),
+) {
+  if is_finger {
+    tab.finger_down(css("#loom"), 38.0 + 80.0 * from.0, 32.0 + 64.0 * from.1)
+    tab.finger_move(css("#loom"), 38.0 + 80.0 * far.0, 32.0 + 64.0 * far.1)
+    press_keys(tab, keys)
+    tab.finger_move(css("#loom"), 38.0 + 80.0 * end.0, 32.0 + 64.0 * end.1)
+    return tab.finger_up()
+  }
+
+  point(tab, from.0, from.1)
+  tab.pointer_down()
+  point(tab, far.0, far.1)
+  press_keys(tab, keys)
+  point(tab, end.0, end.1)
+  tab.pointer_up()
 }
 
 test "a plain click on a row moves the cursor, even after a drag" {
