@@ -50,7 +50,7 @@ It's written in Stet, whose pages are experimental. It has only been tried in Ch
 
 **A hint is counted only when the player asks for one.** A tool that's clicked or tapped doesn't take the focus, so Enter and Space don't press it again. Either presses a tool that was reached by Tab, and Enter goes on from a finished panel.
 
-**The cursor** goes to the first unlettered row, or else the last, when a puzzle comes onto the loom, the page opens, or another tab changes the game. A tab that hasn't yet heard of such a change catches up before it writes or unpicks a letter.
+**The cursor** goes to the first unlettered row, or else the last, when a puzzle comes onto the loom, the page opens, or another tab changes the game. A tab that hasn't yet heard of such a change catches up before it writes or unpicks a letter. A click or a tap on a row of the missing strip puts the cursor there, and no drag moves it. A press that's cancelled, or that ever strays more than 12 pixels, is a drag.
 
 **A click that's aimed at a tool reaches it,** whichever tooltip is showing.
 

@@ -7,6 +7,9 @@ import ./session
 import ./strip_view { Band }
 import ./thread_view { Thread }
 
+// How many pixels a hand may shake in a click or a tap. A strip lifts sooner than that.
+const shake = 12.0
+
 pub view LoomView() {
   live whole = layout.whole(session.cloth.puzzle)
   live rows = reading.read_rows(session.cloth)
@@ -16,12 +19,15 @@ pub view LoomView() {
     session.cloth.order.sorted_by(strip => Int(session.strip_weaves[strip].ground))
 
   var pressed_at = Point { x: 0.0, y: 0.0 }
-  var pressed_place = 0
+
+  // A strip moves with the pointer, so the browser takes the end of a drag for a click too. A press
+  // isn't one once it has strayed or been cancelled, wherever it ends.
+  var is_click = true
   live gesture = dragging.drag<Size>(
     on.lift: lift(value),
     on.follow: follow(),
-    on.drop: session.put_down(),
-    on.cancel: session.put_back(),
+    on.drop: put_down(),
+    on.cancel: put_back(),
   )
 
   // In a quick flick, the move that lifts the strip may be the only one.
@@ -33,21 +39,31 @@ pub view LoomView() {
   fn follow() {
     box = page.rect("#loom") else return
     scale = min(box.width / @whole.width, box.height / @whole.height)
-    x = (@gesture.pointer.x - @pressed_at.x) / scale
-    y = (@gesture.pointer.y - @pressed_at.y) / scale
-    session.carry(Point { x, y })
+    (x, y) = (@gesture.pointer.x - @pressed_at.x, @gesture.pointer.y - @pressed_at.y)
+    if x.hypot(y) > shake { @is_click = false }
+    session.carry(Point { x: x / scale, y: y / scale })
+  }
+
+  fn put_down() {
+    // Undo puts a strip back without ending the gesture. A pinned one was never held.
+    if session.hold is none and not session.cloth.is_pinned(session.chosen) { @is_click = false }
+    session.put_down()
+  }
+
+  fn put_back() {
+    @is_click = false
+    session.put_back()
   }
 
   fn press(strip: Size, event: PointerEvent) {
     if not @gesture.begin(strip, event.handle, on_handle: true) { return }
     session.choose(strip)
     @pressed_at = Point { x: event.client_x, y: event.client_y }
-    @pressed_place = session.cloth.position(strip).place
+    @is_click = true
   }
 
-  // A strip moves with the pointer, so the browser takes the end of a drag for a click too.
-  fn pick(strip: Size, down: Int) {
-    if session.cloth.position(strip).place == @pressed_place { session.aim_at(down) }
+  fn pick(down: Int) {
+    if @is_click { session.aim_at(down) }
   }
 
   <svg
@@ -60,7 +76,7 @@ pub view LoomView() {
   >
     <Frame rows={layout.full_rows(session.cloth.puzzle)}/>
     for strip in @drawing_order {
-      <LaidStrip strip={strip} on.pointerdown={press(strip, event)} on.pick={pick(strip, value)}/>
+      <LaidStrip strip={strip} on.pointerdown={press(strip, event)} on.pick={pick(value)}/>
     }
     for down, row in @rows key down { <Thread row={row} down={down}/> }
     if session.hold is some(held) { <LiftedStrip held={held}/> }
