@@ -40,6 +40,8 @@ It's written in Stet, whose pages are experimental. It has only been tried in Ch
 - If it's finished with fewer hints than the sewn panel, it replaces that panel. Otherwise the old one stays, and the tailor says which happened. Nothing else changes a sewn panel.
 - The stand counts each robe's stars, and a robe with seven gets a golden hem.
 
+**By the loom** are the part's name and the hints that this puzzle has taken. During a reweaving the sewn panel's count is there too, and it stays if the old panel is kept.
+
 **Undo** puts the loom back as it was before the last step, and then the one before, with no limit and no redo. It costs no star, and what it leaves is saved. It's a button among the tools, and Ctrl+Z or Cmd+Z.
 
 - A step is a whole drag, a move or slide by an arrow, a letter written or unpicked, or a Clear, so long as it changed the loom.
@@ -60,7 +62,7 @@ It's written in Stet, whose pages are experimental. It has only been tried in Ch
 
 **A withdrawn word is unlisted in all play.** It finishes no panel, and no thread, knot, hint or new puzzle counts it. It costs a saved game nothing: a sewn panel keeps its words and its star, and a panel that's on the loom or set aside keeps its puzzle and can be finished. If a panel with such a word is sewn on and still on the loom, the tailor calls it finished, though that row's knot is a cross. A save with a word that was never listed is refused, and left alone.
 
-**On a phone that's held sideways,** the whole loom, the advice and all the tools are on the screen together, and the robe is a scroll below. That layout is for any window that's wider than it's high, and at most 992 by 480.
+**On a phone that's held sideways,** the whole loom, the advice, the counts of hints and all the tools are on the screen together, and the robe is a scroll below. That layout is for any window that's wider than it's high, and at most 992 by 480.
 
 **Limits.**
 
@@ -90,6 +92,7 @@ The proofs are about the game's rules. The page around them is only tested: turn
 - **Every puzzle has a solution.** What a hint has pinned or stitched is right and stays put, and a panel that's wholly fixed is finished.
 - **A hint changes one strip or one letter, and never moves strips that would do as they lie.** If they would do but aren't laid as planned, it writes a letter of a word that would finish the panel. Otherwise it pins or stitches what it mends, and may do so to what was already right too. On an unfinished panel, it always changes something.
 - **The move that finishes a panel sews it on,** unless that part already has one that took as few hints or fewer. It's sewn just as the player laid and lettered it, with its count of hints, and only with words that are listed at the time. The same goes for a saved panel that a newly listed word finishes, when the game is opened.
+- **A panel is judged by this puzzle's hints and the sewn panel's,** which are the two counts that the page is given to show by the loom. Drawing them is only tested.
 - **A star is only given for a puzzle on which no hint was taken.** A puzzle starts with just its part's pins, and every hint is counted. The count stays with it until it's finished, and never goes down.
 - **Nothing in play throws away an unfinished panel, leaves a sewn part bare, or raises a sewn panel's hints.** Choosing, reweaving, going on and beginning a robe leave every panel exactly as it was, sewn or not.
 - **Any unsewn part of a begun robe can be chosen,** and so can a reweaving that's set aside. A reweaving is offered just for a part that was sewn with hints and has none under way. Its planned word isn't sewn anywhere on that robe, and isn't that of any part's last five puzzles there.
@@ -127,7 +130,7 @@ A saved game is checked against the claims of its types as it's read. If it brea
 - That the search for solutions refuses no fair puzzle, and that 5 of the first 280 panels have an unplanned solution. Both use a model that tries every layout.
 - That Undo, pressed again or after a hint, goes back through the steps in order, and passes over just those that a hint has overruled. The tests try 1,000 steps. What the page does around it is only tested too: making a drag one step, choosing the strip or the row, and forgetting the steps when the panel leaves the loom or another tab is heard from.
 - That games which earlier releases saved open with their robes, stars and loom, and can be carried on and rewoven, whichever of the withdrawn words they hold or their puzzle relied on.
-- All that's drawn, including the words for each piece of advice, the count of stars, the collar and the hem, that the loom and its tools fit on a phone either way up, and that no part of the robe covers another's word, and all that the page does with the pointer, the keys, storage and other tabs, such as dropping a move that was made on another puzzle.
+- All that's drawn, including the words for each piece of advice, the counts of hints by the loom, the count of stars, the collar and the hem, that the loom and its tools fit on a phone either way up, and that no part of the robe covers another's word, and all that the page does with the pointer, the keys, storage and other tabs, such as dropping a move that was made on another puzzle, placing the cursor, keeping the focus off a clicked tool, and letting a click through a tooltip.
 
 ## The code
 

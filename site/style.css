@@ -69,7 +69,7 @@ main {
 
   .bench {
     display: grid;
-    grid-template: "loom advice" minmax(0, 1fr) "loom tools" auto / minmax(0, 1fr) min(58%, 25rem);
+    grid-template: "loom advice" minmax(0, 1fr) "loom tally" auto "loom tools" auto / minmax(0, 1fr) min(58%, 25rem);
     gap: 0.25rem 0.5rem;
     height: calc(100svh - 2.5rem);
     min-height: 0;

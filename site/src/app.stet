@@ -5,6 +5,7 @@ import ./commands
 import ./help_view { Help }
 import ./loom_view { LoomView }
 import ./stand_view { StandView }
+import ./tally_view { Tally }
 import ./textures_view { Textures }
 import ./tools_view { Tools }
 import ./unreadable_view { Unreadable }
@@ -29,12 +30,16 @@ view Page() {
           <div class="loom-room">
             <LoomView key={(session.game.panel, session.game.weaving())}/>
           </div>
+          <Tally/>
           <Tools/>
         </section>
         <StandView/>
       }
     </main>
     <Textures/>
-    <tooltips.Tooltips popup_class="tip" placement={floating.Placement { side: :top, align: :center }}/>
+    <tooltips.Tooltips
+      popup_class="tip"
+      placement={floating.Placement { side: :top, align: :center }}
+    />
   </div>
 }

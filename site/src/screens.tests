@@ -79,8 +79,8 @@ const phones: List<(Int, Int)> = [
 fn expect_playable_on_phones(tab: BrowserTab, buttons: Int) {
   for (width, height) in phones {
     tab.resize(width, height)
-    all = "h1, header > [aria-label='How to play'], #loom, .advice > *, .tools button"
-    expect expect_in_plain_view(tab, all, width, height) == 5 + buttons
+    all = "h1, header > [aria-label='How to play'], #loom, .advice > *, .tally, .tools button"
+    expect expect_in_plain_view(tab, all, width, height) == 6 + buttons
   }
 }
 
@@ -164,4 +164,25 @@ test "so does what the tailor says of a reweaving, and its label" {
   expect_playable_on_phones(tab, 1)
   tab.resize(340, 700)
   expect not tab.overflows_horizontally(css(".stand li"))
+}
+
+// The right sleeve has the longest name, and the chest the largest loom.
+test "a reweaving's loom, advice, name, both counts and tools are on a phone's screen together" {
+  set_time_limit(120s)
+  panel = each(2, 6)
+  var game = game_with([])
+  game.choose(panel)
+  solve_with(edit game, 10)
+  game.reweave(panel)
+  game.play(:write(0, 'Q'))
+  tab = open_blank_tab()
+  if each(true, false) { tab.add_touch_screen() }
+  tab.store(:local, "workshop", json.encode(game))
+  tab.visit("/")
+  for (width, height) in phones {
+    tab.resize(width, height)
+    all = "#loom, .advice > *, .tally > *, .tools button"
+    expect expect_in_plain_view(tab, all, width, height) == 3 + 3 + 34
+    expect not tab.overflows_horizontally(css(".tally"))
+  }
 }

@@ -147,6 +147,13 @@ pub fn Workshop.is_done(self) -> Bool { @outcome is not none }
 // Which of its part's puzzles is on the loom, counting from 0.
 pub fn Workshop.weaving(self) -> Size { @pieces[@panel].weaving() }
 
+// The hints of the sewn panel that the one on the loom is judged against. It's none unless this is
+// a reweaving, or once that has replaced the old panel.
+pub fn Workshop.hints_to_beat(self) -> Size? {
+  if @outcome is some(:sewn_on | :replaced) { return none }
+  @pieces[@panel].sewn?.hints
+}
+
 pub fn Workshop.newest_robe(self) -> Size { robe.robe_of(@pieces.size - 1) }
 
 // What's sewn on each part of a robe that has been begun.
@@ -184,6 +191,14 @@ pub fn Workshop.play(edit self, move: Move) {
   claim identical(@pieces[@panel].planned, old @pieces[@panel].planned)
   claim if not old @is_done() and @outcome is some(outcome) {
     pieces.is_judged(outcome, old @sewn_on(@panel), @sewn_on(@panel), @loom, @hints)
+  }
+
+  // The two counts that are shown by the loom are all that a panel is judged by.
+  claim if not old @is_done() and @outcome is some(outcome) {
+    match old @hints_to_beat() {
+      none => outcome == :sewn_on
+      some(rival) => outcome == if @hints < rival { Outcome.replaced } else { Outcome.kept }
+    }
   }
 
   claim if not old @is_done() { is_made(move, old @loom, @loom) }
