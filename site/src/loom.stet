@@ -72,9 +72,7 @@ pub fn Loom.is_pinned(self, strip: Size) -> Bool { strip < @pinned }
 pub fn Loom.has_guesses(self) -> Bool { @lettering[@stitched..].any(letter => letter != blank) }
 
 // The first unlettered row, or else the last.
-pub fn Loom.next_row(self) -> Size {
-  @lettering.find(blank) else @lettering.size - 1
-}
+pub fn Loom.next_row(self) -> Size { @lettering.find(blank) else @lettering.size - 1 }
 
 // What a strip shows, from top to bottom.
 pub fn Loom.letters(self, strip: Size) -> [u8] {
