@@ -69,6 +69,19 @@ test "a part can be chosen by the keys, or on the robe itself, and is then ready
   expect rows(tab).find('Q') is some(0..=4)
 }
 
+test "a click on a sewn part of the robe itself begins no reweaving, and forgets no step" {
+  tab = open_tab("/")
+  tab.click("Hint")
+  press_keys(tab, "e l m")
+  go_on(tab)
+  tab.press("q")
+  tab.point_at(css(".stand .robe"), 220.0, 250.0)
+  tab.pointer_down()
+  tab.pointer_up()
+  expect rows(tab) == "TMQE DP_M SG_A ET_I" and not tab.is_disabled("Undo")
+  expect labels(tab)[0] == "Pocket ELM 1 hint Reweave"
+}
+
 test "a part that's chosen while the last panel fades out stays on the loom" {
   tab = open_game(game_with([0]))
   tab.click("Weave the left sleeve")

@@ -48,6 +48,17 @@ test "a reweaving with fewer hints replaces the panel, and one with none earns t
   expect tab.is_visible("1 of 7 panels sewn") and tab.texts(css(".stars")) == ["1 star"]
 }
 
+test "a chest that hints alone finished is rewoven from a fresh puzzle, for its star" {
+  tab = open_tab("/")
+  tab.click("Chest")
+  finish_by_hints(tab)
+  tab.click(label(:chest))
+  expect rows(tab) == "KPBA_ SRQI_ RUCI_ LHNV_ EAAG_"
+  finish_unaided(tab)
+  expect rows(tab) == "BRASS QUIRK CHILI NAVEL ANGEL"
+  expect advice(tab) == "You wove SKILL, and earned the star"
+}
+
 test "a reweaving can be set aside, and if it's no better the old panel is kept" {
   set_time_limit(120s)
   tab = open_tab("/")

@@ -1,3 +1,5 @@
+import test_tabs
+import ./player
 import ./samples { letters }
 
 expect part_of(0) == :pocket and part_of(6) == :chest and part_of(7) == :pocket
@@ -136,4 +138,17 @@ test "the first robe's puzzles stay as they are" {
     "TBCPFMM ITLALEO INUDDOR OINEKIE GLEAM",
     "OTCDSCS IIEOHCL PVNWCAN IGEOLER CORAL",
   ]
+}
+
+test "robe 10's skirt and robe 35's pocket start and finish as they were released" with test_tabs {
+  set_time_limit(120s)
+  (panel, start, finish) = each(
+    (panel_of(9, :skirt), "_VUIL _EEET _AVRE _NRCH _AUCD", "CUBIC LEVEL OVERT TRACE HUNCH"),
+    (panel_of(34, :pocket), "_KT _EW _MR", "OWL ARK THE"),
+  )
+
+  tab = player.open_game(player.game_at(panel))
+  expect player.rows(tab) == start
+  player.finish_unaided(tab)
+  expect player.rows(tab) == finish and player.saved_game(tab).is_done()
 }

@@ -85,6 +85,20 @@ test "a tab that has fallen behind catches up, and its move is dropped" {
   expect rows(tab) == "TM_E DP_M SG_A ET_I" and tab.count(css("#loom .pin")) == 1
 }
 
+test "after a move is dropped, the keys work the missing strip of the puzzle that's there" {
+  tab = open_tab("/")
+  tab.press("right")
+  var ahead = Workshop()
+  ahead.choose(6)
+  tab.store(:local, "workshop", json.encode(ahead), is_heard: false)
+  tab.press("up")
+  expect rows(tab) == "EPCI_ OVDI_ LNSE_ EWCO_ RCSH_"
+  tab.press("shift+left")
+  expect rows(tab) == "EPC_I OVD_I LNS_E EWC_O RCS_H"
+  tab.click(label(:pocket))
+  expect rows(tab) == "A_E I_R G_L"
+}
+
 test "a strip that's held when the save is erased is let go" {
   tab = open_tab("/")
   tab.store(:local, "workshop", second_panel_save())

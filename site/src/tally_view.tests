@@ -1,8 +1,5 @@
 import test_tabs { BrowserTab, css, open_tab }
-import ./player {
-  finish_by_hints, finish_unaided, go_on, label, labels, open_game, press_keys, rows, solve_with,
-  type_letters,
-}
+import ./player { advice, finish_unaided, label, labels, open_game, rows, solve_with, type_letters }
 import ./workshop { Workshop }
 
 with test_tabs
@@ -55,4 +52,18 @@ test "a reweaving is judged by those counts, and the sewn panel's stays if that'
   for _ in 0..hints { tab.click("Hint") }
   finish_unaided(tab)
   expect tally(tab) == shown and labels(tab)[6].ends_with("{worn} Reweave")
+}
+
+test "once the old panel is kept, the next reweaving counts from no hints against it" {
+  tab = open_tab("/")
+  tab.click("Hint")
+  type_letters(tab, "elm")
+  tab.click(label(:pocket))
+  tab.click("Hint")
+  finish_unaided(tab)
+  expect advice(tab) == "You wove PIE, but the old panel was kept"
+  tab.reload()
+  tab.click(label(:pocket))
+  expect rows(tab) == "SE_ DD_ DE_"
+  expect tally(tab) == "Pocket | This puzzle: 0 hints | Sewn panel: 1 hint"
 }

@@ -97,6 +97,21 @@ test "what leaves the loom as it was isn't a step, and during a drag Undo only c
   expect rows(tab) == new_pocket and tab.is_disabled("Undo")
 }
 
+test "a letter that's typed during a drag cancels the drag, and is the only step" {
+  tab = open_tab("/")
+  point(tab, 2.0, 1.0)
+  tab.pointer_down()
+  point(tab, 1.0, 0.0)
+  expect rows(tab) == "AR_ IL_ GU_"
+  tab.press("q")
+  expect rows(tab) == "AQE I_R G_L"
+  point(tab, 1.0, 1.0)
+  tab.pointer_up()
+  expect rows(tab) == "AQE I_R G_L"
+  tab.click("Undo")
+  expect rows(tab) == new_pocket and tab.is_disabled("Undo")
+}
+
 test "the button cancels a finger's drag too, even the first" {
   tab = open_tab("/")
   has_step = each(true, false)
