@@ -5,10 +5,16 @@ import ./workshop { Move, Workshop }
 pub data Step { move: Move, before: Loom }
 
 // Which puzzle is on the loom, and how it lies.
-data Sight { panel: Size, weaving: Size, loom: Loom }
+pub type Sight { panel: Size, weaving: Size, loom: Loom }
 
-fn sight_of(game: Workshop) -> Sight {
+pub fn sight_of(game: Workshop) -> Sight {
   Sight { panel: game.panel, weaving: game.weaving(), loom: game.loom }
+}
+
+// Whether the game has this puzzle on its loom, however it lies. The numbers alone could be those
+// of another game's puzzle.
+pub fn Sight.has_same_puzzle(self, game: Workshop) -> Bool {
+  @panel == game.panel and @weaving == game.weaving() and @loom.puzzle == game.loom.puzzle
 }
 
 pub type History {

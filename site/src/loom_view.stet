@@ -57,7 +57,7 @@ pub view LoomView() {
 
   fn press(strip: Size, event: PointerEvent) {
     if not @gesture.begin(strip, event.handle, on_handle: true) { return }
-    session.choose(strip)
+    session.choose_strip(strip)
     @pressed_at = Point { x: event.client_x, y: event.client_y }
     @is_click = true
   }

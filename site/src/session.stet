@@ -1,10 +1,14 @@
 // The page's state, and everything that changes it.
+//
+// Another tab may have saved since this one last heard, so an action changes the game in one of two
+// ways. It uses `change_puzzle` if it's meant for the puzzle that the player is looking at, and
+// `choose_on_stand` if it makes sense whatever is on the loom.
 import storage
-import ./history { History }
+import ./history
 import ./layout { Point }
 import ./loom { Loom, Position }
-import ./puzzle { Puzzle }
 import ./robe
+import ./weaver { Weaver }
 import ./weaves
 import ./words { blank }
 import ./workshop { Move, Workshop }
@@ -18,7 +22,7 @@ live saved = storage.slot(
   save_key,
   Workshop(),
   from_text: workshop.read_saved,
-  on.outside_change: reset_hands(),
+  on.outside_change: forget_unsaved(),
 )
 
 pub live game = @saved.value
@@ -26,15 +30,11 @@ pub live is_unreadable = @saved.is_unreadable
 
 pub var hold: Hold? = none
 
-// The strip that the arrows move.
-pub var chosen: Size = @game.loom.puzzle.gap
+var weaver = Weaver(@game.loom)
 
-// The row of the missing strip that the next letter goes in.
-pub var cursor: Size = @game.loom.next_row()
-
-var steps = History()
-
-pub live can_undo = @hold is not none or @steps.last_step(@game) is not none
+pub live chosen = @weaver.chosen
+pub live cursor = @weaver.cursor
+pub live can_undo = @hold is not none or @weaver.can_undo(@game)
 
 // The loom as it would be if the held strip were let go. The game only changes when it really is.
 pub live cloth = with_hold(@game.loom, @hold)
@@ -47,40 +47,41 @@ fn with_hold(take laid: Loom, held: Hold?) -> Loom {
   laid
 }
 
-fn play(move: Move) {
-  @hold = none
-  change_if_unmoved((it, taken) => taken.play(edit it, move))
-}
-
-// Which puzzle is on the loom. Its numbers alone could be those of another game's puzzle.
-fn puzzle_on_loom(shown: Workshop) -> (Size, Size, Puzzle) {
-  (shown.panel, shown.weaving(), shown.loom.puzzle)
-}
-
-// Another tab may have put a different puzzle on the loom, which a move that was meant for this one
-// mustn't touch.
-fn change_if_unmoved(make_change: pure fn(edit Workshop, edit History)) {
-  seen = puzzle_on_loom(@game)
-  change((it, taken) => {
-    if puzzle_on_loom(it) == seen { make_change(edit it, edit taken) }
+// The change is dropped if another tab has put a different puzzle on the loom. Otherwise it's given
+// the newest game, and a weaver who has caught up with that.
+fn change_puzzle(make_change: pure fn(edit Workshop, edit Weaver)) {
+  seen = history.sight_of(@game)
+  save((it, mine) => {
+    if seen.has_same_puzzle(it) { make_change(edit it, edit mine) }
   })
+}
+
+fn choose_on_stand(make_choice: pure fn(edit Workshop)) {
+  save((it, _) => make_choice(edit it))
+  return_to_loom()
 }
 
 // No change may replace a save that can't be read, which could hold all of the player's robes.
-fn change(make_change: pure fn(edit Workshop, edit History)) {
+fn save(make_change: pure fn(edit Workshop, edit Weaver)) {
   @saved.read_again()
-  if @is_unreadable { return reset_hands() }
-  seen = puzzle_on_loom(@game)
-  so_far = @steps
+  if @is_unreadable { return forget_unsaved() }
+  (before, so_far) = (history.sight_of(@game), @weaver)
 
-  // This runs again if another tab saves meanwhile, so each try has its own copy of the steps.
-  @steps = @saved.change(it => {
-    var taken = copy so_far
-    make_change(edit it, edit taken)
-    taken
+  // This runs again if another tab saves meanwhile, so each try has its own copy of the weaver.
+  @weaver = @saved.change(it => {
+    var mine = copy so_far
+    make_change(edit it, edit mine)
+    mine
   })
 
-  if puzzle_on_loom(@game) != seen { reset_hands() }
+  // The change itself may have brought another puzzle, as choosing a part or going on does.
+  if not before.has_same_puzzle(@game) { forget_unsaved() }
+}
+
+// Lets go of any strip, and starts the steps, the chosen strip and the cursor afresh.
+fn forget_unsaved() {
+  @hold = none
+  @weaver = Weaver(@game.loom)
 }
 
 // Gives up a save that can't be read, unless another tab has since put a good one there. A copy is
@@ -91,13 +92,6 @@ pub fn start_over() {
   _ = Storage.set(:local, "{save_key}.unread", Storage.get(:local, save_key))
   _ = Storage.set(:local, save_key, none)
   @saved.read_again()
-}
-
-fn reset_hands() {
-  @steps = History()
-  @hold = none
-  @chosen = @game.loom.puzzle.gap
-  aim_at(@game.loom.next_row())
 }
 
 pub fn lift(strip: Size) {
@@ -118,10 +112,16 @@ pub fn put_down() {
 
 pub fn put_back() { @hold = none }
 
-pub fn choose(strip: Size) { @chosen = strip }
+// Any move cancels a drag that's under way.
+fn play(move: Move) {
+  put_back()
+  change_puzzle((it, mine) => mine.play(edit it, move))
+}
+
+pub fn choose_strip(strip: Size) { @weaver.chosen = strip }
 
 pub fn choose_neighbor(step: Int) {
-  @chosen = @game.loom.order.get(@game.loom.position(@chosen).place + step) else @chosen
+  choose_strip(@game.loom.order.get(@game.loom.position(@chosen).place + step) else @chosen)
 }
 
 pub fn move_chosen(step: Int) {
@@ -136,50 +136,27 @@ pub fn slide_chosen(step: Int) {
   play(:shift(@chosen, Position { ..at, slide: at.slide + step }))
 }
 
-// The cursor keeps off the rows that the tailor has stitched.
-pub fn aim_at(down: Int) {
-  @cursor = min(max(down, @game.loom.stitched), @game.loom.puzzle.height() - 1)
-}
-
-// A change that this tab hasn't yet heard of moves the cursor, so it's read before the cursor is
-// used. Returns false if it put another puzzle on the loom.
-fn catch_up() -> Bool {
-  seen = puzzle_on_loom(@game)
-  @saved.read_again()
-  puzzle_on_loom(@game) == seen
-}
+pub fn aim_at(down: Int) { @weaver.aim_at(@game.loom, down) }
 
 pub fn write(letter: u8) {
-  if not catch_up() { return }
-  @chosen = @game.loom.puzzle.gap
-  seen = puzzle_on_loom(@game)
-  play(:write(@cursor, letter))
-  if puzzle_on_loom(@game) == seen { aim_at(@cursor + 1) }
+  put_back()
+  change_puzzle((it, mine) => mine.write(edit it, letter))
 }
 
-// Unpicks the letter at the cursor, or if there's none, the one above it.
 pub fn erase() {
-  if not catch_up() { return }
-  if @game.loom.lettering[@cursor] == blank { aim_at(@cursor - 1) }
-  play(:write(@cursor, blank))
+  put_back()
+  change_puzzle((it, mine) => mine.erase(edit it))
 }
 
-pub fn unpick() {
+// The cursor goes to the top even if the move is dropped, as README.md's limits say.
+pub fn clear() {
   play(:unpick)
   aim_at(0)
 }
 
-// The hands go to the step first, so that they're reset if another tab turns out to have moved.
 pub fn undo() {
   if @hold is not none { return put_back() }
-  step = @steps.last_step(@game) else return
-  match step.move {
-    :shift(strip, _) => choose(strip)
-    :write(down, _) => aim_at(down)
-    else => aim_at(step.before.next_row())
-  }
-
-  change((it, taken) => taken.undo(edit it))
+  if @can_undo { change_puzzle((it, mine) => mine.undo(edit it)) }
 }
 
 // If the hint is a letter at the cursor, the cursor moves on, so that it isn't typed over.
@@ -195,23 +172,14 @@ pub action start_next() {
   skip if running
 
   await sleep(400ms)
-  change_if_unmoved((it, _) => it.start_next())
+  change_puzzle((it, _) => it.start_next())
 }
 
-pub fn choose_panel(panel: Size) {
-  change((it, _) => it.choose(panel))
-  return_to_loom()
-}
+pub fn choose_panel(panel: Size) { choose_on_stand(it => it.choose(panel)) }
 
-pub fn reweave(panel: Size) {
-  change((it, _) => it.reweave(panel))
-  return_to_loom()
-}
+pub fn reweave(panel: Size) { choose_on_stand(it => it.reweave(panel)) }
 
-pub fn begin_robe() {
-  change((it, _) => it.begin_robe())
-  return_to_loom()
-}
+pub fn begin_robe() { choose_on_stand(it => it.begin_robe()) }
 
 // On a phone, this scrolls the tools to where the finger is. They ignore it while this runs, so
 // that a double tap on the stand can't take a hint.

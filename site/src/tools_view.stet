@@ -50,7 +50,7 @@ view Helps() {
       <Icon name={icons.pin}/>
       "Hint"
     </button>
-    <button disabled={not session.cloth.has_guesses()} on.click={session.unpick()}>
+    <button disabled={not session.cloth.has_guesses()} on.click={session.clear()}>
       <Icon name={icons.scissors}/>
       "Clear"
     </button>
