@@ -1,5 +1,5 @@
 import test_tabs { css, open_tab }
-import ./player { finish_by_hints, press_keys, rows, skip_to }
+import ./player { finish_by_hints, labels, press_keys, rows, skip_to }
 
 with test_tabs
 
@@ -15,7 +15,7 @@ test "a new player can finish the first panel, and it's saved" {
   tab = open_tab("/")
   press_keys(tab, "right up shift+left e l m")
   tab.reload()
-  expect rows(tab) == "ARE ILL GUM" and tab.texts(css(".stand li"))[0] == "Pocket ELM ★ unaided"
+  expect rows(tab) == "ARE ILL GUM" and labels(tab)[0] == "Pocket ELM ★ unaided"
 }
 
 test "the loom and its tools fit on one screen" {

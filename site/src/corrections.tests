@@ -1,7 +1,8 @@
 // What a player sees once the word list has been corrected, in games that were saved before it was.
 import test_tabs { css }
-import ./player { advice, open_saved, press_keys, rows, type_letters }
-import ./samples { game_text, letters, loom_text, panel_text }
+import ./player { advice, labels, open_saved, press_keys, rows, type_letters }
+import ./samples { letters }
+import ./saves { game_text, loom_text, panel_text }
 
 with test_tabs
 
@@ -43,11 +44,11 @@ fn save_with_sleeve(top_row: Str) -> Text {
 
 test "a sewn panel keeps its withdrawn word and its star" {
   tab = open_saved(save_with_sleeve("NTHS"))
-  expect tab.texts(css(".stand li"))[1] == "Left sleeve NEST ★ unaided"
+  expect labels(tab)[1] == "Left sleeve NEST ★ unaided"
   tab.press("s")
   tab.reload()
   expect rows(tab) == "POSH LE_D LO_T PA_N"
-  expect tab.texts(css(".stand li"))[1] == "Left sleeve NEST ★ unaided"
+  expect labels(tab)[1] == "Left sleeve NEST ★ unaided"
 }
 
 test "a save with a word that was never listed is refused, and left alone" {
@@ -57,16 +58,13 @@ test "a save with a word that was never listed is refused, and left alone" {
   expect tab.is_visible("Your saved game can’t be read") and tab.stored(:local, "workshop") == text
 }
 
-// The third release wrote this on robe 4's pocket, after one hint. Don't write it afresh.
-const third_release_save: Str = embed "third_release/panel_21.json"
-
 test "a game that the third release saved keeps its puzzle, its hint and its pockets" {
-  tab = open_saved(third_release_save)
+  tab = open_saved(saves.third_release_pocket)
   expect rows(tab) == "SP_ SK_ OU_" and tab.count(css("#loom .pin")) == 2
   expect tab.texts(css("[data-place='0'] .letter")).join("") == "BSSO"
   expect tab.texts(css("[data-place='1'] .letter")).join("") == "PKUU"
   press_keys(tab, "a i r")
-  expect tab.texts(css(".stand li"))[0] == "Pocket AIR 1 hint Reweave"
+  expect labels(tab)[0] == "Pocket AIR 1 hint Reweave"
 
   tab.click("Earlier robe")
   for robe in ["Robe 2", "Robe 1"] {

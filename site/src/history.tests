@@ -1,14 +1,13 @@
 import ./loom { Position }
-import ./player { game_with, solve_with }
-
-fn shown(game: Workshop) -> Text { game.loom.rows().map(row => row.utf8_lossy()).join(" ") }
+import ./player { solve_with }
+import ./samples { rows_of }
 
 // What the loom shows after each Undo, until there's nothing more to undo.
 fn way_back(take history: History, take game: Workshop) -> List<Text> {
   var seen = List<Text>()
   while history.last_step(game) is not none {
     history.undo(edit game)
-    seen.push(shown(game))
+    seen.push(rows_of(game.loom))
   }
 
   seen
@@ -82,11 +81,11 @@ test "Undo goes back past a hint, and passes over the steps that it has overrule
   expect way_back(history, game) == ["A_R IQL G_U", "A_E IQR G_L", "A_E I_R G_L"]
 
   history.play(edit game, :hint)
-  expect shown(game) == "ARX ILQ GU_"
+  expect rows_of(game.loom) == "ARX ILQ GU_"
   expect way_back(history, game) == ["AR_ ILQ GU_", "AR_ IL_ GU_"]
 
   history.play(edit game, :hint)
-  expect shown(game) == "ARE ILQ GU_" and way_back(history, game) == ["ARE IL_ GU_"]
+  expect rows_of(game.loom) == "ARE ILQ GU_" and way_back(history, game) == ["ARE IL_ GU_"]
 }
 
 test "steps don't lead back from a loom that was changed elsewhere" {
@@ -107,7 +106,7 @@ test "steps don't lead back from a loom that was changed elsewhere" {
   expect game == theirs
 
   history.play(edit game, :write(2, 'J'))
-  expect way_back(history, game) == [shown(theirs)]
+  expect way_back(history, game) == [rows_of(theirs.loom)]
 }
 
 test "a thousand steps can all be undone" {
@@ -117,5 +116,5 @@ test "a thousand steps can all be undone" {
   }
 
   seen = way_back(history, game)
-  expect seen.size == 1000 and seen.last() == shown(new_chest)
+  expect seen.size == 1000 and seen.last() == rows_of(new_chest.loom)
 }

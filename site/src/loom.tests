@@ -1,7 +1,5 @@
 import ./robe
-import ./samples { oar_puzzle }
-
-fn shown(loom: Loom) -> List<Text> { loom.rows().map(row => row.utf8_lossy()) }
+import ./samples { oar_puzzle, rows_of }
 
 fn lettered(word: Str) -> Loom {
   var loom = Loom(oar_puzzle())
@@ -12,13 +10,13 @@ fn lettered(word: Str) -> Loom {
 
 test "a strip slides, and passes others, which keep their order" {
   var loom = Loom(oar_puzzle())
-  expect shown(loom) == ["P_G", "D_T", "H_Y"]
+  expect rows_of(loom) == "P_G D_T H_Y"
   loom.move(2, Position { place: 2, slide: 1 })
-  expect shown(loom) == ["P_T", "D_Y", "H_E"]
+  expect rows_of(loom) == "P_T D_Y H_E"
   loom.move(2, Position { place: 0, slide: 1 })
-  expect shown(loom) == ["TP_", "YD_", "EH_"]
+  expect rows_of(loom) == "TP_ YD_ EH_"
   loom.move(2, Position { place: 1, slide: 0 })
-  expect shown(loom) == ["PG_", "DT_", "HY_"]
+  expect rows_of(loom) == "PG_ DT_ HY_"
 }
 
 test "a strip stops at the edges, and the missing one can't slide" {
@@ -67,16 +65,16 @@ test "each hint mends the first thing that's wrong" {
   loom.move(0, Position { place: 2, slide: 0 })
   loom.move(2, Position { place: 1, slide: 1 })
   loom.take_hint()
-  expect shown(loom) == ["D_T", "H_Y", "F_E"] and loom.pinned == 1
+  expect rows_of(loom) == "D_T H_Y F_E" and loom.pinned == 1
 
   // The missing strip is already in its place, so this hint goes on to the next.
   loom.take_hint()
-  expect shown(loom) == ["D_G", "H_T", "F_Y"] and loom.pinned == 3
+  expect rows_of(loom) == "D_G H_T F_Y" and loom.pinned == 3
 
   loom.write(0, 'O')
   loom.write(1, 'U')
   loom.take_hint()
-  expect shown(loom) == ["DOG", "HAT", "F_Y"] and loom.stitched == 2
+  expect rows_of(loom) == "DOG HAT F_Y" and loom.stitched == 2
   loom.take_hint()
   expect loom.is_finished()
 }
@@ -86,7 +84,7 @@ test "a hint for another layout mends a letter of the nearest word, and pins not
   var loom = lettered("IU")
   loom.move(2, Position { place: 2, slide: 2 })
   loom.take_hint()
-  expect shown(loom) == ["DRY", "HUE", "F_N"] and loom.pinned == 0 and loom.stitched == 0
+  expect rows_of(loom) == "DRY HUE F_N" and loom.pinned == 0 and loom.stitched == 0
 }
 
 test "pins and stitches hold" {
@@ -94,19 +92,19 @@ test "pins and stitches hold" {
   loom.take_hint()
   loom.move(0, Position { place: 2, slide: 0 })
   loom.move(2, Position { place: 0, slide: 0 })
-  expect shown(loom) == ["DG_", "HT_", "FY_"]
+  expect rows_of(loom) == "DG_ HT_ FY_"
 
   loom.take_hint()
   loom.take_hint()
   loom.write(0, 'I')
-  expect shown(loom) == ["DOG", "H_T", "F_Y"]
+  expect rows_of(loom) == "DOG H_T F_Y"
 }
 
 test "going back brings back every strip and letter, but for what the tailor has fixed since" {
   var earlier = lettered("QUX")
   earlier.move(0, Position { place: 2, slide: 0 })
   earlier.move(2, Position { place: 0, slide: 2 })
-  expect shown(earlier) == ["YQP", "EUD", "NXH"]
+  expect rows_of(earlier) == "YQP EUD NXH"
 
   (hints, expected) =
     each((0, "YQP EUD NXH"), (1, "DYQ HEU FNX"), (2, "DQG HUT FXY"), (3, "DOG HUT FXY"))
@@ -116,7 +114,7 @@ test "going back brings back every strip and letter, but for what the tailor has
   for _ in 0..hints { loom.take_hint() }
   help = (loom.pinned, loom.stitched)
   loom.go_back(earlier)
-  expect shown(loom).join(" ") == expected and (loom.pinned, loom.stitched) == help
+  expect rows_of(loom) == expected and (loom.pinned, loom.stitched) == help
 }
 
 test "hints finish a panel from any layout, and leave one that would do as it is" (

@@ -4,7 +4,7 @@ import test_tabs { BrowserTab, css, open_blank_tab, wait }
 import ./loom { Position }
 import ./pieces { Panel }
 import ./robe { Part }
-import ./samples
+import ./saves
 import ./workshop { Workshop }
 
 pub fn open_saved(text: Str, browser: Str = "tab") -> BrowserTab {
@@ -14,7 +14,7 @@ pub fn open_saved(text: Str, browser: Str = "tab") -> BrowserTab {
   tab
 }
 
-pub fn open_tea_game() -> BrowserTab { open_saved(samples.tea_game) }
+pub fn open_tea_game() -> BrowserTab { open_saved(saves.tea_game) }
 
 // The full rows as they're drawn, with a _ for each letter that's yet to be woven.
 pub fn rows(tab: BrowserTab) -> Text {

@@ -5,7 +5,7 @@ import ./player {
   advice, finish_by_hints, finish_unaided, go_on, label, labels, open_game, open_saved, rows,
   saved_game, sewn, solve_with, type_letters,
 }
-import ./samples
+import ./saves
 import ./workshop { Workshop }
 
 with test_tabs
@@ -94,12 +94,9 @@ test "a reweaving can be set aside, and if it's no better the old panel is kept"
   expect planned.size == 6 and not planned.has("ELM")
 }
 
-// The third release wrote this on robe 4's pocket, after one hint. Don't write it afresh.
-const third_release_save: Str = embed "third_release/panel_21.json"
-
 test "an earlier release's panel can be rewoven, and its loom waits as it was" {
   set_time_limit(120s)
-  tab = open_saved(third_release_save)
+  tab = open_saved(saves.third_release_pocket)
   before = sewn(saved_game(tab))
   for _ in 0..3 { tab.click("Earlier robe") }
   tab.click("Pocket TEA 5 hints Reweave")
@@ -142,7 +139,7 @@ test "a move that was made on one reweaving doesn't land on the next" {
 
 test "nor on another game's puzzle for the same part" {
   tab = open_tab("/")
-  tab.store(:local, "workshop", samples.tea_game, is_heard: false)
+  tab.store(:local, "workshop", saves.tea_game, is_heard: false)
   tab.click("Hint")
   expect rows(tab) == "IT_ PS_ NG_" and saved_game(tab).hints == 0
 }
@@ -173,12 +170,9 @@ test "the old panel's colors don't give away a reweaving's order, and the new on
   expect colors(tab, place => ".stand .band:nth-of-type({place + 1}) .length") == woven
 }
 
-// The fourth release wrote this, with a finished chest on the loom. Don't write it afresh.
-const fourth_release_save: Str = embed "fourth_release/panel_6.json"
-
 test "a robe's seventh star gives it a golden hem, and the next robe starts with none" {
   set_time_limit(120s)
-  tab = open_saved(fourth_release_save)
+  tab = open_saved(saves.fourth_release_chest)
   expect tab.texts(css(".stars")) == ["6 stars"] and tab.count(css(".hem")) == 0
   tab.click("Chest CORAL 9 hints Reweave")
   finish_unaided(tab)

@@ -1,8 +1,7 @@
-import json
-import test_tabs { css }
-import ./pieces { Piece }
+import test_tabs
 import ./player { advice, finish_unaided, label, open_saved, rows }
 import ./samples { letters, strip }
+import ./saves
 
 // The claims start from `screened`, and this is what ties that to the file.
 test "the screened words are those in the file, in capitals" {
@@ -27,23 +26,8 @@ test "a screened word is caught at either end of a strip, even in its spare lett
 expect not passes(with_last_strip("FAGTY", 2))
 expect passes(with_last_strip("GTYRAP", 0)) and passes(with_last_strip("GTYEPAR", 0))
 
-// Robe 58's skirt, as it was saved before strips were screened.
-const old_skirt: Text =
-  `{"puzzle":{"rows":["TUFSU0g=","U0hBS1k=","UFVQSUw=","U1BFTFQ=","RklFTEQ="],`
-    + `"strips":[{"letters":"V1NNU1BTRg==","start":2},{"letters":"T1VBSFVQSQ==","start":2},`
-    + `{"letters":"UkFQRUVOQw==","start":0},{"letters":"U0tJTEw=","start":0},`
-    + `{"letters":"T1lIWUxURA==","start":2}],"gap":3},`
-    + `"order":[0,4,2,3,1],"slides":[2,2,2,0,2],"lettering":"X19fX18=","pinned":1,"stitched":0}`
-
 test "a puzzle that a saved game has begun stays as it is, and can be finished" with test_tabs {
-  var parts = List.filled(58 * 7, Piece.bare())
-  parts[404] = Piece.carried_over(none, letters("SKILL"))
-  tab = open_saved(
-    `{"stet_version":2,"panel":404,"hints":0,"loom":`
-      + old_skirt
-      + ",\"pieces\":{json.encode(parts)}}"
-  )
-
+  tab = open_saved(saves.old_skirt_game())
   expect tab.is_visible("Robe 58") and rows(tab) == "MHP_A SYE_H PLE_U STN_P FDC_I"
   tab.click(label(:chest))
   tab.reload()

@@ -3,7 +3,7 @@ import json
 import test_tabs { BoundingBox, BrowserTab, css, open_blank_tab, wait }
 import ./loom { Position }
 import ./player {
-  finish_by_hints, game_at, game_with, label, labels, open_game, open_saved, saved_game, solve_with,
+  finish_by_hints, game_at, game_with, label, open_game, open_saved, saved_game, solve_with,
   type_letters,
 }
 

@@ -4,7 +4,8 @@ import ./player {
   advice, finish_by_hints, go_on, label, labels, open_game, open_saved, open_tea_game, point,
   press_keys, rows, saved_game,
 }
-import ./samples
+import ./samples { rows_of }
+import ./saves
 
 with test_tabs
 
@@ -14,13 +15,9 @@ fn saved_text(tab: BrowserTab) -> Text {
   tab.stored(:local, "workshop") else panic("nothing is saved")
 }
 
-fn new_game_rows() -> Text {
-  Workshop().loom.rows().map(row => row.utf8_lossy()).join(" ")
-}
-
 // A game that has reached the second panel, in another browser.
 fn second_panel_save() -> Text {
-  tab = open_saved(samples.tea_game, browser: "elsewhere")
+  tab = open_saved(saves.tea_game, browser: "elsewhere")
   press_keys(tab, "left up shift+right t e a")
   go_on(tab)
   saved_text(tab)
@@ -40,16 +37,12 @@ test "a reload keeps the strips, the letters, the hints and the robe" {
   expect advice(tab) == "You wove TEA" and tab.is_visible("1 of 7 panels sewn")
   go_on(tab)
   tab.reload()
-  expect rows(tab) == "TM_E DP_M SG_A ET_I"
-    and tab.texts(css(".stand li"))[0] == "Pocket TEA 1 hint Reweave"
+  expect rows(tab) == "TM_E DP_M SG_A ET_I" and labels(tab)[0] == "Pocket TEA 1 hint Reweave"
 }
-
-// The first release wrote this, partway through the second panel. Don't write it afresh.
-const first_release_save: Str = embed "first_release/panel_1.json"
 
 test "a game that the first release saved carries on" {
   tab = open_tab("/")
-  tab.store(:local, "workshop", first_release_save)
+  tab.store(:local, "workshop", saves.first_release_sleeve)
   tab.reload()
   expect rows(tab) == "THME D_PM S_GA E_TI" and tab.texts(css(".motto")) == ["TEA"]
 }
@@ -61,7 +54,7 @@ test "a panel that a newly listed word has finished is sewn on" {
   tab.store(:local, "workshop", saved_text(tab).replace(`"VEVY"`, `"VEVB"`))
   tab.reload()
   expect advice(tab) == "You wove TEA"
-  expect tab.texts(css(".stand li"))[0] == "Pocket TEA ★ unaided"
+  expect labels(tab)[0] == "Pocket TEA ★ unaided"
   go_on(tab)
   expect rows(tab) == "TM_E DP_M SG_A ET_I"
 }
@@ -110,7 +103,7 @@ test "a strip that's held when the save is erased is let go" {
   tab.store(:local, "workshop", none)
   point(tab, 2.0, 0.0)
   tab.pointer_up()
-  expect rows(tab) == new_game_rows()
+  expect rows(tab) == rows_of(Workshop().loom)
 }
 
 test "a save that breaks the rules is set aside for a new game" {
@@ -132,7 +125,7 @@ test "a save that breaks the rules is set aside for a new game" {
   tab.store(:local, "workshop", text.replace(right, wrong))
   tab.reload()
   tab.click(start_again)
-  expect rows(tab) == new_game_rows()
+  expect rows(tab) == rows_of(Workshop().loom)
 }
 
 // A later release has listed TEX, and the player has sewn it on.
@@ -183,9 +176,9 @@ test "a player can give up a save that can't be read, even if nothing more can b
 test "a save that has become readable isn't given up" {
   tab = open_tab("/")
   tab.store(:local, "workshop", "null")
-  tab.store(:local, "workshop", first_release_save, is_heard: false)
+  tab.store(:local, "workshop", saves.first_release_sleeve, is_heard: false)
   tab.click(start_again)
-  expect rows(tab) == "THME D_PM S_GA E_TI" and saved_text(tab) == first_release_save
+  expect rows(tab) == "THME D_PM S_GA E_TI" and saved_text(tab) == saves.first_release_sleeve
 }
 
 test "giving up one save doesn't give up the next" {

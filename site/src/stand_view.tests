@@ -1,5 +1,6 @@
 import test_tabs { BrowserTab, css, open_tab, wait }
-import ./player { advice, finish_by_hints, go_on, open_tea_game, press_keys, rows, skip_to }
+import ./player { advice, finish_by_hints, go_on, labels, open_tea_game, press_keys, rows, skip_to }
+import ./saves
 
 with test_tabs
 
@@ -10,7 +11,7 @@ fn fill(tab: BrowserTab, selector: Str) -> Text {
 test "a finished panel goes onto the robe, with its colors in the same order" {
   tab = open_tea_game()
   expect tab.count(css(".stand .band")) == 0 and tab.is_visible("0 of 7 panels sewn")
-  expect tab.texts(css(".stand li"))[..2] == ["Pocket on the loom", "Left sleeve"]
+  expect labels(tab)[..2] == ["Pocket on the loom", "Left sleeve"]
 
   press_keys(tab, "left up shift+right t e a")
   expect tab.count(css(".stand .band")) == 3 and tab.is_visible("1 of 7 panels sewn")
@@ -21,19 +22,17 @@ test "a finished panel goes onto the robe, with its colors in the same order" {
   }
 
   go_on(tab)
-  expect tab.texts(css(".stand li"))[..2] == ["Pocket TEA ★ unaided", "Left sleeve on the loom"]
+  expect labels(tab)[..2] == ["Pocket TEA ★ unaided", "Left sleeve on the loom"]
   expect tab.count(css(".stand [data-part=left_sleeve] .current")) == 1
 }
-
-// The generator now discards this save's puzzle, but a player who has it can still finish it.
-const first_release_save: Str = embed "first_release/panel_14.json"
 
 test "a solution that the generator didn't plan goes onto the robe as the player laid it" {
   set_time_limit(120s)
   tab = open_tab("/")
 
-  // The plan was SIR, EYE and ALL, with the supplied strips the other way round.
-  tab.store(:local, "workshop", first_release_save)
+  // The generator now discards this puzzle, but a player who has it can still finish it. The plan
+  // was SIR, EYE and ALL, with the supplied strips the other way round.
+  tab.store(:local, "workshop", saves.first_release_pocket)
   press_keys(tab, "right down right down e l f")
   expect rows(tab) == "ERA LEI FLY" and tab.texts(css(".motto")) == ["ELF"]
   expect tab.texts(css(".stand .band:nth-of-type(1) text")) == ["E", "L", "F"]
@@ -54,7 +53,7 @@ test "seven panels finish a robe, and then a bare one takes its place" {
   finish_by_hints(tab)
   expect advice(tab) == "You wove CORAL, and the robe is finished"
   expect tab.texts(css(".motto")) == ["ELM", "HAND", "SNOW", "GRACE", "SOUL", "GLEAM", "CORAL"]
-  expect tab.texts(css(".stand li"))[0] == "Pocket ELM 4 hints Reweave"
+  expect labels(tab)[0] == "Pocket ELM 4 hints Reweave"
   expect tab.count(css(".stand .band")) == 30 and tab.count(css(".stand .embroidered")) == 1
   for (part, motto) in [("left_sleeve", "HAND"), ("left_side", "GRACE"), ("chest", "CORAL")] {
     expect tab.texts(css(".stand [data-part={part}] text")).join("") == motto

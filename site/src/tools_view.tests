@@ -2,6 +2,7 @@ import test_tabs { BoundingBox, BrowserTab, css, open_tab, role, wait }
 import ./player {
   advice, labels, open_saved, open_tea_game, press_keys, rows, saved_game, type_letters,
 }
+import ./saves
 
 with test_tabs
 
@@ -55,14 +56,8 @@ test "hints pin strips and then stitch letters, which can't be unpicked" {
   expect advice(tab) == "You wove TEA"
 }
 
-// The plan here is SPA, SKI and OUR, with AIR down them.
-const spa_game: Text = `{"panel":0,"hints":0,"sewn":[],"loom":{"puzzle":{`
-  + `"rows":["U1BB","U0tJ","T1VS"],"gap":2,"strips":[{"letters":"QlNTTw==","start":1},`
-  + `{"letters":"UEtVVQ==","start":0},{"letters":"QUlS","start":0}]},`
-  + `"order":[0,2,1],"slides":[1,0,0],"lettering":"X19f","pinned":1,"stitched":0}}`
-
 test "a hint helps to finish strips that are laid another way" {
-  tab = open_saved(spa_game)
+  tab = open_saved(saves.spa_game)
   press_keys(tab, "right up shift+left")
   expect rows(tab) == "SK_ SU_ OU_"
   expect advice(tab) == "Now letter the missing strip"
@@ -71,19 +66,18 @@ test "a hint helps to finish strips that are laid another way" {
   expect rows(tab) == "SKY SU_ OU_"
   type_letters(tab, "e")
   tab.click("Hint")
-  expect advice(tab) == "You wove YET"
-    and tab.texts(css(".stand li"))[0] == "Pocket YET 2 hints Reweave"
+  expect advice(tab) == "You wove YET" and labels(tab)[0] == "Pocket YET 2 hints Reweave"
 }
 
 test "Undo takes that hint's letter back with the step before it, and the hint stays counted" {
-  tab = open_saved(spa_game)
+  tab = open_saved(saves.spa_game)
   press_keys(tab, "right up shift+left")
   tab.click("Hint")
   expect rows(tab) == "SKY SU_ OU_"
   tab.click("Undo")
   expect rows(tab) == "S_K S_U O_U"
   press_keys(tab, "shift+left right up y e t")
-  expect tab.texts(css(".stand li"))[0] == "Pocket YET 1 hint Reweave"
+  expect labels(tab)[0] == "Pocket YET 1 hint Reweave"
 }
 
 test "the next panel starts once, however often it's asked for, with the cursor at the top" {

@@ -2,7 +2,8 @@
 import json
 import ./player { sewn }
 import ./puzzle
-import ./samples { game_text, letters, loom_text, panel_text }
+import ./samples { letters }
+import ./saves { game_text, loom_text, panel_text }
 import ./words { Letters }
 import ./workshop
 

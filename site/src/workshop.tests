@@ -1,9 +1,10 @@
 import ./player { game_with, sewn, solve, solve_with }
 import ./samples
+import ./saves
 import ./weaves
 
 fn first_panel_lettered(word: Str) -> Workshop {
-  var game = read_saved(samples.tea_game) else panic("the sample can be read")
+  var game = read_saved(saves.tea_game) else panic("the sample can be read")
   game.play(:shift(2, Position { place: 2, slide: 1 }))
   for down, letter in word.bytes { game.play(:write(down, letter)) }
   game
@@ -74,11 +75,8 @@ test "a saved panel is only read if it's a piece of cloth that can be drawn" (
   expect panel.rows.map(row => row[panel.motto_place]) == panel.motto
 }
 
-// The fourth release wrote this, with a finished chest on the loom. Don't write it afresh.
-const fourth_release_save: Str = embed "fourth_release/panel_6.json"
-
 test "a game that the fourth release saved has its panels, its stars and its loom" {
-  game = read_saved(fourth_release_save) else panic("it's refused")
+  game = read_saved(saves.fourth_release_chest) else panic("it's refused")
   expect sewn(game).map(panel => panel.hints) == [0, 0, 0, 0, 0, 0, 9]
   expect game.panel == 6 and game.is_done() and game.hints == 9 and game.newest_robe() == 0
   expect read_saved(json.encode(game)) == game
@@ -87,9 +85,8 @@ test "a game that the fourth release saved has its panels, its stars and its loo
 test "an earlier release's save is read wherever on a robe it stopped, unless it skips a panel" {
   (panel, count) = (each(0..16), each(0..17))
   rows = ["DOG", "HAT", "FRY"].map(samples.letters)
-  loom = samples.loom_text(rows, 1, "___")
-  found =
-    read_saved(samples.game_text(panel, loom, List.filled(count, samples.panel_text(rows, 1))))
+  loom = saves.loom_text(rows, 1, "___")
+  found = read_saved(saves.game_text(panel, loom, List.filled(count, saves.panel_text(rows, 1))))
   expect (found is not none) == (count == panel or count == panel + 1)
 
   game = found else return
@@ -241,10 +238,10 @@ test "nor is it a word that an earlier release put on another part of the robe" 
   word = copy game.loom.puzzle.missing()
   rows = copy game.loom.puzzle.rows
 
-  first = samples.panel_text(["ITS", "PEG", "NAP"].map(samples.letters), 1)
-  panels = [first.replace(`"hints":0`, `"hints":1`), samples.panel_text(rows, game.loom.puzzle.gap)]
-  loom = samples.loom_text(["DOG", "HAT", "FRY"].map(samples.letters), 1, "___")
-  game = read_saved(samples.game_text(2, loom, panels)) else panic("it's refused")
+  first = saves.panel_text(["ITS", "PEG", "NAP"].map(samples.letters), 1)
+  panels = [first.replace(`"hints":0`, `"hints":1`), saves.panel_text(rows, game.loom.puzzle.gap)]
+  loom = saves.loom_text(["DOG", "HAT", "FRY"].map(samples.letters), 1, "___")
+  game = read_saved(saves.game_text(2, loom, panels)) else panic("it's refused")
   game.reweave(0)
   expect game.panel == 0 and game.loom.puzzle.missing() != word
 }
