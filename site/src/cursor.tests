@@ -1,7 +1,8 @@
 // Which row of the missing strip the next letter goes in.
 import json
 import test_tabs { css, open_tab }
-import ./player { drag, labels, open_tea_game, point, press_keys, rows }
+import ./player { labels, open_tea_game, press_keys, rows }
+import ./pointer { begin_drag, drag, let_go }
 import ./workshop { Workshop }
 
 with test_tabs
@@ -52,11 +53,9 @@ test "if the keys choose another strip during a shaky press, it's a click if tha
   tab.set_reduced_motion(true)
   for _ in 0..hints { tab.click("Hint") }
   place = F64(2 - hints)
-  point(tab, place, 2.0)
-  tab.pointer_down()
-  point(tab, place + 0.08, 2.0)
+  begin_drag(tab, (place, 2.0), (place + 0.08, 2.0))
   press_keys(tab, keys)
-  tab.pointer_up()
+  let_go(tab)
   tab.press("z")
   expect rows(tab) == expected
 }

@@ -1,5 +1,6 @@
 import test_tabs { BoundingBox, BrowserTab, css, open_tab }
-import ./player { drag, open_tea_game, point, press_keys, rows, saved_game, type_letters }
+import ./player { open_tea_game, press_keys, rows, saved_game, type_letters }
+import ./pointer { Pointer, begin_drag, drag, let_go, move_to }
 
 with test_tabs
 
@@ -45,7 +46,7 @@ test "moving a strip never changes the row that the next letter goes in" {
     for down in [0.0, 2.0] {
       drag(tab, (place, down), (3.0 - place, down))
       expect cursor_row(tab) == "1"
-      finger_drag(tab, (place, down), (3.0 - place, down))
+      drag(tab, (place, down), (3.0 - place, down), :finger)
       expect cursor_row(tab) == "1"
     }
   }
@@ -55,12 +56,10 @@ test "a drag that comes back to where it began leaves the cursor, cancelled or n
   tab = open_tab("/")
   tab.set_reduced_motion(true)
   press_keys(tab, "right shift+left up")
-  point(tab, 2.0, 2.0)
-  tab.pointer_down()
-  point(tab, 1.0, 2.0)
+  begin_drag(tab, (2.0, 2.0), (1.0, 2.0))
   press_keys(tab, each("ctrl+z", "escape", ""))
-  point(tab, 2.0, 2.0)
-  tab.pointer_up()
+  move_to(tab, (2.0, 2.0))
+  let_go(tab)
   type_letters(tab, "elm")
   expect rows(tab) == "ARE ILL GUM"
 }
@@ -70,7 +69,7 @@ const reaches: List<(F64, F64)> = [(-1.0, 0.0), (1.0, 0.0), (0.0, -2.0), (0.3, 0
 
 test "no drag moves the cursor, whichever way it goes and however it ends" {
   set_time_limit(120s)
-  (is_pinned, is_finger) = (each(false, true), each(false, true))
+  (is_pinned, using) = (each(false, true), each(Pointer.all))
   tab = open_tab("/")
   tab.set_reduced_motion(true)
   if is_pinned {
@@ -83,8 +82,10 @@ test "no drag moves the cursor, whichever way it goes and however it ends" {
       for comes_back in [true, false] {
         place = F64(saved_game(tab).loom.position(2).place)
         far = (place + across, 2.0 + down)
-        end = if comes_back { (place, 2.0) } else { far }
-        wander(tab, is_finger, (place, 2.0), far, key, end)
+        begin_drag(tab, (place, 2.0), far, using)
+        press_keys(tab, key)
+        move_to(tab, if comes_back { (place, 2.0) } else { far }, using)
+        let_go(tab, using)
         expect cursor_row(tab) == row
       }
     }
@@ -93,33 +94,11 @@ test "no drag moves the cursor, whichever way it goes and however it ends" {
 
 test "nor does one that's cancelled as soon as the strip is lifted" {
   tab = open_tab("/")
-  wander(tab, false, (1.0, 2.0), (1.08, 2.0), each("ctrl+z", "escape"), (1.0, 2.0))
+  begin_drag(tab, (1.0, 2.0), (1.08, 2.0))
+  tab.press(each("ctrl+z", "escape"))
+  move_to(tab, (1.0, 2.0))
+  let_go(tab)
   expect cursor_row(tab) == "0"
-}
-
-// Presses at `from`, moves to `far`, presses any keys, and lets go at `end`.
-fn wander(
-  tab: BrowserTab,
-  is_finger: Bool,
-  from: (F64, F64),
-  far: (F64, F64),
-  keys: Str,
-  end: (F64, F64),
-) {
-  if is_finger {
-    tab.finger_down(css("#loom"), 38.0 + 80.0 * from.0, 32.0 + 64.0 * from.1)
-    tab.finger_move(css("#loom"), 38.0 + 80.0 * far.0, 32.0 + 64.0 * far.1)
-    press_keys(tab, keys)
-    tab.finger_move(css("#loom"), 38.0 + 80.0 * end.0, 32.0 + 64.0 * end.1)
-    return tab.finger_up()
-  }
-
-  point(tab, from.0, from.1)
-  tab.pointer_down()
-  point(tab, far.0, far.1)
-  press_keys(tab, keys)
-  point(tab, end.0, end.1)
-  tab.pointer_up()
 }
 
 test "a plain click on a row moves the cursor, even after a drag" {
@@ -136,36 +115,27 @@ test "a click or a tap chooses its row, even if the hand shakes" {
   tab = open_tea_game()
   drag(tab, (2.0, 2.0), (2.08, 2.0))
   expect cursor_row(tab) == "2"
-  finger_drag(tab, (2.0, 1.0), (2.08, 1.0))
+  drag(tab, (2.0, 1.0), (2.08, 1.0), :finger)
   expect cursor_row(tab) == "1"
 }
 
 fn cursor_row(tab: BrowserTab) -> Text? { tab.attribute(css(".cell:has(.cursor)"), "data-down") }
 
-fn finger_drag(tab: BrowserTab, from: (F64, F64), to: (F64, F64)) {
-  tab.finger_down(css("#loom"), 38.0 + 80.0 * from.0, 32.0 + 64.0 * from.1)
-  tab.finger_move(css("#loom"), 38.0 + 80.0 * to.0, 32.0 + 64.0 * to.1)
-  tab.finger_up()
-}
-
 test "Escape puts a held strip back" {
   tab = open_tea_game()
-  point(tab, 1.0, 1.0)
-  tab.pointer_down()
-  point(tab, 2.0, 0.0)
+  begin_drag(tab, (1.0, 1.0), (2.0, 0.0))
   expect rows(tab) == "I_S P_G N_P" and tab.count(css(".lifted")) == 1
   tab.press("escape")
-  tab.pointer_up()
+  let_go(tab)
   expect rows(tab) == "IT_ PS_ NG_" and tab.count(css(".lifted")) == 0
 }
 
 test "a finger drags a strip, unless it's interrupted" {
   tab = open_tea_game()
   tab.resize(390, 800)
-  tab.finger_down(css("#loom"), 118.0, 96.0)
-  tab.finger_move(css("#loom"), 118.0, 32.0)
+  begin_drag(tab, (1.0, 1.0), (1.0, 0.0), :finger)
   if each(true, false) {
-    tab.finger_up()
+    let_go(tab, :finger)
     expect rows(tab) == "IS_ PG_ NP_"
   } else {
     tab.cancel_touch()

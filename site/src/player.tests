@@ -122,15 +122,3 @@ pub fn saved_game(tab: BrowserTab) -> Workshop {
 pub fn skip_to(tab: BrowserTab, panel: Size) {
   tab.store(:local, "workshop", json.encode(game_at(panel)))
 }
-
-// Moves the pointer to the middle of a place and a row.
-pub fn point(tab: BrowserTab, place: F64, down: F64) {
-  tab.point_at(css("#loom"), 38.0 + 80.0 * place, 32.0 + 64.0 * down)
-}
-
-pub fn drag(tab: BrowserTab, from: (F64, F64), to: (F64, F64)) {
-  point(tab, from.0, from.1)
-  tab.pointer_down()
-  point(tab, to.0, to.1)
-  tab.pointer_up()
-}

@@ -1,9 +1,10 @@
 import json
 import test_tabs { BrowserTab, css, open_tab, role, wait }
 import ./player {
-  advice, finish_by_hints, go_on, label, labels, open_game, open_saved, open_tea_game, point,
-  press_keys, rows, saved_game,
+  advice, finish_by_hints, go_on, label, labels, open_game, open_saved, open_tea_game, press_keys,
+  rows, saved_game,
 }
+import ./pointer { let_go, move_to, press_at }
 import ./samples { rows_of }
 import ./saves
 
@@ -97,12 +98,11 @@ test "a strip that's held when the save is erased is let go" {
   tab.store(:local, "workshop", second_panel_save())
 
   // The first panel has no fourth strip, which is the one that's pressed here.
-  point(tab, 1.0, 1.0)
-  tab.pointer_down()
-  if each(true, false) { point(tab, 2.0, 1.0) }
+  press_at(tab, (1.0, 1.0))
+  if each(true, false) { move_to(tab, (2.0, 1.0)) }
   tab.store(:local, "workshop", none)
-  point(tab, 2.0, 0.0)
-  tab.pointer_up()
+  move_to(tab, (2.0, 0.0))
+  let_go(tab)
   expect rows(tab) == rows_of(Workshop().loom)
 }
 

@@ -1,5 +1,6 @@
 import test_tabs { BrowserTab, css, open_tab }
-import ./player { advice, drag, open_tea_game, press_keys, rows, skip_to }
+import ./player { advice, open_tea_game, press_keys, rows, skip_to }
+import ./pointer { drag }
 
 with test_tabs
 

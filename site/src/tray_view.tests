@@ -1,5 +1,6 @@
 import test_tabs { css }
-import ./player { advice, drag, open_tea_game, rows, type_letters }
+import ./player { advice, open_tea_game, rows, type_letters }
+import ./pointer { drag }
 
 with test_tabs
 

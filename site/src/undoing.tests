@@ -2,8 +2,9 @@
 import json
 import random
 import test_tabs { BrowserTab, css, open_tab, wait }
-import ./player { drag, label, labels, point, press_keys, rows, saved_game, type_letters }
 import ./loom { Position }
+import ./player { label, labels, press_keys, rows, saved_game, type_letters }
+import ./pointer { begin_drag, drag, let_go, move_to }
 import ./workshop { Workshop }
 
 with test_tabs
@@ -24,11 +25,9 @@ fn undo_times(tab: BrowserTab, count: Size) -> List<Text> {
 test "a whole drag is one step" {
   tab = open_tab("/")
   expect tab.is_disabled("Undo")
-  point(tab, 2.0, 1.0)
-  tab.pointer_down()
-  point(tab, 1.0, 1.0)
-  point(tab, 1.0, 0.0)
-  tab.pointer_up()
+  begin_drag(tab, (2.0, 1.0), (1.0, 1.0))
+  move_to(tab, (1.0, 0.0))
+  let_go(tab)
   expect rows(tab) == "AR_ IL_ GU_"
   tab.click("Undo")
   expect rows(tab) == new_pocket and tab.is_disabled("Undo")
@@ -85,13 +84,11 @@ test "what leaves the loom as it was isn't a step, and during a drag Undo only c
   press_keys(tab, "q up q right down left left shift+right up")
   drag(tab, (0.0, 1.0), (2.0, 0.0))
   drag(tab, (2.0, 1.0), (2.3, 1.0))
-  point(tab, 2.0, 1.0)
-  tab.pointer_down()
-  point(tab, 1.0, 0.0)
+  begin_drag(tab, (2.0, 1.0), (1.0, 0.0))
   expect rows(tab) == "ARQ IL_ GU_"
   tab.press("ctrl+z")
-  point(tab, 1.0, 1.0)
-  tab.pointer_up()
+  move_to(tab, (1.0, 1.0))
+  let_go(tab)
   expect rows(tab) == "AQE I_R G_L"
   tab.click("Undo")
   expect rows(tab) == new_pocket and tab.is_disabled("Undo")
@@ -99,14 +96,12 @@ test "what leaves the loom as it was isn't a step, and during a drag Undo only c
 
 test "a letter that's typed during a drag cancels the drag, and is the only step" {
   tab = open_tab("/")
-  point(tab, 2.0, 1.0)
-  tab.pointer_down()
-  point(tab, 1.0, 0.0)
+  begin_drag(tab, (2.0, 1.0), (1.0, 0.0))
   expect rows(tab) == "AR_ IL_ GU_"
   tab.press("q")
   expect rows(tab) == "AQE I_R G_L"
-  point(tab, 1.0, 1.0)
-  tab.pointer_up()
+  move_to(tab, (1.0, 1.0))
+  let_go(tab)
   expect rows(tab) == "AQE I_R G_L"
   tab.click("Undo")
   expect rows(tab) == new_pocket and tab.is_disabled("Undo")
@@ -117,11 +112,10 @@ test "the button cancels a finger's drag too, even the first" {
   has_step = each(true, false)
   if has_step { tab.press("q") }
   before = rows(tab)
-  tab.finger_down(css("#loom"), 198.0, 96.0)
-  tab.finger_move(css("#loom"), 118.0, 32.0)
+  begin_drag(tab, (2.0, 1.0), (1.0, 0.0), :finger)
   expect rows(tab) != before
   tab.click("Undo")
-  tab.finger_up()
+  let_go(tab, :finger)
   expect rows(tab) == before and tab.is_disabled("Undo") == not has_step
 }
 
