@@ -1,8 +1,8 @@
 // Choosing a part on the stand, setting a panel aside, and going on.
-import json
 import test_tabs { css, open_tab, wait }
+import ./games { game_with }
 import ./player {
-  advice, finish_unaided, game_with, go_on, label, labels, open_game, press_keys, rows,
+  advice, fall_behind, finish_unaided, go_on, label, labels, open_game, press_keys, rows,
 }
 
 with test_tabs
@@ -96,7 +96,7 @@ test "a tab that has fallen behind loses none of another's work by choosing" {
   var ahead = game_with([1])
   ahead.choose(6)
   ahead.play(:hint)
-  tab.store(:local, "workshop", json.encode(ahead), is_heard: false)
+  fall_behind(tab, ahead)
   tab.click(each("Pocket on the loom", "Left sleeve", "Skirt", "Chest"))
   tab.click(label(:chest))
   expect rows(tab) == "CEPI_ DOVI_ SLNE_ CEWO_ SRCH_"
@@ -107,7 +107,7 @@ test "two tabs that both take the offer of a new robe begin just one" {
   var game = game_with([0, 1, 2, 4, 5, 6])
   tab = open_game(game)
   game.begin_robe()
-  tab.store(:local, "workshop", json.encode(game), is_heard: false)
+  fall_behind(tab, game)
   tab.click("Start a new robe")
   expect tab.is_visible("Robe 2") and tab.is_disabled("Later robe")
 }

@@ -1,6 +1,6 @@
 // What a player sees once the word list has been corrected, in games that were saved before it was.
 import test_tabs { css }
-import ./player { advice, labels, open_saved, press_keys, rows, type_letters }
+import ./player { advice, labels, open_saved, press_keys, rows, saved_text, type_letters }
 import ./samples { letters }
 import ./saves { game_text, loom_text, panel_text }
 
@@ -55,7 +55,7 @@ test "a save with a word that was never listed is refused, and left alone" {
   text = save_with_sleeve("NQHS")
   tab = open_saved(text)
   tab.press("s")
-  expect tab.is_visible("Your saved game can’t be read") and tab.stored(:local, "workshop") == text
+  expect tab.is_visible("Your saved game can’t be read") and saved_text(tab) == text
 }
 
 test "a game that the third release saved keeps its puzzle, its hint and its pockets" {

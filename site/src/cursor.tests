@@ -1,7 +1,6 @@
 // Which row of the missing strip the next letter goes in.
-import json
 import test_tabs { css, open_tab }
-import ./player { labels, open_tea_game, press_keys, rows }
+import ./player { fall_behind, labels, open_tea_game, press_keys, rows }
 import ./pointer { begin_drag, drag, let_go }
 import ./workshop { Workshop }
 
@@ -38,7 +37,7 @@ test "after a Clear that was meant for another puzzle, the cursor is in the top 
   var ahead = Workshop()
   ahead.choose(1)
   ahead.play(:write(0, 'X'))
-  tab.store(:local, "workshop", json.encode(ahead), is_heard: false)
+  fall_behind(tab, ahead)
   tab.click("Clear")
   expect rows(tab) == "TMXE DP_M SG_A ET_I"
   tab.press("z")

@@ -1,5 +1,5 @@
+import ./games { solve_with }
 import ./loom { Position }
-import ./player { solve_with }
 import ./samples { rows_of }
 
 // What the loom shows after each Undo, until there's nothing more to undo.

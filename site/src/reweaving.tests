@@ -1,12 +1,12 @@
 // Weaving a part again, for its star.
 import json
 import test_tabs { BrowserTab, css, open_tab }
+import ./games { hinted_game, reweaving_game, sewn }
 import ./player {
-  advice, finish_by_hints, finish_unaided, go_on, label, labels, open_game, open_saved, rows,
-  saved_game, sewn, solve_with, type_letters,
+  advice, fall_behind, finish_by_hints, finish_unaided, go_on, label, labels, open_game, open_saved,
+  rows, saved_game, store_save, type_letters,
 }
 import ./saves
-import ./workshop { Workshop }
 
 with test_tabs
 
@@ -112,22 +112,15 @@ test "an earlier release's panel can be rewoven, and its loom waits as it was" {
   expect labels(tab)[0] == "Pocket AIR 1 hint Reweave" and tab.is_visible("Robe 4")
 }
 
-fn reweaving_pocket() -> Workshop {
-  var game = Workshop()
-  solve_with(edit game, 1)
-  game.reweave(0)
-  game
-}
-
 test "a move that was made on one reweaving doesn't land on the next" {
-  text = json.encode(reweaving_pocket())
+  text = json.encode(reweaving_game(0, 1))
 
   // The first tab is in a browser of its own, so that the second can be kept from hearing it.
   (first, second) = (open_saved(text, browser: "elsewhere"), open_saved(text))
   first.click("Hint")
   finish_unaided(first)
   first.click("Pocket ELM 1 hint Reweave")
-  second.store(:local, "workshop", json.encode(saved_game(first)), is_heard: false)
+  fall_behind(second, saved_game(first))
   expect rows(second) != rows(first)
 
   if each(true, false) { second.press("q") } else { second.click("Hint") }
@@ -139,19 +132,18 @@ test "a move that was made on one reweaving doesn't land on the next" {
 
 test "nor on another game's puzzle for the same part" {
   tab = open_tab("/")
-  tab.store(:local, "workshop", saves.tea_game, is_heard: false)
+  store_save(tab, saves.tea_game, is_heard: false)
   tab.click("Hint")
   expect rows(tab) == "IT_ PS_ NG_" and saved_game(tab).hints == 0
 }
 
 test "two tabs that both ask to reweave a part get one puzzle, with its hints" {
-  var game = Workshop()
-  solve_with(edit game, 1)
+  var game = hinted_game(0, 1)
   tab = open_game(game)
   game.reweave(0)
   game.play(:hint)
   game.choose(3)
-  tab.store(:local, "workshop", json.encode(game), is_heard: false)
+  fall_behind(tab, game)
   tab.click("Pocket ELM 1 hint Reweave")
   expect saved_game(tab).work_on(0) == game.work_on(0) and saved_game(tab).panel == 0
 }
@@ -161,7 +153,7 @@ fn colors(tab: BrowserTab, selector: fn(Int) -> Text) -> List<Text?> {
 }
 
 test "the old panel's colors don't give away a reweaving's order, and the new one keeps its own" {
-  tab = open_game(reweaving_pocket())
+  tab = open_game(reweaving_game(0, 1))
   before = colors(tab, place => ".stand .band:nth-of-type({place + 1}) .length")
   finish_unaided(tab)
   woven = colors(tab, place => "[data-place='{place}'] [data-down='0'] .ground")

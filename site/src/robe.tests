@@ -1,5 +1,6 @@
 import test_tabs
-import ./player
+import ./games { game_at }
+import ./player { finish_unaided, open_game, rows, saved_game }
 import ./samples { letters }
 
 expect part_of(0) == :pocket and part_of(6) == :chest and part_of(7) == :pocket
@@ -147,8 +148,8 @@ test "robe 10's skirt and robe 35's pocket start and finish as they were release
     (panel_of(34, :pocket), "_KT _EW _MR", "OWL ARK THE"),
   )
 
-  tab = player.open_game(player.game_at(panel))
-  expect player.rows(tab) == start
-  player.finish_unaided(tab)
-  expect player.rows(tab) == finish and player.saved_game(tab).is_done()
+  tab = open_game(game_at(panel))
+  expect rows(tab) == start
+  finish_unaided(tab)
+  expect rows(tab) == finish and saved_game(tab).is_done()
 }

@@ -1,11 +1,8 @@
 // All that's needed to play is on the screen at once, whichever way a phone is held.
-import json
-import test_tabs { BoundingBox, BrowserTab, css, open_blank_tab, wait }
+import test_tabs { BoundingBox, BrowserTab, css, wait }
+import ./games { game_at, game_with, reweaving_game, solve_with }
 import ./loom { Position }
-import ./player {
-  finish_by_hints, game_at, game_with, label, open_game, open_saved, saved_game, solve_with,
-  type_letters,
-}
+import ./player { finish_by_hints, label, open_game, saved_game, type_letters }
 
 with test_tabs
 
@@ -19,7 +16,7 @@ fn open_stretched(panel: Size) -> BrowserTab {
     game.play(:shift(strip, Position { ..game.loom.position(strip), slide }))
   }
 
-  tab = open_saved(json.encode(game))
+  tab = open_game(game)
   tab.set_reduced_motion(true)
   tab
 }
@@ -57,10 +54,7 @@ test "a phone that's held sideways shows a whole chest, the advice and every too
 // Buttons are larger on a touch screen.
 test "a chest, the advice and every tool fit a phone either way up, with or without touch" {
   set_time_limit(120s)
-  tab = open_blank_tab()
-  if each(true, false) { tab.add_touch_screen() }
-  tab.store(:local, "workshop", json.encode(game_at(6)))
-  tab.visit("/")
+  tab = open_game(game_at(6), has_touch_screen: each(true, false))
   for (width, height) in [(360, 700), (667, 375), (568, 320), (768, 1024)] {
     tab.resize(width, height)
     all = "#loom, .advice > *, .tools button"
@@ -154,10 +148,7 @@ test "the way on to another robe's part fits any phone" {
 
 test "so does what the tailor says of a reweaving, and its label" {
   set_time_limit(120s)
-  var game = game_with([])
-  game.choose(2)
-  solve_with(edit game, 2)
-  game.reweave(2)
+  var game = reweaving_game(2, 2)
   solve_with(edit game, each(0..=2))
   tab = open_game(game)
   tab.set_reduced_motion(true)
@@ -169,16 +160,9 @@ test "so does what the tailor says of a reweaving, and its label" {
 // The right sleeve has the longest name, and the chest the largest loom.
 test "a reweaving's loom, advice, name, both counts and tools are on a phone's screen together" {
   set_time_limit(120s)
-  panel = each(2, 6)
-  var game = game_with([])
-  game.choose(panel)
-  solve_with(edit game, 10)
-  game.reweave(panel)
+  var game = reweaving_game(each(2, 6), 10)
   game.play(:write(0, 'Q'))
-  tab = open_blank_tab()
-  if each(true, false) { tab.add_touch_screen() }
-  tab.store(:local, "workshop", json.encode(game))
-  tab.visit("/")
+  tab = open_game(game, has_touch_screen: each(true, false))
   for (width, height) in phones {
     tab.resize(width, height)
     all = "#loom, .advice > *, .tally > *, .tools button"

@@ -1,8 +1,9 @@
 import json
-import test_tabs { BrowserTab, css, open_tab, role, wait }
+import test_tabs { css, open_tab, role, wait }
+import ./games { solve }
 import ./player {
-  advice, finish_by_hints, go_on, label, labels, open_game, open_saved, open_tea_game, press_keys,
-  rows, saved_game,
+  advice, fall_behind, finish_by_hints, go_on, label, labels, open_game, open_saved, open_tea_game,
+  press_keys, rows, saved_game, saved_text, store_save,
 }
 import ./pointer { let_go, move_to, press_at }
 import ./samples { rows_of }
@@ -11,10 +12,6 @@ import ./saves
 with test_tabs
 
 const start_again = "Give up those robes and start again"
-
-fn saved_text(tab: BrowserTab) -> Text {
-  tab.stored(:local, "workshop") else panic("nothing is saved")
-}
 
 // A game that has reached the second panel, in another browser.
 fn second_panel_save() -> Text {
@@ -43,7 +40,7 @@ test "a reload keeps the strips, the letters, the hints and the robe" {
 
 test "a game that the first release saved carries on" {
   tab = open_tab("/")
-  tab.store(:local, "workshop", saves.first_release_sleeve)
+  store_save(tab, saves.first_release_sleeve)
   tab.reload()
   expect rows(tab) == "THME D_PM S_GA E_TI" and tab.texts(css(".motto")) == ["TEA"]
 }
@@ -52,7 +49,7 @@ test "a game that the first release saved carries on" {
 test "a panel that a newly listed word has finished is sewn on" {
   tab = open_tea_game()
   press_keys(tab, "left up shift+right t e x")
-  tab.store(:local, "workshop", saved_text(tab).replace(`"VEVY"`, `"VEVB"`))
+  store_save(tab, saved_text(tab).replace(`"VEVY"`, `"VEVB"`))
   tab.reload()
   expect advice(tab) == "You wove TEA"
   expect labels(tab)[0] == "Pocket TEA ★ unaided"
@@ -74,7 +71,7 @@ test "two tabs work on one panel, and both asking for the next skips nothing" {
 
 test "a tab that has fallen behind catches up, and its move is dropped" {
   tab = open_tab("/")
-  tab.store(:local, "workshop", second_panel_save(), is_heard: false)
+  store_save(tab, second_panel_save(), is_heard: false)
   tab.click("Hint")
   expect rows(tab) == "TM_E DP_M SG_A ET_I" and tab.count(css("#loom .pin")) == 1
 }
@@ -84,7 +81,7 @@ test "after a move is dropped, the keys work the missing strip of the puzzle tha
   tab.press("right")
   var ahead = Workshop()
   ahead.choose(6)
-  tab.store(:local, "workshop", json.encode(ahead), is_heard: false)
+  fall_behind(tab, ahead)
   tab.press("up")
   expect rows(tab) == "EPCI_ OVDI_ LNSE_ EWCO_ RCSH_"
   tab.press("shift+left")
@@ -95,12 +92,12 @@ test "after a move is dropped, the keys work the missing strip of the puzzle tha
 
 test "a strip that's held when the save is erased is let go" {
   tab = open_tab("/")
-  tab.store(:local, "workshop", second_panel_save())
+  store_save(tab, second_panel_save())
 
   // The first panel has no fourth strip, which is the one that's pressed here.
   press_at(tab, (1.0, 1.0))
   if each(true, false) { move_to(tab, (2.0, 1.0)) }
-  tab.store(:local, "workshop", none)
+  store_save(tab, none)
   move_to(tab, (2.0, 0.0))
   let_go(tab)
   expect rows(tab) == rows_of(Workshop().loom)
@@ -122,7 +119,7 @@ test "a save that breaks the rules is set aside for a new game" {
   expect text.contains(right)
 
   tab = open_tab("/")
-  tab.store(:local, "workshop", text.replace(right, wrong))
+  store_save(tab, text.replace(right, wrong))
   tab.reload()
   tab.click(start_again)
   expect rows(tab) == rows_of(Workshop().loom)
@@ -136,7 +133,7 @@ fn newer_save() -> Text {
 test "a tab that can't read a newer release's save says so, and a key doesn't erase it" {
   tab = open_tab("/")
   newer = newer_save()
-  tab.store(:local, "workshop", newer)
+  store_save(tab, newer)
   tab.press("a")
   expect saved_text(tab) == newer
   expect tab.is_visible("Your saved game can’t be read")
@@ -147,10 +144,10 @@ test "nothing that's done on the loom replaces a save that can't be read" {
   tab = open_tab("/")
   match each("on opening", "heard", "unheard") {
     "on opening" => {
-      tab.store(:local, "workshop", text)
+      store_save(tab, text)
       tab.reload()
     }
-    way => tab.store(:local, "workshop", text, is_heard: way == "heard")
+    way => store_save(tab, text, is_heard: way == "heard")
   }
 
   for button in ["Hint", "Q", "Move left"] {
@@ -164,7 +161,7 @@ test "nothing that's done on the loom replaces a save that can't be read" {
 test "a player can give up a save that can't be read, even if nothing more can be stored" {
   tab = open_tab("/")
   newer = newer_save()
-  tab.store(:local, "workshop", newer)
+  store_save(tab, newer)
   is_full = each(false, true)
   tab.set_storage_full(is_full)
   tab.click(start_again)
@@ -175,19 +172,19 @@ test "a player can give up a save that can't be read, even if nothing more can b
 
 test "a save that has become readable isn't given up" {
   tab = open_tab("/")
-  tab.store(:local, "workshop", "null")
-  tab.store(:local, "workshop", saves.first_release_sleeve, is_heard: false)
+  store_save(tab, "null")
+  store_save(tab, saves.first_release_sleeve, is_heard: false)
   tab.click(start_again)
   expect rows(tab) == "THME D_PM S_GA E_TI" and saved_text(tab) == saves.first_release_sleeve
 }
 
 test "giving up one save doesn't give up the next" {
   tab = open_tab("/")
-  tab.store(:local, "workshop", "null")
+  store_save(tab, "null")
   tab.click(start_again)
   if each(true, false) { tab.press("a") }
   newer = newer_save()
-  tab.store(:local, "workshop", newer, is_heard: each(true, false))
+  store_save(tab, newer, is_heard: each(true, false))
   tab.press("b")
   expect saved_text(tab) == newer and tab.is_visible(start_again)
 }
@@ -239,14 +236,14 @@ test "however a lettered panel comes before the player, a key fills its first ga
   for down, letter in found.bytes { left.play(:write(down, letter)) }
   way = each("opening", "choosing", "going on", "another tab", "another tab, unheard")
   if way == "choosing" or way == "going on" { left.choose(6) }
-  if way == "going on" { player.solve(edit left) }
+  if way == "going on" { solve(edit left) }
 
   tab = if way.starts_with("another tab") { open_tab("/") } else { open_game(left) }
   match way {
     "opening" => {}
     "choosing" => tab.click(label(:pocket))
     "going on" => go_on(tab)
-    else => tab.store(:local, "workshop", json.encode(left), is_heard: way == "another tab")
+    else => store_save(tab, json.encode(left), is_heard: way == "another tab")
   }
 
   tab.press("z")
@@ -258,7 +255,7 @@ test "Backspace in a tab that has fallen behind unpicks the latest letter, and l
   tab.press("e")
   var ahead = saved_game(tab)
   ahead.play(:write(1, 'L'))
-  tab.store(:local, "workshop", json.encode(ahead), is_heard: false)
+  fall_behind(tab, ahead)
   press_keys(tab, "backspace z")
   expect rows(tab) == "AEE IZR G_L"
 }

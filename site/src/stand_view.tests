@@ -1,5 +1,7 @@
 import test_tabs { BrowserTab, css, open_tab, wait }
-import ./player { advice, finish_by_hints, go_on, labels, open_tea_game, press_keys, rows, skip_to }
+import ./player {
+  advice, finish_by_hints, go_on, labels, open_tea_game, press_keys, rows, skip_to, store_save,
+}
 import ./saves
 
 with test_tabs
@@ -32,7 +34,7 @@ test "a solution that the generator didn't plan goes onto the robe as the player
 
   // The generator now discards this puzzle, but a player who has it can still finish it. The plan
   // was SIR, EYE and ALL, with the supplied strips the other way round.
-  tab.store(:local, "workshop", saves.first_release_pocket)
+  store_save(tab, saves.first_release_pocket)
   press_keys(tab, "right down right down e l f")
   expect rows(tab) == "ERA LEI FLY" and tab.texts(css(".motto")) == ["ELF"]
   expect tab.texts(css(".stand .band:nth-of-type(1) text")) == ["E", "L", "F"]

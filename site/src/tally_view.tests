@@ -1,6 +1,6 @@
 import test_tabs { BrowserTab, css, open_tab }
-import ./player { advice, finish_unaided, label, labels, open_game, rows, solve_with, type_letters }
-import ./workshop { Workshop }
+import ./games { reweaving_game }
+import ./player { advice, finish_unaided, label, labels, open_game, rows, type_letters }
 
 with test_tabs
 
@@ -44,11 +44,7 @@ test "a reweaving is judged by those counts, and the sewn panel's stays if that'
     (3, "Chest | This puzzle: 3 hints | Sewn panel: 2 hints", "2 hints"),
   )
 
-  var game = Workshop()
-  game.choose(6)
-  solve_with(edit game, 2)
-  game.reweave(6)
-  tab = open_game(game)
+  tab = open_game(reweaving_game(6, 2))
   for _ in 0..hints { tab.click("Hint") }
   finish_unaided(tab)
   expect tally(tab) == shown and labels(tab)[6].ends_with("{worn} Reweave")

@@ -1,6 +1,6 @@
 import test_tabs { BoundingBox, BrowserTab, css, open_tab, role, wait }
 import ./player {
-  advice, labels, open_saved, open_tea_game, press_keys, rows, saved_game, type_letters,
+  advice, labels, open_saved, open_tea_game, press_keys, rows, saved_game, store_save, type_letters,
 }
 import ./saves
 
@@ -141,7 +141,7 @@ test "however a pointer last touched a tool, Enter and Space leave the game as i
   (way, was_on_hint) = (each("click", "tap", "slide off"), each(false, true))
   tab = open_tab("/")
   for name in tools {
-    tab.store(:local, "workshop", none)
+    store_save(tab, none)
     tab.click("Chest")
     press_keys(tab, "q q q left left up")
     if was_on_hint { tab_to(tab, "Hint") }

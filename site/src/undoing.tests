@@ -1,9 +1,10 @@
 // Undo, as a player meets it.
-import json
 import random
 import test_tabs { BrowserTab, css, open_tab, wait }
 import ./loom { Position }
-import ./player { label, labels, press_keys, rows, saved_game, type_letters }
+import ./player {
+  fall_behind, label, labels, press_keys, rows, saved_game, saved_text, store_save, type_letters,
+}
 import ./pointer { begin_drag, drag, let_go, move_to }
 import ./workshop { Workshop }
 
@@ -62,9 +63,9 @@ test "Clear is one step, Undo costs no star, and a finished panel can't be undon
   expect undo_times(tab, 3) == ["ARM ILL GU_", "ARM IL_ GU_", "AR_ IL_ GU_"]
 
   type_letters(tab, "elm")
-  finished = tab.stored(:local, "workshop")
+  finished = saved_text(tab)
   expect undo_times(tab, 1) == ["ARE ILL GUM"] and labels(tab)[0] == "Pocket ELM ★ unaided"
-  expect tab.stored(:local, "workshop") == finished
+  expect saved_text(tab) == finished
 }
 
 test "the next letter goes in the row that was undone, or after those that Clear had wiped" {
@@ -190,7 +191,7 @@ test "a tab that has fallen behind undoes nothing, whatever the other did" {
     else => ahead = Workshop()
   }
 
-  tab.store(:local, "workshop", json.encode(ahead), is_heard: false)
+  fall_behind(tab, ahead)
   press_keys(tab, "ctrl+z ctrl+z")
   expect saved_game(tab) == ahead and tab.is_disabled("Undo")
   tab.press("q")
@@ -202,7 +203,7 @@ test "a step that's taken while behind is undone as far as the other tab's work"
   tab.press("q")
   var ahead = saved_game(tab)
   ahead.play(:shift(1, Position { place: 2, slide: 1 }))
-  tab.store(:local, "workshop", json.encode(ahead), is_heard: false)
+  fall_behind(tab, ahead)
   tab.press("x")
   expect rows(tab) == "AQR IXL G_U" and undo_times(tab, 2) == ["AQR I_L G_U", "AQR I_L G_U"]
 }
@@ -210,9 +211,9 @@ test "a step that's taken while behind is undone as far as the other tab's work"
 test "Undo doesn't replace a save that can't be read" {
   tab = open_tab("/")
   tab.press("q")
-  tab.store(:local, "workshop", "null", is_heard: each(true, false))
+  store_save(tab, "null", is_heard: each(true, false))
   tab.press("ctrl+z")
-  expect tab.stored(:local, "workshop") == "null"
+  expect saved_text(tab) == "null"
 }
 
 const keys: List<Text> = ["left", "right", "shift+left", "up", "down", "q", "backspace", "ctrl+z"]

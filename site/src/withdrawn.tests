@@ -1,6 +1,6 @@
 // Whichever words are withdrawn, play doesn't count them, and no save is lost over them.
 import json
-import ./player { sewn }
+import ./games { sewn }
 import ./puzzle
 import ./samples { letters }
 import ./saves { game_text, loom_text, panel_text }

@@ -1,4 +1,4 @@
-import ./player { game_with, sewn, solve, solve_with }
+import ./games { game_with, hinted_game, sewn, solve, solve_with }
 import ./samples
 import ./saves
 import ./weaves
@@ -171,15 +171,9 @@ test "a panel that's set aside is sewn on if a newly listed word has finished it
   expect game.work_on(0) is none and game.panel == 6 and not game.is_done()
 }
 
-fn hinted_pocket(hints: Size) -> Workshop {
-  var game = Workshop()
-  solve_with(edit game, hints)
-  game
-}
-
 test "a reweaving replaces the sewn panel only if it takes fewer hints" {
   (had, takes) = (each(1..=3), each(0..=3))
-  var game = hinted_pocket(had)
+  var game = hinted_game(0, had)
   before = sewn(game)
   game.reweave(0)
   expect game.hints == 0 and not game.is_done() and sewn(game) == before
@@ -196,7 +190,7 @@ test "a reweaving replaces the sewn panel only if it takes fewer hints" {
 }
 
 test "a starred part can't be rewoven, and a reweaving can't be swapped for another" {
-  var game = hinted_pocket(each(0, 1))
+  var game = hinted_game(0, each(0, 1))
   game.reweave(0)
   game.play(:hint)
   before = copy game
@@ -233,7 +227,7 @@ test "a reweaving's word isn't the sewn one, any of its last five, or another pa
 
 // An earlier release dealt the mottoes differently, so another part may wear one of this one's.
 test "nor is it a word that an earlier release put on another part of the robe" {
-  var game = hinted_pocket(1)
+  var game = hinted_game(0, 1)
   game.reweave(0)
   word = copy game.loom.puzzle.missing()
   rows = copy game.loom.puzzle.rows
@@ -247,7 +241,7 @@ test "nor is it a word that an earlier release put on another part of the robe" 
 }
 
 test "a reweaving that a newly listed word has finished is judged, on the loom or set aside" {
-  var game = hinted_pocket(2)
+  var game = hinted_game(0, 2)
   game.reweave(0)
   (word, takes) = (copy game.loom.puzzle.missing(), each(1, 2))
   for _ in 0..takes { game.play(:hint) }
