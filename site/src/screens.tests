@@ -6,6 +6,60 @@ import ./player { finish_by_hints, label, open_game, saved_game, type_letters }
 
 with test_tabs
 
+// A window's width and height.
+type Screen = (Int, Int)
+
+// Small, middling and large phones, and two with the browser's own bars taken off.
+const phones: List<Screen> = [
+  (568, 320), (667, 375), (844, 390), (956, 440), (667, 320), (844, 300),
+  (360, 700), (375, 667), (390, 844), (440, 956),
+]
+
+const narrowest: Screen = (340, 700)
+
+// What may have to be in view, and how many elements each is made of. The tools are four arrows,
+// 26 letters, Unpick, Hint, Clear and Undo, and the way on takes their place.
+table Item             | selector: Str                         | count: Int {
+  title                | "h1"                                  | 1
+  help                 | "header > [aria-label='How to play']" | 1
+  advice               | ".advice > *"                         | 2
+  loom                 | "#loom"                               | 1
+  chest_letters        | "#loom .patch, #loom .vacancy"        | 33
+  tally                | ".tally"                              | 1
+  name_and_both_counts | ".tally > *"                          | 3
+  tools                | ".tools button"                       | 34
+  glimpse              | ".glimpse"                            | 1
+  way_on               | ".tools button"                       | 1
+}
+
+const while_playing: List<Item> = [:title, :help, :advice, :loom, :tally, :tools]
+const once_finished: List<Item> = [:title, :help, :advice, :loom, :tally, :way_on]
+
+// Expects the items to be wholly on the screen, with none covering another, and the page not to
+// scroll sideways, nor words to spill out of the tally or a button.
+fn expect_in_view(tab: BrowserTab, screen: Screen, items: [Item]) {
+  boxes = tab.bounding_boxes(css(items.map(item => item.selector).join(", ")))
+  expect boxes.size == items.sum(item => item.count)
+  for at, box in boxes {
+    expect is_within(box, screen)
+    expect not boxes[..at].any(other => other.overlaps(box))
+  }
+
+  expect not tab.overflows_horizontally(css("html, .tally, .helps button"))
+}
+
+fn expect_fits(tab: BrowserTab, screens: [Screen], items: [Item]) {
+  for screen in screens {
+    tab.resize(screen.0, screen.1)
+    expect_in_view(tab, screen, items)
+  }
+}
+
+fn is_within(box: BoundingBox, screen: Screen) -> Bool {
+  0.0 <= box.x < box.x + box.width <= F64(screen.0)
+    and 0.0 <= box.y < box.y + box.height <= F64(screen.1)
+}
+
 // One of this panel's supplied strips is slid fully up, and the others fully down.
 fn open_stretched(panel: Size) -> BrowserTab {
   var game = game_at(panel)
@@ -21,102 +75,72 @@ fn open_stretched(panel: Size) -> BrowserTab {
   tab
 }
 
-fn is_within(box: BoundingBox, width: Int, height: Int) -> Bool {
-  0.0 <= box.x < box.x + box.width <= F64(width)
-    and 0.0 <= box.y < box.y + box.height <= F64(height)
-}
-
-// Expects these to be on the screen with none covering another, and returns how many there are.
-fn expect_in_plain_view(tab: BrowserTab, selector: Str, width: Int, height: Int) -> Int {
-  boxes = tab.bounding_boxes(css(selector))
-  for at, box in boxes {
-    expect is_within(box, width, height)
-    expect not boxes[..at].any(other => other.overlaps(box))
-  }
-
-  boxes.size
-}
-
 test "a phone that's held sideways shows a whole chest, the advice and every tool" {
   set_time_limit(120s)
-  (width, height) = each((844, 390), (667, 375))
+  screen = each((844, 390), (667, 375))
   tab = open_stretched(6)
-  tab.resize(width, height)
-
-  // That's 33 letters, two lines of advice, four arrows, 27 keys, Hint, Clear and Undo.
-  all = "#loom .patch, #loom .vacancy, .advice > *, .tools button"
-  expect expect_in_plain_view(tab, all, width, height) == 33 + 2 + 4 + 27 + 3
-
+  expect_fits(tab, [screen], [:advice, :chest_letters, :tools])
   finish_by_hints(tab)
-  expect expect_in_plain_view(tab, "h1, #loom, .advice > *, .onward button", width, height) == 5
+  expect_in_view(tab, screen, once_finished)
 }
 
 // Buttons are larger on a touch screen.
-test "a chest, the advice and every tool fit a phone either way up, with or without touch" {
+test "a chest and its tools fit a phone, a tablet or a desktop, with or without touch" {
   set_time_limit(120s)
   tab = open_game(game_at(6), has_touch_screen: each(true, false))
-  for (width, height) in [(360, 700), (667, 375), (568, 320), (768, 1024)] {
-    tab.resize(width, height)
-    all = "#loom, .advice > *, .tools button"
-    expect expect_in_plain_view(tab, all, width, height) == 3 + 34
-    expect is_within(tab.bounding_box("Undo"), width, height)
-    expect not tab.overflows_horizontally("Undo") and not tab.overflows_horizontally(css("html"))
-  }
-}
-
-// Small, middling and large phones, and two with the browser's own bars taken off.
-const phones: List<(Int, Int)> = [
-  (568, 320), (667, 375), (844, 390), (956, 440), (667, 320), (844, 300),
-  (360, 700), (375, 667), (390, 844), (440, 956),
-]
-
-fn expect_playable_on_phones(tab: BrowserTab, buttons: Int) {
-  for (width, height) in phones {
-    tab.resize(width, height)
-    all = "h1, header > [aria-label='How to play'], #loom, .advice > *, .tally, .tools button"
-    expect expect_in_plain_view(tab, all, width, height) == 6 + buttons
+  screens = [(360, 700), (667, 375), (568, 320), (768, 1024), (700, 900), (900, 700), (1280, 720)]
+  for screen in screens {
+    expect_fits(tab, [screen], while_playing)
+    expect is_within(tab.bounding_box(css(".tools")), screen)
+    expect not tab.overflows_horizontally(css(".tools"))
   }
 }
 
 test "any panel can be played on any phone, from its first advice to its last" {
   set_time_limit(120s)
   tab = open_stretched(each(0..7))
-  expect_playable_on_phones(tab, 34)
+  expect_fits(tab, phones, while_playing)
   type_letters(tab, "w")
-  expect_playable_on_phones(tab, 34)
+  expect_fits(tab, phones, while_playing)
   while tab.count(css(".tacking")) == 0 { tab.click("Hint") }
-  expect_playable_on_phones(tab, 34)
+  expect_fits(tab, phones, while_playing)
   type_letters(tab, "ww")
-  expect_playable_on_phones(tab, 34)
+  expect_fits(tab, phones, while_playing)
   finish_by_hints(tab)
-  expect_playable_on_phones(tab, 1)
+  expect_fits(tab, phones, once_finished)
 }
 
-test "even a chest isn't shrunk out of use to make it fit, and the page never scrolls sideways" {
+test "even a chest isn't shrunk out of use to make it fit" {
   set_time_limit(120s)
   tab = open_stretched(6)
-  for (width, height) in phones {
-    tab.resize(width, height)
+  for phone in phones {
+    expect_fits(tab, [phone], while_playing)
     expect tab.bounding_boxes(css("#loom .ground")).all(cell => cell.height >= 24.0)
     expect tab.bounding_boxes(css(".tools button")).all(key => min(key.width, key.height) >= 24.0)
-    expect not tab.overflows_horizontally(css("html"))
   }
+}
+
+test "on a phone, a finished panel shows the robe without any scrolling" {
+  tab = open_game(game_at(1))
+  tab.resize(narrowest.0, narrowest.1)
+  finish_by_hints(tab)
+  expect_in_view(tab, narrowest, once_finished + [:glimpse])
+  expect tab.count(css(".glimpse .band")) == 7 and not tab.overflows_horizontally(css(".tools"))
 }
 
 test "whatever is chosen on the stand, the whole loom and its tools come into view" {
   set_time_limit(120s)
-  (width, height) = each((390, 844), (667, 375))
+  screen = each((390, 844), (667, 375))
   tab = open_game(game_with([0, 1, 2, 3, 4, 5]))
   tab.set_reduced_motion(true)
-  tab.resize(width, height)
+  tab.resize(screen.0, screen.1)
 
   // The chest is already on the loom the second time.
   for choice in [label(:chest), label(:chest), "Start a new robe"] {
     tab.scroll_by(css(".advice"), 0.0, 2000.0)
-    expect not is_within(tab.bounding_box(css("#loom")), width, height)
+    expect not is_within(tab.bounding_box(css("#loom")), screen)
     tab.click(choice)
-    all = "h1, #loom, .advice > *, .tools button"
-    expect expect_in_plain_view(tab, all, width, height) == 4 + 34
+    expect_in_view(tab, screen, while_playing)
     wait(1s)
   }
 }
@@ -141,19 +165,17 @@ test "the way on to another robe's part fits any phone" {
   tab = open_game(game_with([0, 1, 2, 4, 5, 6, 7, 8, 3]))
   tab.set_reduced_motion(true)
   expect tab.is_visible("Weave robe 2’s right sleeve")
-  expect_playable_on_phones(tab, 1)
-  tab.resize(340, 700)
+  expect_fits(tab, phones + [narrowest], once_finished)
   expect not tab.overflows_horizontally(css(".tools"))
 }
 
-test "so does what the tailor says of a reweaving, and its label" {
+test "what the tailor says of a reweaving fits any phone, and so does its label" {
   set_time_limit(120s)
   var game = reweaving_game(2, 2)
   solve_with(edit game, each(0..=2))
   tab = open_game(game)
   tab.set_reduced_motion(true)
-  expect_playable_on_phones(tab, 1)
-  tab.resize(340, 700)
+  expect_fits(tab, phones + [narrowest], once_finished)
   expect not tab.overflows_horizontally(css(".stand li"))
 }
 
@@ -163,10 +185,5 @@ test "a reweaving's loom, advice, name, both counts and tools are on a phone's s
   var game = reweaving_game(each(2, 6), 10)
   game.play(:write(0, 'Q'))
   tab = open_game(game, has_touch_screen: each(true, false))
-  for (width, height) in phones {
-    tab.resize(width, height)
-    all = "#loom, .advice > *, .tally > *, .tools button"
-    expect expect_in_plain_view(tab, all, width, height) == 3 + 3 + 34
-    expect not tab.overflows_horizontally(css(".tally"))
-  }
+  expect_fits(tab, phones, [:advice, :loom, :name_and_both_counts, :tools])
 }
