@@ -1,9 +1,8 @@
-// Proposes puzzles at random. Nothing here has to be trusted, since `Puzzle.checked`,
-// `screening.passes` and `solutions.are_all_fair` decide.
+// Proposes puzzles at random. Nothing here has to be trusted, since `Puzzle.checked` and
+// `vetting.accepts` decide.
 import random { Rng }
 import ./puzzle { Puzzle, Strip }
-import ./screening
-import ./solutions
+import ./vetting
 import ./words { Letters }
 
 // A row such as _ILL takes so many letters that it's no help in finding the missing word.
@@ -20,9 +19,7 @@ pub data Shape { width: Size, height: Size, slack: Size, pins: Size = 0 }
 pub fn generate(shape: Shape, mottoes: [Letters], rounds: Size, edit rng: Rng) -> Puzzle? {
   require shape.width > 0
   claim if result is some(made) { mottoes.has(made.missing()) }
-  claim if result is some(made) {
-    solutions.is_fair(made, shape.pins) and screening.is_clean(made)
-  }
+  claim if result is some(made) { vetting.is_sound(made, shape.pins) }
 
   for _ in 0..rounds {
     gap = rng.below(shape.width)
@@ -40,10 +37,7 @@ pub fn generate(shape: Shape, mottoes: [Letters], rounds: Size, edit rng: Rng) -
 // so this draws from them all.
 pub fn variations(shape: Shape, motto: Letters, count: Size, edit rng: Rng) -> List<Puzzle> {
   require motto.size == 3
-  claim every made in result {
-    solutions.is_fair(made, shape.pins) and screening.is_clean(made)
-  }
-
+  claim every made in result { vetting.is_sound(made, shape.pins) }
   claim never panics except ["deep recursion"]
 
   crossings = List.filled_by(shape.width, gap => cross(motto, gap, row_choices(shape.width, gap)))
@@ -136,10 +130,7 @@ fn build_around(
   edit rng: Rng,
 ) -> Puzzle? {
   require gap < shape.width and every choice in choices { choice.word.size == shape.width }
-  claim if result is some(made) {
-    solutions.is_fair(made, shape.pins) and screening.is_clean(made)
-  }
-
+  claim if result is some(made) { vetting.is_sound(made, shape.pins) }
   claim if result is some(made) { made.missing() == motto }
   claim never panics except ["deep recursion"]
 
@@ -174,10 +165,7 @@ fn build_from(
 ) -> Puzzle? {
   require every choice in picked { choice.word.size == shape.width }
   require every rival in rivals { rival.size == picked.size }
-  claim if result is some(made) {
-    solutions.is_fair(made, shape.pins) and screening.is_clean(made)
-  }
-
+  claim if result is some(made) { vetting.is_sound(made, shape.pins) }
   claim if result is some(made) {
     made.height() == picked.size
       and every down, choice in picked { choice.word.get(gap) == made.missing()[down] }
@@ -193,7 +181,7 @@ fn build_from(
 
   strips = cut_strips(rows, gap, shape, edit rng)
   found = try Puzzle.checked(rows, strips, gap)
-  if screening.passes(found) and solutions.are_all_fair(found, shape.pins) { found } else { none }
+  if vetting.accepts(found, shape.pins) { found } else { none }
 }
 
 // The spare letters come from the same column of other words, so that they look as if they belong.

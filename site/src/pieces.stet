@@ -167,7 +167,8 @@ spec fn Panel.is_listed(self) -> Bool {
   words.is_word(@motto) and every row in @rows { words.is_word(row) }
 }
 
-pub spec fn Panel.keeps_secret(self) -> Bool {
+// None of its rows gives its word away.
+pub spec fn Panel.hides_motto(self) -> Bool {
   0 <= @motto_place < @order.size
-    and every down, row in @rows { puzzle.keeps_secret(row, down, @motto_place, @motto) }
+    and every down, row in @rows { puzzle.row_keeps_secret(row, down, @motto_place, @motto) }
 }

@@ -3,8 +3,7 @@
 import random
 import ./generator { Shape }
 import ./puzzle { Puzzle }
-import ./screening
-import ./solutions
+import ./vetting
 import ./words { Letters }
 
 // A pocket's word isn't that of any of this many pockets before it.
@@ -37,9 +36,7 @@ fn card_for(robe: Size) -> Size {
 
 // For `fresh_laps` laps a motto keeps its seed, and each of them takes its next variation.
 pub fn puzzle_for(robe: Size, shape: Shape) -> Puzzle? {
-  claim if result is some(made) {
-    solutions.is_fair(made, shape.pins) and screening.is_clean(made)
-  }
+  claim if result is some(made) { vetting.is_sound(made, shape.pins) }
 
   (lap, card) = (robe / deck.size, card_for(robe))
   var rng = random.stream(lap / fresh_laps, card)

@@ -1,4 +1,5 @@
-// A puzzle, and what makes one fair. The only way to get one is to pass these checks.
+// A puzzle, and the test for guessing. The only way to get one is to pass these checks, which are
+// of its planned solution alone. vetting.stet has all that's asked of a new one.
 import json { Json }
 import ./words { Letters }
 
@@ -41,7 +42,7 @@ pub proof fn no_row_holds_the_missing_word(puzzle: Puzzle) {
 
 // Every row of every new puzzle passes each of the three tests, as README.md words them.
 pub proof fn no_row_is_a_giveaway(puzzle: Puzzle, down: Size) {
-  require is_fair_puzzle(puzzle.rows, puzzle.strips, puzzle.gap) and down < puzzle.height()
+  require is_valid_plan(puzzle.rows, puzzle.strips, puzzle.gap) and down < puzzle.height()
 
   spec row = puzzle.rows[down]
   claim lacks_two_letters(row, puzzle.missing())
@@ -49,9 +50,9 @@ pub proof fn no_row_is_a_giveaway(puzzle: Puzzle, down: Size) {
   claim leaves_ten_words(puzzle.missing()[down], down, puzzle.height())
 }
 
-// Returns none unless these make a fair puzzle that can be solved.
+// Returns none unless these make a valid plan.
 pub fn Puzzle.checked(take rows: List<Letters>, take strips: List<Strip>, gap: Size) -> Puzzle? {
-  claim (result is not none) == is_fair_puzzle(old rows, old strips, gap)
+  claim (result is not none) == is_valid_plan(old rows, old strips, gap)
   claim if result is some(made) {
     made.rows == old rows and made.strips == old strips and made.gap == gap
   }
@@ -71,12 +72,13 @@ pub fn Puzzle.checked(take rows: List<Letters>, take strips: List<Strip>, gap: S
   Puzzle { rows, strips, gap }
 }
 
-spec fn is_fair_puzzle(rows: [Letters], strips: [Strip], gap: Size) -> Bool {
+// The strips spell the rows, those and the missing strip are words, and no row gives the word away.
+spec fn is_valid_plan(rows: [Letters], strips: [Strip], gap: Size) -> Bool {
   missing = strips.get(gap)?.letters else return false
   missing.size == rows.size and words.is_word(missing) and every down, row in rows {
     row.size == strips.size
       and words.is_word(row)
-      and keeps_secret(row, down, gap, missing)
+      and row_keeps_secret(row, down, gap, missing)
       and every across, strip in strips { strip.letters.get(strip.start + down) == row[across] }
   }
 }
@@ -89,7 +91,7 @@ pub fn Puzzle.missing(self) -> [u8] { @strips[@gap].letters }
 pub fn Puzzle.slack(self, strip: Size) -> Size { @strips[strip].letters.size - @rows.size }
 
 // The test for guessing, as README.md words it. The code below is proved to agree with this.
-pub spec fn keeps_secret(row: [u8], down: Size, gap: Size, missing: [u8]) -> Bool {
+pub spec fn row_keeps_secret(row: [u8], down: Size, gap: Size, missing: [u8]) -> Bool {
   lacks_two_letters(row, missing)
     and takes_another_letter(row, gap)
     and leaves_ten_words(row.get(gap), down, missing.size)
@@ -116,7 +118,7 @@ spec fn leaves_ten_words(letter: u8?, at: Size, size: Size) -> Bool {
 // word.
 pub fn gives_away(row: [u8], down: Size, gap: Size, missing: [u8]) -> Bool {
   require gap < row.size and down < missing.size
-  claim result == not keeps_secret(row, down, gap, missing)
+  claim result == not row_keeps_secret(row, down, gap, missing)
 
   nearly_spells(row, missing)
     or forces_letter(row, gap)
@@ -126,7 +128,7 @@ pub fn gives_away(row: [u8], down: Size, gap: Size, missing: [u8]) -> Bool {
 // Whether the row would give the word away even if every withdrawn word were listed again.
 fn always_gave_away(row: [u8], down: Size, gap: Size, missing: [u8]) -> Bool {
   require gap < row.size and down < missing.size
-  claim if result { not keeps_secret(row, down, gap, missing) }
+  claim if result { not row_keeps_secret(row, down, gap, missing) }
 
   took_another = words.withdrawn(row.size).any(word => without(word, gap) == without(row, gap))
   lost = words.withdrawn(missing.size).count(word => word[down] == row[gap])

@@ -4,8 +4,7 @@ import ./generator { Shape }
 import ./loom { Loom, Position }
 import ./pockets
 import ./puzzle { Puzzle }
-import ./screening
-import ./solutions
+import ./vetting
 import ./words { Letters }
 
 // `pins` is how many strips are already pinned in place at the start.
@@ -31,7 +30,7 @@ pub fn panel_of(robe: Size, part: Part) -> Size { robe * part_count + Int(part) 
 // If the generator finds nothing, the part has its puzzle from the first robe again. Without that,
 // its robe could never be finished.
 pub fn puzzle_for(panel: Size, rounds: Size = most_rounds) -> Puzzle {
-  claim solutions.is_fair(result, part_of(panel).pins) and screening.is_clean(result)
+  claim vetting.is_sound(result, part_of(panel).pins)
 
   own_puzzle(panel, rounds) else first_robe_puzzle(part_of(panel))
 }
@@ -70,7 +69,7 @@ fn mottoes_for(panel: Size) -> List<Letters> {
 // A part's first puzzle, laid on the loom.
 pub fn loom_for(panel: Size) -> Loom {
   claim result.is_bare() and result.pinned == part_of(panel).pins
-  claim solutions.is_fair(result.puzzle, result.pinned) and screening.is_clean(result.puzzle)
+  claim vetting.is_sound(result.puzzle, result.pinned)
 
   // The only recursion is the search for solutions, which goes one call deeper for each strip.
   claim never panics except [first_robe_puzzle, "deep recursion"]
@@ -84,7 +83,7 @@ pub fn loom_for(panel: Size) -> Loom {
 // isn't among `barred`.
 pub fn reweaving_for(panel: Size, planned: [Letters], barred: [Letters]) -> Loom {
   claim result.is_bare() and result.pinned == part_of(panel).pins
-  claim solutions.is_fair(result.puzzle, result.pinned) and screening.is_clean(result.puzzle)
+  claim vetting.is_sound(result.puzzle, result.pinned)
   claim not barred.has(result.puzzle.missing())
 
   // A save from an earlier release doesn't say what was planned, so the first word is looked up.

@@ -20,5 +20,6 @@ pub fn rows_of(cloth: Loom) -> Text { cloth.rows().map(row => row.utf8_lossy()).
 //         N
 pub fn oar_puzzle() -> Puzzle {
   strips = [strip("PDHF", 1), strip("OAR", 0), strip("GTYEN", 0)]
-  Puzzle.checked(["DOG", "HAT", "FRY"].map(letters), strips, 1) else panic("the sample is unfair")
+  Puzzle.checked(["DOG", "HAT", "FRY"].map(letters), strips, 1)
+    else panic("the sample's plan is valid")
 }

@@ -5,8 +5,7 @@ import ./words { Letters }
 const screened_text: Str = embed "words/screened.txt"
 const screened: List<Letters> = screened_text.words().map(word => Text(word).into_bytes())
 
-// No screened word runs down any part of a supplied strip, counting its spare letters. This isn't
-// one of Puzzle's own claims, since a saved game keeps whatever puzzle it has begun.
+// No screened word runs down any part of a supplied strip, counting its spare letters.
 pub spec fn is_clean(made: Puzzle) -> Bool {
   every across, strip in made.strips {
     across == made.gap or every word in screened {

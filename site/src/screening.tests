@@ -14,7 +14,7 @@ test "the screened words are those in the file, in capitals" {
 fn with_last_strip(text: Str, start: Size) -> Puzzle {
   plain = samples.oar_puzzle()
   strips = [plain.strips[0], plain.strips[1], strip(text, start)]
-  Puzzle.checked(plain.rows, strips, 1) else panic("the sample is unfair")
+  Puzzle.checked(plain.rows, strips, 1) else panic("the sample's plan is valid")
 }
 
 test "a screened word is caught at either end of a strip, even in its spare letters" {

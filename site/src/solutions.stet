@@ -6,7 +6,7 @@ import ./words
 // However the panel is finished, with its first `pins` strips pinned, no row gives the word away.
 pub spec fn is_fair(made: Puzzle, pins: Int) -> Bool {
   every cloth: Loom {
-    if is_solution(cloth, made, pins) { keeps_secret(cloth) }
+    if is_solution(cloth, made, pins) { is_fair_solution(cloth) }
   }
 }
 
@@ -14,12 +14,13 @@ pub spec fn is_solution(cloth: Loom, made: Puzzle, pins: Int) -> Bool {
   identical(cloth.puzzle, made) and cloth.pinned >= pins and cloth.is_solved_by(cloth.lettering)
 }
 
-pub spec fn keeps_secret(cloth: Loom) -> Bool {
+// With the strips laid and lettered like this, no row gives the word away.
+pub spec fn is_fair_solution(cloth: Loom) -> Bool {
   opaque
   every place, strip in cloth.order {
     if strip == cloth.puzzle.gap {
       every down, letter in cloth.lettering {
-        puzzle.keeps_secret(cloth.row_with(down, letter), down, place, cloth.lettering)
+        puzzle.row_keeps_secret(cloth.row_with(down, letter), down, place, cloth.lettering)
       }
     }
   }
@@ -42,7 +43,9 @@ fn are_fair_from(made: Puzzle, pins: Size, laid: [Size], options: [List<[u8]>]) 
   decreases made.width() - laid.size
   claim if result {
     every cloth: Loom {
-      if is_solution(cloth, made, pins) and is_among(cloth, laid, options) { keeps_secret(cloth) }
+      if is_solution(cloth, made, pins) and is_among(cloth, laid, options) {
+        is_fair_solution(cloth)
+      }
     }
   }
 
@@ -58,7 +61,7 @@ fn are_fair_from(made: Puzzle, pins: Size, laid: [Size], options: [List<[u8]>]) 
       if is_solution(cloth, made, pins)
           and is_among(cloth, laid, options)
           and cloth.order[place] < strip {
-        keeps_secret(cloth)
+        is_fair_solution(cloth)
       }
     }
 
@@ -70,7 +73,7 @@ fn are_fair_from(made: Puzzle, pins: Size, laid: [Size], options: [List<[u8]>]) 
             and is_among(cloth, laid, options)
             and cloth.order[place] == strip
             and cloth.slides[strip] < slide {
-          keeps_secret(cloth)
+          is_fair_solution(cloth)
         }
       }
 
@@ -137,7 +140,7 @@ fn are_fair_letterings(options: [List<[u8]>], gap: Size) -> Bool {
 
   claim if result {
     every word in words.dictionary(options.size) {
-      if can_run_down(word, options, gap) { is_kept_secret(word, options, gap) }
+      if can_run_down(word, options, gap) { is_fair_lettering(word, options, gap) }
     }
   }
 
@@ -160,10 +163,11 @@ spec fn can_run_down(word: [u8], options: [List<[u8]>], gap: Size) -> Bool {
   }
 }
 
-spec fn is_kept_secret(word: [u8], options: [List<[u8]>], gap: Size) -> Bool {
+// No row that this word could run through gives it away.
+spec fn is_fair_lettering(word: [u8], options: [List<[u8]>], gap: Size) -> Bool {
   every down, rows in options {
     every row in rows {
-      if row.get(gap) == word.get(down) { puzzle.keeps_secret(row, down, gap, word) }
+      if row.get(gap) == word.get(down) { puzzle.row_keeps_secret(row, down, gap, word) }
     }
   }
 }

@@ -9,7 +9,7 @@ import ./words { Letters }
 test "a puzzle is discarded if an unplanned solution gives its word away" {
   strips = [strip("BTSSPF", 0), strip("AEORPL", 2), strip("RSIIUA", 1), strip("SONG", 0)]
   made = Puzzle.checked(["BOSS", "TRIO", "SPIN", "SLUG"].map(letters), strips, 3)
-    else panic("its planned solution is fair")
+    else panic("its plan is valid")
   expect puzzle.gives_away("BOIL", 0, 3, "LONG")
   expect not are_all_fair(made, 1) and robe.puzzle_for(30) != made
 

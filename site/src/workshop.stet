@@ -4,8 +4,8 @@ import json { Json }
 import ./loom { Loom, Position }
 import ./pieces { Outcome, Panel, Piece, Work }
 import ./robe { part_count }
-import ./screening
 import ./solutions
+import ./vetting
 import ./words { Letters }
 
 pub type Move =
@@ -95,29 +95,30 @@ spec fn Workshop.does_no_harm(self, before: Workshop) -> Bool {
   }
 }
 
-// This part's unfinished panel is now on the loom. If it had none, it has a fresh, fair and clean
-// one. Its word is noted, and every other panel is just as it was, whether it's sewn on or not.
+// This part's unfinished panel is now on the loom. If it had none, it has a fresh one, whose word
+// is noted. Every other panel is just as it was, whether it's sewn on or not.
 spec fn Workshop.has_turned_to(self, panel: Size, before: Workshop) -> Bool {
   @panel == panel and not @is_done() and every at: Size {
     identical(@sewn_on(at), before.sewn_on(at))
       and if at == panel and before.work_on(at) is none {
-        @is_fresh()
-          and @is_fair()
-          and screening.is_clean(@loom.puzzle)
-          and @planned_on(at) == before.planned_on(at) + [@loom.puzzle.missing()]
+        @is_fresh() and @planned_on(at) == before.planned_on(at) + [@loom.puzzle.missing()]
       } else {
         identical(@work_on(at), before.work_on(at)) and @planned_on(at) == before.planned_on(at)
       }
   }
 }
 
-// The tailor has given no help yet, beyond the pins that this part starts with.
+// The puzzle is all that a new one must be, and the tailor has given no help yet, beyond the pins
+// that this part starts with.
 spec fn Workshop.is_fresh(self) -> Bool {
-  @hints == 0 and @loom.is_bare() and @loom.pinned == robe.part_of(@panel).pins
+  vetting.is_sound(@loom.puzzle, @loom.pinned)
+    and @hints == 0
+    and @loom.is_bare()
+    and @loom.pinned == robe.part_of(@panel).pins
 }
 
 pub fn Workshop.new() -> Workshop {
-  claim result.is_fresh() and result.is_fair() and screening.is_clean(result.loom.puzzle)
+  claim result.is_fresh()
   claim every piece in result.pieces { piece.sewn is none }
 
   var first_robe = List.filled(part_count, Piece.bare())
@@ -209,7 +210,7 @@ pub fn Workshop.play(edit self, move: Move) {
 
   claim if old @is_fair() { @is_fair() }
   claim if old @is_fair() and not old @is_done() and @outcome is some(:sewn_on | :replaced) {
-    @sewn_on(@panel) is some(sewn) and sewn.keeps_secret()
+    @sewn_on(@panel) is some(sewn) and sewn.hides_motto()
   }
 
   if @is_done() { return }
