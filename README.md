@@ -76,6 +76,7 @@ It's written in Stet, whose pages are experimental. It has only been tried in Ch
 - The game is saved after every move, in the browser's local storage, and a browser that's killed may lose the last minute of that.
 - On a touch screen, tapping Undo with a second finger doesn't cancel a drag. Undo takes the move back afterwards.
 - After Clear, in a tab that hasn't yet heard that another puzzle is on the loom, the cursor is in the top row.
+- If the keys choose another strip during a press that has shaken but not strayed, the press may be misjudged. Unless it still holds its strip, it's a click just when the strip that's now chosen is pinned.
 - A very short window may need scrolling to reach all the tools.
 - The arrow keys work the loom even when it's scrolled out of sight.
 

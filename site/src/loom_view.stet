@@ -1,14 +1,10 @@
 // The loom: a wooden frame, and the strips that lie across it.
-import page
-import extra/sortable/dragging
-import ./layout { Area, Point }
+import ./layout { Area }
+import ./press { strip_press }
 import ./reading
 import ./session
 import ./strip_view { Band }
 import ./thread_view { Thread }
-
-// How many pixels a hand may shake in a click or a tap. A strip lifts sooner than that.
-const shake = 12.0
 
 pub view LoomView() {
   live whole = layout.whole(session.cloth.puzzle)
@@ -18,53 +14,7 @@ pub view LoomView() {
   live drawing_order =
     session.cloth.order.sorted_by(strip => Int(session.strip_weaves[strip].ground))
 
-  var pressed_at = Point { x: 0.0, y: 0.0 }
-
-  // A strip moves with the pointer, so the browser takes the end of a drag for a click too. A press
-  // isn't one once it has strayed or been cancelled, wherever it ends.
-  var is_click = true
-  live gesture = dragging.drag<Size>(
-    on.lift: lift(value),
-    on.follow: follow(),
-    on.drop: put_down(),
-    on.cancel: put_back(),
-  )
-
-  // In a quick flick, the move that lifts the strip may be the only one.
-  fn lift(strip: Size) {
-    session.lift(strip)
-    follow()
-  }
-
-  fn follow() {
-    box = page.rect("#loom") else return
-    scale = min(box.width / @whole.width, box.height / @whole.height)
-    (x, y) = (@gesture.pointer.x - @pressed_at.x, @gesture.pointer.y - @pressed_at.y)
-    if x.hypot(y) > shake { @is_click = false }
-    session.carry(Point { x: x / scale, y: y / scale })
-  }
-
-  fn put_down() {
-    // Undo puts a strip back without ending the gesture. A pinned one was never held.
-    if session.hold is none and not session.cloth.is_pinned(session.chosen) { @is_click = false }
-    session.put_down()
-  }
-
-  fn put_back() {
-    @is_click = false
-    session.put_back()
-  }
-
-  fn press(strip: Size, event: PointerEvent) {
-    if not @gesture.begin(strip, event.handle, on_handle: true) { return }
-    session.choose_strip(strip)
-    @pressed_at = Point { x: event.client_x, y: event.client_y }
-    @is_click = true
-  }
-
-  fn pick(down: Int) {
-    if @is_click { session.aim_at(down) }
-  }
+  live press = strip_press(@whole)
 
   <svg
     id="loom"
@@ -76,7 +26,11 @@ pub view LoomView() {
   >
     <Frame rows={layout.full_rows(session.cloth.puzzle)}/>
     for strip in @drawing_order {
-      <LaidStrip strip={strip} on.pointerdown={press(strip, event)} on.pick={pick(value)}/>
+      <LaidStrip
+        strip={strip}
+        on.pointerdown={@press.begin(strip, event)}
+        on.pick={if @press.is_click { session.aim_at(value) }}
+      />
     }
     for down, row in @rows key down { <Thread row={row} down={down}/> }
     if session.hold is some(held) { <LiftedStrip held={held}/> }

@@ -105,9 +105,15 @@ pub fn carry(offset: Point) {
   @hold = Hold { strip, corner: layout.carried(@game.loom, strip, offset) }
 }
 
-pub fn put_down() {
-  held = @hold else return
+// How a drag has ended, once the pointer is let go. It may have been cancelled before that, by
+// Undo, a move or another tab's change. A pinned strip was never held, so there was none to cancel.
+pub type Landing = laid | pinned | cancelled
+
+// The strip that was pressed is taken to be the chosen one, as README.md's limits say.
+pub fn put_down() -> Landing {
+  held = @hold else return if @game.loom.is_pinned(@chosen) { :pinned } else { :cancelled }
   play(:shift(held.strip, layout.nearest(held.corner)))
+  :laid
 }
 
 pub fn put_back() { @hold = none }
