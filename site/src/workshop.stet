@@ -2,6 +2,7 @@
 // robes.
 import json { Json }
 import ./loom { Loom, Position }
+import ./old_format { WorkshopV1 }
 import ./pieces { Outcome, Panel, Piece, Work }
 import ./robe { part_count }
 import ./solutions
@@ -44,22 +45,10 @@ pub Workshop is Json {
   fn upgrade(take old: WorkshopV1) -> Workshop {
     claim never panics
 
-    // The plan behind a sewn panel wasn't saved, so the word that was woven stands for it.
-    var carried = old.sewn[..old.panel].map(sewn => Piece.carried_over(sewn, sewn.motto))
-    finished = copy old.sewn.get(old.panel)
-    carried.push(Piece.carried_over(finished, old.loom.puzzle.missing()))
-    carried.grow_by(part_count - 1 - old.panel % part_count, Piece.bare())
-
-    outcome = finished.map(_ => Outcome.sewn_on)
-    Workshop { panel: old.panel, hints: old.hints, loom: old.loom, outcome, pieces: carried }
+    outcome: Outcome? = if old.panel < old.sewn.size { :sewn_on } else { none }
+    Workshop { panel: old.panel, hints: old.hints, loom: old.loom, outcome, pieces: old.pieces() }
   }
 }
-
-// A game as the first four releases saved it, when panels could only be woven in order.
-type WorkshopV1 { panel: Size = 0, hints: Size = 0, loom: Loom, sewn: List<Panel> = [] }
-  where panel <= sewn.size <= panel + 1
-
-pub WorkshopV1 is Json
 
 // However the panel on the loom is finished, no row will give its word away. This isn't one of the
 // type's claims, since a game that the first release saved may be partway through a panel that
