@@ -2,8 +2,8 @@
 import ./cuts { Cut, Quad }
 import ./pieces { Panel }
 import ./robe { Part, part_count }
+import ./stand { count_sewn, count_stars }
 import ./weaves { Weave }
-import ./workshop { count_sewn, count_stars }
 
 // `panels` has what's sewn on each part, and `working_on` is the part that's on the
 // loom. `on.choose` is told which unsewn part was clicked.

@@ -8,6 +8,7 @@ import ./history
 import ./layout { Point }
 import ./loom { Loom, Position }
 import ./robe
+import ./stand
 import ./weaver { Weaver }
 import ./weaves
 import ./words { blank }
@@ -38,8 +39,8 @@ pub live can_undo = @hold is not none or @weaver.can_undo(@game)
 
 // The loom as it would be if the held strip were let go. The game only changes when it really is.
 pub live cloth = with_hold(@game.loom, @hold)
-pub live robe_panels = @game.robe_panels(robe.robe_of(@game.panel))
-pub live is_robe_finished = workshop.count_sewn(@robe_panels) == robe.part_count
+pub live robe_panels = stand.panels_on(@game, robe.robe_of(@game.panel))
+pub live is_robe_finished = stand.count_sewn(@robe_panels) == robe.part_count
 pub live strip_weaves = weaves.for_panel(@game.panel, @game.weaving())
 
 fn with_hold(take laid: Loom, held: Hold?) -> Loom {

@@ -4,7 +4,8 @@ import ./pieces { Panel }
 import ./robe { Part, part_count }
 import ./robe_view { RobeView }
 import ./session
-import ./workshop { Progress, count_sewn, count_stars }
+import ./stand { count_sewn, count_stars }
+import ./workshop { Progress }
 
 pub view StandView() {
   // The stand shows the robe that's being woven, until the player turns it to another.
@@ -13,7 +14,7 @@ pub view StandView() {
   live newest = session.game.newest_robe()
   live woven = robe.robe_of(session.game.panel)
   live number: Size = min(@turned_to else @woven, @newest)
-  live panels = session.game.robe_panels(@number)
+  live panels = stand.panels_on(session.game, @number)
   live working_on: Part? = if session.game.is_done() or @number != @woven {
     none
   } else {

@@ -146,15 +146,6 @@ pub fn Workshop.hints_to_beat(self) -> Size? {
 
 pub fn Workshop.newest_robe(self) -> Size { robe.robe_of(@pieces.size - 1) }
 
-// What's sewn on each part of a robe that has been begun.
-pub fn Workshop.robe_panels(self, number: Size) -> List<Panel?> {
-  require number <= @newest_robe()
-  claim result.size == part_count
-  claim every part, sewn in result { sewn == @pieces[number * part_count + part].sewn }
-
-  List.filled_by(part_count, part => @pieces[number * part_count + part].sewn)
-}
-
 // Where a part's unfinished panel is, if it has one.
 pub type Progress = idle | on_loom | set_aside
 
@@ -305,7 +296,7 @@ fn Workshop.put_on_loom(edit self, panel: Size, take fresh: Loom?) {
 pub fn Workshop.offers_robe(self) -> Bool {
   claim result == (@pieces[@pieces.size - 7..].count(piece => piece.sewn is none) <= 1)
 
-  count_sewn(@robe_panels(@newest_robe())) >= enough_panels
+  @pieces[@pieces.size - part_count..].count(piece => piece.sewn is not none) >= enough_panels
 }
 
 pub fn Workshop.begin_robe(edit self) {
@@ -374,10 +365,4 @@ pub fn Workshop.start_next(edit self) {
 
   if not @is_done() { return }
   if @next_panel() is some(panel) { @choose(panel) } else { @begin_robe() }
-}
-
-pub fn count_sewn(panels: [Panel?]) -> Size { panels.count(panel => panel is not none) }
-
-pub fn count_stars(panels: [Panel?]) -> Size {
-  panels.count(panel => panel is some(sewn) and sewn.has_star())
 }
