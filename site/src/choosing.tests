@@ -1,8 +1,9 @@
 // Choosing a part on the stand, setting a panel aside, and going on.
 import test_tabs { css, open_tab, wait }
-import ./games { game_with }
+import ./games { game_with, hinted_game }
 import ./player {
   advice, fall_behind, finish_unaided, go_on, label, labels, open_game, press_keys, rows,
+  saved_game,
 }
 
 with test_tabs
@@ -101,6 +102,15 @@ test "a tab that has fallen behind loses none of another's work by choosing" {
   tab.click(label(:chest))
   expect rows(tab) == "CEPI_ DOVI_ SLNE_ CEWO_ SRCH_"
   expect labels(tab)[1] == "Left sleeve HAND ★ unaided"
+}
+
+test "choosing a part that another tab has just sewn with hints begins no reweaving" {
+  tab = open_tab("/")
+  var ahead = hinted_game(6, 1)
+  ahead.choose(0)
+  fall_behind(tab, ahead)
+  tab.click("Chest")
+  expect saved_game(tab) == ahead and labels(tab)[6] == "Chest CORAL 1 hint Reweave"
 }
 
 test "two tabs that both take the offer of a new robe begin just one" {

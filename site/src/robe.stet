@@ -27,6 +27,9 @@ pub fn part_of(panel: Size) -> Part { Part.all[panel % part_count] }
 pub fn robe_of(panel: Size) -> Size { panel / part_count }
 pub fn panel_of(robe: Size, part: Part) -> Size { robe * part_count + Int(part) }
 
+// The number of the pocket on this panel's robe.
+pub fn first_panel_of(panel: Size) -> Size { panel_of(robe_of(panel), :pocket) }
+
 // If the generator finds nothing, the part has its puzzle from the first robe again. Without that,
 // its robe could never be finished.
 pub fn puzzle_for(panel: Size, rounds: Size = most_rounds) -> Puzzle {

@@ -5,6 +5,7 @@ import ./samples { letters }
 
 expect part_of(0) == :pocket and part_of(6) == :chest and part_of(7) == :pocket
 expect robe_of(6) == 0 and robe_of(7) == 1
+expect first_panel_of(6) == 0 and first_panel_of(7) == 7 and first_panel_of(20) == 14
 
 expect puzzle_for(3) == puzzle_for(3) and puzzle_for(3) != puzzle_for(10)
 

@@ -77,6 +77,10 @@ pub view StandView() {
       for part in Part.all {
         panel = robe.panel_of(@number, part)
         offers_reweaving = session.game.offers_reweaving(panel)
+
+        // A click asks for what its label offers. `reweave` alone won't do, since another tab may
+        // have just sewn this part with hints, and it would begin a reweaving that nobody asked
+        // for.
         <Label
           part={part}
           sewn={@panels[Int(part)]}

@@ -19,6 +19,15 @@ pub type Move =
 // A new robe can be begun once the newest has this many panels.
 const enough_panels = 6
 
+// The rules say that a robe has seven parts. The claims count for themselves, and don't use
+// `part_count` or robe.stet's sums, so that a slip in those can't change the claims to match.
+const seven_parts = 7
+
+spec fn share_a_robe(panel: Int, other: Int) -> Bool { panel / seven_parts == other / seven_parts }
+
+// How many parts lie ahead from one panel to another of its robe, going round from chest to pocket.
+spec fn parts_ahead(from: Int, to: Int) -> Int { (to - from + seven_parts) % seven_parts }
+
 pub type Workshop {
   // The number of the panel that's on the loom, and how many hints it has taken.
   pub readonly panel: Size = 0,
@@ -163,13 +172,20 @@ pub fn Workshop.work_on(self, panel: Size) -> Work? {
 }
 
 pub fn Workshop.play(edit self, move: Move) {
+  // A move does just what was asked.
+  claim if not old @is_done() { is_made(move, old @loom, @loom) }
+
+  // A finished panel takes no more moves, and any other is done just when a move finishes it.
   claim if old @is_done() { identical(self, old self) } else { @is_done() == @loom.is_finished() }
+
+  // The same puzzle stays on the loom. No part of any robe changes, but for sewing that one on.
   claim identical(@loom.puzzle, old @loom.puzzle) and @panel == old @panel
+  claim identical(@pieces[@panel].planned, old @pieces[@panel].planned)
   claim @pieces.size == old @pieces.size and every at, was in old @pieces {
     identical(@pieces[at], was) or (at == @panel and @is_done())
   }
 
-  claim identical(@pieces[@panel].planned, old @pieces[@panel].planned)
+  // The move that finishes a panel sews it on as it lies, unless the one that's there is as good.
   claim if not old @is_done() and @outcome is some(outcome) {
     pieces.is_judged(outcome, old @sewn_on(@panel), @sewn_on(@panel), @loom, @hints)
   }
@@ -182,12 +198,11 @@ pub fn Workshop.play(edit self, move: Move) {
     }
   }
 
-  claim if not old @is_done() { is_made(move, old @loom, @loom) }
-
   // Every hint is counted, and the tailor gives no help without one, so a star is always earned.
   claim if not old @is_done() { @hints == old @hints + Int(move == :hint) }
   claim move == :hint or (@loom.pinned == old @loom.pinned and @loom.stitched == old @loom.stitched)
 
+  // A fair puzzle stays fair, so no row of the panel that's sewn from it gives its word away.
   claim if old @is_fair() { @is_fair() }
   claim if old @is_fair() and not old @is_done() and @outcome is some(:sewn_on | :replaced) {
     @sewn_on(@panel) is some(sewn) and sewn.hides_motto()
@@ -253,7 +268,8 @@ pub fn Workshop.offers_reweaving(self, panel: Size) -> Bool {
   @pieces.get(panel)?.sewn is some(sewn) and not sewn.has_star() and @progress(panel) == :idle
 }
 
-// If the part doesn't offer a reweaving, this just chooses it, which resumes any that it has.
+// Begins a reweaving, which `choose` never does. A tab that has fallen behind may ask for one that
+// another has already begun, so if none is on offer, this chooses the part, which resumes that one.
 pub fn Workshop.reweave(edit self, panel: Size) {
   claim @pieces.size == old @pieces.size
   claim if old @offers_reweaving(panel)
@@ -264,14 +280,15 @@ pub fn Workshop.reweave(edit self, panel: Size) {
     identical(self, old self)
   }
 
+  // The new word isn't one that any part of this robe wears, or has lately had.
   claim if old @offers_reweaving(panel) {
     every at, piece in old @pieces {
-      at / 7 != panel / 7 or not piece.has_lately_had(@loom.puzzle.missing())
+      not share_a_robe(at, panel) or not piece.has_lately_had(@loom.puzzle.missing())
     }
   }
 
   if not @offers_reweaving(panel) { return @choose(panel) }
-  first = panel - panel % part_count
+  first = robe.first_panel_of(panel)
   barred = @pieces[first..first + part_count].flat_map(piece => piece.barred_words())
   @put_on_loom(panel, robe.reweaving_for(panel, @pieces[panel].planned, barred))
 }
@@ -294,7 +311,7 @@ fn Workshop.put_on_loom(edit self, panel: Size, take fresh: Loom?) {
 }
 
 pub fn Workshop.offers_robe(self) -> Bool {
-  claim result == (@pieces[@pieces.size - 7..].count(piece => piece.sewn is none) <= 1)
+  claim result == (@pieces[@pieces.size - seven_parts..].count(piece => piece.sewn is none) <= 1)
 
   @pieces[@pieces.size - part_count..].count(piece => piece.sewn is not none) >= enough_panels
 }
@@ -314,8 +331,9 @@ pub fn Workshop.begin_robe(edit self) {
 
 // The part to go on to after the one on the loom, or none if it's time for a new robe.
 pub fn Workshop.next_panel(self) -> Size? {
+  spec newest_pocket = @pieces.size - seven_parts
   spec has_gap = any at, piece in @pieces {
-    at != @panel and at / 7 == @panel / 7 and piece.sewn is none
+    at != @panel and share_a_robe(at, @panel) and piece.sewn is none
   }
 
   // Nothing unsewn is passed over on the way round this robe, or from the newest robe's pocket.
@@ -323,18 +341,18 @@ pub fn Workshop.next_panel(self) -> Size? {
   claim if has_gap {
     result is some(next)
       and next != @panel
-      and next / 7 == @panel / 7
+      and share_a_robe(next, @panel)
       and every at, piece in @pieces {
-        if at / 7 == @panel / 7 and 0 < (at - @panel + 7) % 7 < (next - @panel + 7) % 7 {
+        if share_a_robe(at, @panel) and 0 < parts_ahead(@panel, at) < parts_ahead(@panel, next) {
           piece.sewn is not none
         }
       }
   } else {
-    (result else @pieces.size) >= @pieces.size - 7
-      and every at in @pieces.size - 7..(result else @pieces.size) { @pieces[at].sewn is not none }
+    (result else @pieces.size) >= newest_pocket
+      and every at in newest_pocket..(result else @pieces.size) { @pieces[at].sewn is not none }
   }
 
-  first = @panel - @panel % part_count
+  first = robe.first_panel_of(@panel)
   @first_unsewn(@panel + 1, first + part_count)
     else @first_unsewn(first, @panel)
     else @first_unsewn(@pieces.size - part_count, @pieces.size)
