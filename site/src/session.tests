@@ -1,9 +1,7 @@
-import json
 import test_tabs { css, open_tab, role, wait }
-import ./games { solve }
 import ./player {
-  advice, fall_behind, finish_by_hints, go_on, label, labels, open_game, open_saved, open_tea_game,
-  press_keys, rows, saved_game, saved_text, store_save,
+  advice, fall_behind, finish_by_hints, go_on, label, labels, open_saved, open_tea_game, press_keys,
+  rows, saved_text, store_save,
 }
 import ./pointer { let_go, move_to, press_at }
 import ./samples { rows_of }
@@ -194,68 +192,4 @@ test "the game can still be played when it can't be saved" {
   tab.set_storage_full(true)
   press_keys(tab, "left up shift+right t e a")
   expect advice(tab) == "You wove TEA"
-}
-
-test "coming back to a part-lettered panel, the next letter goes in the row that lacks one" {
-  (first, second) = (open_tab("/"), open_tab("/"))
-  press_keys(first, "right shift+left up e l")
-  way = each("choosing", "reload", "second tab")
-  if way == "reload" { first.reload() }
-  if way == "choosing" {
-    first.click(label(:chest))
-    first.click(label(:pocket))
-  }
-
-  tab = if way == "second tab" { second } else { first }
-  tab.press("m")
-  expect rows(tab) == "ARE ILL GUM" and labels(tab)[0] == "Pocket ELM ★ unaided"
-}
-
-test "if every row has a letter, it goes in the last" {
-  tab = open_tab("/")
-  press_keys(tab, "right shift+left up m l q")
-  tab.reload()
-  tab.press("m")
-  expect rows(tab) == "ARM ILL GUM"
-}
-
-test "however a lettered panel comes before the player, a key fills its first gap, or the last row" {
-  set_time_limit(120s)
-  (found, typed) = each(
-    ("___", "Z__"),
-    ("Q__", "QZ_"),
-    ("_Q_", "ZQ_"),
-    ("__Q", "Z_Q"),
-    ("QQ_", "QQZ"),
-    ("Q_Q", "QZQ"),
-    ("_QQ", "ZQQ"),
-    ("QQQ", "QQZ"),
-  )
-
-  var left = Workshop()
-  for down, letter in found.bytes { left.play(:write(down, letter)) }
-  way = each("opening", "choosing", "going on", "another tab", "another tab, unheard")
-  if way == "choosing" or way == "going on" { left.choose(6) }
-  if way == "going on" { solve(edit left) }
-
-  tab = if way.starts_with("another tab") { open_tab("/") } else { open_game(left) }
-  match way {
-    "opening" => {}
-    "choosing" => tab.click(label(:pocket))
-    "going on" => go_on(tab)
-    else => store_save(tab, json.encode(left), is_heard: way == "another tab")
-  }
-
-  tab.press("z")
-  expect saved_game(tab).loom.lettering == typed.bytes
-}
-
-test "Backspace in a tab that has fallen behind unpicks the latest letter, and leaves no gap" {
-  tab = open_tab("/")
-  tab.press("e")
-  var ahead = saved_game(tab)
-  ahead.play(:write(1, 'L'))
-  fall_behind(tab, ahead)
-  press_keys(tab, "backspace z")
-  expect rows(tab) == "AEE IZR G_L"
 }

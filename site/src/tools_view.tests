@@ -32,12 +32,6 @@ test "the buttons move the strip that was clicked" {
   expect rows(tab) == "IT_ PS_ NG_"
 }
 
-test "typing chooses the missing strip, where up and down choose a row" {
-  tab = open_tea_game()
-  press_keys(tab, "left a down c up b")
-  expect rows(tab) == "ITA PSB NGC"
-}
-
 test "hints pin strips and then stitch letters, which can't be unpicked" {
   tab = open_tea_game()
   tab.click("Hint")

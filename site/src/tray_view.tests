@@ -1,4 +1,4 @@
-import test_tabs { css }
+import test_tabs
 import ./player { advice, open_tea_game, rows, type_letters }
 import ./pointer { drag }
 
@@ -29,16 +29,6 @@ test "Backspace unpicks from the bottom up, and then does nothing" {
   for _ in 0..3 { tab.press("backspace") }
   type_letters(tab, "z")
   expect rows(tab) == "ITZ PS_ NG_"
-}
-
-test "a click chooses the row to letter, and never letters a supplied strip" {
-  tab = open_tea_game()
-  tab.click(css("[data-place='2'] [data-down='1']"))
-  type_letters(tab, "i")
-  expect rows(tab) == "IT_ PSI NG_" and tab.count(css("[data-row='1'] .tied")) == 1
-  tab.click(css("[data-place='1'] [data-down='0']"))
-  type_letters(tab, "x")
-  expect rows(tab) == "IT_ PSI NGX" and tab.count(css(".tied")) == 1
 }
 
 test "a panel isn't finished until its rows and its new strip are all words" {

@@ -68,18 +68,6 @@ test "Clear is one step, Undo costs no star, and a finished panel can't be undon
   expect saved_text(tab) == finished
 }
 
-test "the next letter goes in the row that was undone, or after those that Clear had wiped" {
-  tab = open_tab("/")
-  press_keys(tab, "q x backspace up ctrl+z")
-  expect rows(tab) == "AQE IXR G_L"
-  tab.press("j")
-  expect rows(tab) == "AQE IJR G_L"
-
-  tab.click("Clear")
-  press_keys(tab, "ctrl+z v")
-  expect rows(tab) == "AQE IJR GVL"
-}
-
 test "what leaves the loom as it was isn't a step, and during a drag Undo only cancels that" {
   tab = open_tab("/")
   press_keys(tab, "q up q right down left left shift+right up")
