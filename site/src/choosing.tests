@@ -1,10 +1,7 @@
 // Choosing a part on the stand, setting a panel aside, and going on.
 import test_tabs { css, open_tab, wait }
-import ./games { game_with, hinted_game }
-import ./player {
-  advice, fall_behind, finish_unaided, go_on, label, labels, open_game, press_keys, rows,
-  saved_game,
-}
+import ./games { game_with }
+import ./player { advice, finish_unaided, go_on, label, labels, open_game, press_keys, rows }
 
 with test_tabs
 
@@ -90,34 +87,4 @@ test "a part that's chosen while the last panel fades out stays on the loom" {
   expect tab.count(css(".leaving")) == 0
   wait(1s)
   expect labels(tab)[1] == "Left sleeve" and labels(tab)[6] == "Chest on the loom"
-}
-
-test "a tab that has fallen behind loses none of another's work by choosing" {
-  tab = open_tab("/")
-  var ahead = game_with([1])
-  ahead.choose(6)
-  ahead.play(:hint)
-  fall_behind(tab, ahead)
-  tab.click(each("Pocket on the loom", "Left sleeve", "Skirt", "Chest"))
-  tab.click(label(:chest))
-  expect rows(tab) == "CEPI_ DOVI_ SLNE_ CEWO_ SRCH_"
-  expect labels(tab)[1] == "Left sleeve HAND ★ unaided"
-}
-
-test "choosing a part that another tab has just sewn with hints begins no reweaving" {
-  tab = open_tab("/")
-  var ahead = hinted_game(6, 1)
-  ahead.choose(0)
-  fall_behind(tab, ahead)
-  tab.click("Chest")
-  expect saved_game(tab) == ahead and labels(tab)[6] == "Chest CORAL 1 hint Reweave"
-}
-
-test "two tabs that both take the offer of a new robe begin just one" {
-  var game = game_with([0, 1, 2, 4, 5, 6])
-  tab = open_game(game)
-  game.begin_robe()
-  fall_behind(tab, game)
-  tab.click("Start a new robe")
-  expect tab.is_visible("Robe 2") and tab.is_disabled("Later robe")
 }

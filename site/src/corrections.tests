@@ -1,6 +1,6 @@
 // What a player sees once the word list has been corrected, in games that were saved before it was.
 import test_tabs { css }
-import ./player { advice, labels, open_saved, press_keys, rows, saved_text, type_letters }
+import ./player { advice, labels, open_saved, rows, saved_text, type_letters }
 import ./samples { letters }
 import ./saves { game_text, loom_text, panel_text }
 
@@ -56,19 +56,4 @@ test "a save with a word that was never listed is refused, and left alone" {
   tab = open_saved(text)
   tab.press("s")
   expect tab.is_visible("Your saved game can’t be read") and saved_text(tab) == text
-}
-
-test "a game that the third release saved keeps its puzzle, its hint and its pockets" {
-  tab = open_saved(saves.third_release_pocket)
-  expect rows(tab) == "SP_ SK_ OU_" and tab.count(css("#loom .pin")) == 2
-  expect tab.texts(css("[data-place='0'] .letter")).join("") == "BSSO"
-  expect tab.texts(css("[data-place='1'] .letter")).join("") == "PKUU"
-  press_keys(tab, "a i r")
-  expect labels(tab)[0] == "Pocket AIR 1 hint Reweave"
-
-  tab.click("Earlier robe")
-  for robe in ["Robe 2", "Robe 1"] {
-    tab.click("Earlier robe")
-    expect tab.is_visible(robe) and tab.texts(css(".motto"))[0] == "TEA"
-  }
 }

@@ -95,3 +95,16 @@ pub fn finish_unaided(tab: BrowserTab) {
   press_keys(tab, "left ".repeat(5) + "right ".repeat(start.puzzle.gap) + "up ".repeat(5))
   type_letters(tab, start.puzzle.missing()[start.stitched..].utf8_lossy().lower_ascii())
 }
+
+// A game that has reached the second panel, in another browser.
+pub fn second_panel_save() -> Text {
+  tab = open_saved(saves.tea_game, browser: "elsewhere")
+  press_keys(tab, "left up shift+right t e a")
+  go_on(tab)
+  saved_text(tab)
+}
+
+pub fn planned_word(tab: BrowserTab) -> Text {
+  game = saved_game(tab)
+  game.loom.puzzle.missing().utf8_lossy()
+}

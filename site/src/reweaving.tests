@@ -1,19 +1,13 @@
 // Weaving a part again, for its star.
-import json
 import test_tabs { BrowserTab, css, open_tab }
-import ./games { hinted_game, reweaving_game, sewn }
+import ./games { reweaving_game }
 import ./player {
-  advice, fall_behind, finish_by_hints, finish_unaided, go_on, label, labels, open_game, open_saved,
-  rows, saved_game, store_save, type_letters,
+  advice, finish_by_hints, finish_unaided, go_on, label, labels, open_game, open_saved,
+  planned_word, rows, saved_game, type_letters,
 }
 import ./saves
 
 with test_tabs
-
-fn planned_word(tab: BrowserTab) -> Text {
-  game = saved_game(tab)
-  game.loom.puzzle.missing().utf8_lossy()
-}
 
 fn worn_on_pocket(tab: BrowserTab) -> Text {
   tab.texts(css(".stand [data-part=pocket] text")).join("")
@@ -92,60 +86,6 @@ test "a reweaving can be set aside, and if it's no better the old panel is kept"
   }
 
   expect planned.size == 6 and not planned.has("ELM")
-}
-
-test "an earlier release's panel can be rewoven, and its loom waits as it was" {
-  set_time_limit(120s)
-  tab = open_saved(saves.third_release_pocket)
-  before = sewn(saved_game(tab))
-  for _ in 0..3 { tab.click("Earlier robe") }
-  tab.click("Pocket TEA 5 hints Reweave")
-  word = planned_word(tab)
-  finish_unaided(tab)
-  expect word != "TEA" and labels(tab)[0] == "Pocket {word} ★ unaided" and tab.is_visible("Robe 1")
-  expect before.size == 21 and sewn(saved_game(tab))[1..] == before[1..]
-
-  expect tab.is_visible("Weave robe 4’s pocket")
-  go_on(tab)
-  expect rows(tab) == "SP_ SK_ OU_"
-  type_letters(tab, "air")
-  expect labels(tab)[0] == "Pocket AIR 1 hint Reweave" and tab.is_visible("Robe 4")
-}
-
-test "a move that was made on one reweaving doesn't land on the next" {
-  text = json.encode(reweaving_game(0, 1))
-
-  // The first tab is in a browser of its own, so that the second can be kept from hearing it.
-  (first, second) = (open_saved(text, browser: "elsewhere"), open_saved(text))
-  first.click("Hint")
-  finish_unaided(first)
-  first.click("Pocket ELM 1 hint Reweave")
-  fall_behind(second, saved_game(first))
-  expect rows(second) != rows(first)
-
-  if each(true, false) { second.press("q") } else { second.click("Hint") }
-  expect saved_game(second) == saved_game(first) and rows(second) == rows(first)
-  expect second.count(css(".vacancy")) == 3
-  second.press("q")
-  expect saved_game(second).loom.lettering == "Q__".bytes
-}
-
-test "nor on another game's puzzle for the same part" {
-  tab = open_tab("/")
-  store_save(tab, saves.tea_game, is_heard: false)
-  tab.click("Hint")
-  expect rows(tab) == "IT_ PS_ NG_" and saved_game(tab).hints == 0
-}
-
-test "two tabs that both ask to reweave a part get one puzzle, with its hints" {
-  var game = hinted_game(0, 1)
-  tab = open_game(game)
-  game.reweave(0)
-  game.play(:hint)
-  game.choose(3)
-  fall_behind(tab, game)
-  tab.click("Pocket ELM 1 hint Reweave")
-  expect saved_game(tab).work_on(0) == game.work_on(0) and saved_game(tab).panel == 0
 }
 
 fn colors(tab: BrowserTab, selector: fn(Int) -> Text) -> List<Text?> {

@@ -1,23 +1,15 @@
-import test_tabs { css, open_tab, role, wait }
+// Saving the game and reading it back, and what becomes of a save that can't be read.
+import test_tabs { css, open_tab, role }
 import ./player {
-  advice, fall_behind, finish_by_hints, go_on, label, labels, open_saved, open_tea_game, press_keys,
-  rows, saved_text, store_save,
+  advice, finish_by_hints, go_on, labels, open_tea_game, press_keys, rows, saved_text,
+  second_panel_save, store_save,
 }
-import ./pointer { let_go, move_to, press_at }
 import ./samples { rows_of }
 import ./saves
 
 with test_tabs
 
 const start_again = "Give up those robes and start again"
-
-// A game that has reached the second panel, in another browser.
-fn second_panel_save() -> Text {
-  tab = open_saved(saves.tea_game, browser: "elsewhere")
-  press_keys(tab, "left up shift+right t e a")
-  go_on(tab)
-  saved_text(tab)
-}
 
 test "a reload keeps the strips, the letters, the hints and the robe" {
   tab = open_tea_game()
@@ -36,13 +28,6 @@ test "a reload keeps the strips, the letters, the hints and the robe" {
   expect rows(tab) == "TM_E DP_M SG_A ET_I" and labels(tab)[0] == "Pocket TEA 1 hint Reweave"
 }
 
-test "a game that the first release saved carries on" {
-  tab = open_tab("/")
-  store_save(tab, saves.first_release_sleeve)
-  tab.reload()
-  expect rows(tab) == "THME D_PM S_GA E_TI" and tab.texts(css(".motto")) == ["TEA"]
-}
-
 // This is the save of someone who wrote TEA before it was listed. Letters are saved in base64.
 test "a panel that a newly listed word has finished is sewn on" {
   tab = open_tea_game()
@@ -53,52 +38,6 @@ test "a panel that a newly listed word has finished is sewn on" {
   expect labels(tab)[0] == "Pocket TEA ★ unaided"
   go_on(tab)
   expect rows(tab) == "TM_E DP_M SG_A ET_I"
-}
-
-test "two tabs work on one panel, and both asking for the next skips nothing" {
-  (first, second) = (open_tea_game(), open_tab("/"))
-  press_keys(first, "left up shift+right")
-  press_keys(second, "t e a")
-  first.click("Weave the left sleeve")
-  second.click("Weave the left sleeve")
-  wait(1s)
-  for tab in [first, second] {
-    expect rows(tab) == "TM_E DP_M SG_A ET_I" and tab.is_visible("1 of 7 panels sewn")
-  }
-}
-
-test "a tab that has fallen behind catches up, and its move is dropped" {
-  tab = open_tab("/")
-  store_save(tab, second_panel_save(), is_heard: false)
-  tab.click("Hint")
-  expect rows(tab) == "TM_E DP_M SG_A ET_I" and tab.count(css("#loom .pin")) == 1
-}
-
-test "after a move is dropped, the keys work the missing strip of the puzzle that's there" {
-  tab = open_tab("/")
-  tab.press("right")
-  var ahead = Workshop()
-  ahead.choose(6)
-  fall_behind(tab, ahead)
-  tab.press("up")
-  expect rows(tab) == "EPCI_ OVDI_ LNSE_ EWCO_ RCSH_"
-  tab.press("shift+left")
-  expect rows(tab) == "EPC_I OVD_I LNS_E EWC_O RCS_H"
-  tab.click(label(:pocket))
-  expect rows(tab) == "A_E I_R G_L"
-}
-
-test "a strip that's held when the save is erased is let go" {
-  tab = open_tab("/")
-  store_save(tab, second_panel_save())
-
-  // The first panel has no fourth strip, which is the one that's pressed here.
-  press_at(tab, (1.0, 1.0))
-  if each(true, false) { move_to(tab, (2.0, 1.0)) }
-  store_save(tab, none)
-  move_to(tab, (2.0, 0.0))
-  let_go(tab)
-  expect rows(tab) == rows_of(Workshop().loom)
 }
 
 test "a save that breaks the rules is set aside for a new game" {

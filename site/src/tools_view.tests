@@ -63,17 +63,6 @@ test "a hint helps to finish strips that are laid another way" {
   expect advice(tab) == "You wove YET" and labels(tab)[0] == "Pocket YET 2 hints Reweave"
 }
 
-test "Undo takes that hint's letter back with the step before it, and the hint stays counted" {
-  tab = open_saved(saves.spa_game)
-  press_keys(tab, "right up shift+left")
-  tab.click("Hint")
-  expect rows(tab) == "SKY SU_ OU_"
-  tab.click("Undo")
-  expect rows(tab) == "S_K S_U O_U"
-  press_keys(tab, "shift+left right up y e t")
-  expect labels(tab)[0] == "Pocket YET 1 hint Reweave"
-}
-
 test "the next panel starts once, however often it's asked for, with the cursor at the top" {
   tab = open_tea_game()
   expect not tab.is_visible("Weave the left sleeve")

@@ -3,9 +3,11 @@ import random
 import test_tabs { BrowserTab, css, open_tab, wait }
 import ./loom { Position }
 import ./player {
-  fall_behind, label, labels, press_keys, rows, saved_game, saved_text, store_save, type_letters,
+  fall_behind, label, labels, open_saved, press_keys, rows, saved_game, saved_text, store_save,
+  type_letters,
 }
 import ./pointer { begin_drag, drag, let_go, move_to }
+import ./saves
 import ./workshop { Workshop }
 
 with test_tabs
@@ -142,6 +144,17 @@ test "Undo leaves a hint's pins and its count, so it wins no star back" {
   expect tab.count(css("#loom .pin")) == 2
   type_letters(tab, "elm")
   expect labels(tab)[0] == "Pocket ELM 1 hint Reweave"
+}
+
+test "Undo takes that hint's letter back with the step before it, and the hint stays counted" {
+  tab = open_saved(saves.spa_game)
+  press_keys(tab, "right up shift+left")
+  tab.click("Hint")
+  expect rows(tab) == "SKY SU_ OU_"
+  tab.click("Undo")
+  expect rows(tab) == "S_K S_U O_U"
+  press_keys(tab, "shift+left right up y e t")
+  expect labels(tab)[0] == "Pocket YET 1 hint Reweave"
 }
 
 test "Undo goes back more than 200 steps, even when the game can't be saved" {

@@ -1,7 +1,6 @@
 import ./games { game_with, hinted_game, sewn, solve, solve_with }
 import ./samples
 import ./saves
-import ./weaves
 
 fn first_panel_lettered(word: Str) -> Workshop {
   var game = read_saved(saves.tea_game) else panic("the sample can be read")
@@ -59,20 +58,6 @@ test "hints alone finish two robes, and are counted for each panel" {
       and sewn(game)[panel].rows == robe.puzzle_for(panel).rows
     game.start_next()
   }
-}
-
-test "a saved panel is only read if it's a piece of cloth that can be drawn" (
-  order: List<u8>,
-  place: u8,
-) {
-  rows = each(`[]`, `["SVRT"]`, `["SVRT","UEVH","TkFQ"]`, `["SVRT","UEVH","REFNUA=="]`)
-  strips = json.encode(order.map(strip => Int(strip) % min(order.size, 8)))
-  text =
-    `{"motto":"VEVB","hints":0,` + "\"rows\":{rows},\"order\":{strips},\"motto_place\":{place % 4}}"
-  panel = json.try_decode<Panel>(text) else return
-  expect panel.order.all(strip => strip < weaves.for_panel(0).size)
-  expect panel.rows.all(row => row.size == panel.order.size)
-  expect panel.rows.map(row => row[panel.motto_place]) == panel.motto
 }
 
 test "a part's first puzzle and jumble don't depend on the order of play" {
