@@ -28,7 +28,7 @@ test "coming back to a part-lettered panel, the next letter goes in the row that
   expect rows(tab) == "ARE ILL GUM" and labels(tab)[0] == "Pocket ELM ★ unaided"
 }
 
-test "if every row has a letter, it goes in the last" {
+test "coming back to a panel with a letter in every row, the next one goes in the last" {
   tab = open_tab("/")
   press_keys(tab, "right shift+left up m l q")
   tab.reload()
@@ -224,7 +224,7 @@ test "no drag moves the cursor, whichever way it goes and however it ends" {
   }
 }
 
-test "nor does one that's cancelled as soon as the strip is lifted" {
+test "a drag that's cancelled as soon as the strip is lifted doesn't move the cursor" {
   tab = open_tab("/")
   begin_drag(tab, (1.0, 2.0), (1.08, 2.0))
   tab.press(each("ctrl+z", "escape"))

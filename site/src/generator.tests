@@ -17,7 +17,7 @@ test "no one row settles the missing strip, and all the rows together do" {
   expect_settled(made, shape)
 }
 
-test "so it is with each variation, whose rows are common words" {
+test "a variation's rows are common words, and only settle its missing strip together" {
   shape = Shape { width: 3, height: 3, slack: 1, pins: 1 }
   var rng = random.new(0)
   found = variations(shape, each(words.mottoes(3)), 3, edit rng)

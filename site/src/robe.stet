@@ -1,4 +1,5 @@
-// A robe's parts, in the order that they're woven, and the puzzle that goes with each.
+// A robe's parts, and the puzzle that goes with each. They're numbered from pocket to chest, but
+// can be woven in any order.
 import random { Rng }
 import ./generator { Shape }
 import ./loom { Loom, Position }

@@ -32,7 +32,7 @@ test "each part of a robe has a puzzle of its size, and a motto of its own" {
   expect_own_puzzles(each(0..200))
 }
 
-test "so does each part of a robe that's far in the future" (robe: u32) {
+test "each part of a far-off robe has a puzzle of its size, and a motto of its own" (robe: u32) {
   set_time_limit(120s)
   expect_own_puzzles(robe)
 }
@@ -60,7 +60,7 @@ test "no pocket starts with its strips where they'd do" {
   for robe in hundred * 100..(hundred + 1) * 100 { expect starts_unsolved(panel_of(robe, :pocket)) }
 }
 
-test "nor does any other panel" (panel: u32) {
+test "no panel of any part starts with its strips where they'd do" (panel: u32) {
   set_time_limit(120s)
   expect starts_unsolved(panel)
 }
@@ -82,7 +82,7 @@ test "any 21 robes running, of the first 200, have 21 different pocket words" {
   for first in 0..=planned.size - 21 { expect Set.of(planned[first..first + 21]).size == 21 }
 }
 
-test "so do any 21 that are far in the future" (first: u32) {
+test "any 21 robes running, far in the future, have 21 different pocket words" (first: u32) {
   set_time_limit(120s)
   expect Set.of(List.filled_by(21, later => pocket_word(first + later))).size == 21
 }

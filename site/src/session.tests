@@ -40,7 +40,7 @@ test "a panel that a newly listed word has finished is sewn on" {
   expect rows(tab) == "TM_E DP_M SG_A ET_I"
 }
 
-test "a save that breaks the rules is set aside for a new game" {
+test "a save that breaks the rules is refused, and the player can give it up for a new game" {
   (right, wrong) = each(
     (`"panel":1`, `"panel":5`),
     (`"pinned":1`, `"pinned":3`),

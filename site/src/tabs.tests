@@ -64,7 +64,7 @@ test "a move that was made on one reweaving doesn't land on the next" {
   expect saved_game(second).loom.lettering == "Q__".bytes
 }
 
-test "nor on another game's puzzle for the same part" {
+test "a move doesn't land on another game's puzzle for the same part" {
   tab = open_tab("/")
   store_save(tab, saves.tea_game, is_heard: false)
   tab.click("Hint")

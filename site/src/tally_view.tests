@@ -25,7 +25,7 @@ test "the part's name and its hints are by the loom, and a reweaving has the sew
   }
 }
 
-test "the count goes with its puzzle, is the same in every tab, and isn't lowered by Undo" {
+test "the count of hints goes with its puzzle, is the same in every tab, and isn't lowered by Undo" {
   (first, second) = (open_tab("/"), open_tab("/"))
   first.press("q")
   first.click("Hint")
@@ -37,7 +37,7 @@ test "the count goes with its puzzle, is the same in every tab, and isn't lowere
   expect tally(first) == "Pocket | This puzzle: 1 hint"
 }
 
-test "a reweaving is judged by those counts, and the sewn panel's stays if that's kept" {
+test "a reweaving is judged by the two counts, and the sewn panel's stays if that's kept" {
   (hints, shown, worn) = each(
     (1, "Chest | This puzzle: 1 hint", "1 hint"),
     (2, "Chest | This puzzle: 2 hints | Sewn panel: 2 hints", "2 hints"),

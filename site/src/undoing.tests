@@ -35,7 +35,7 @@ test "a whole drag is one step" {
   tab.click("Undo")
   expect rows(tab) == new_pocket and tab.is_disabled("Undo")
 
-  // The keys still work, though the button that had the focus is disabled.
+  // The click left the focus on the loom, so the keys still work now that Undo is disabled.
   tab.press("q")
   expect rows(tab) == "AQE I_R G_L"
 }
@@ -98,7 +98,7 @@ test "a letter that's typed during a drag cancels the drag, and is the only step
   expect rows(tab) == new_pocket and tab.is_disabled("Undo")
 }
 
-test "the button cancels a finger's drag too, even the first" {
+test "a mouse's click on Undo cancels a finger's drag, even with no step to undo" {
   tab = open_tab("/")
   has_step = each(true, false)
   if has_step { tab.press("q") }
@@ -146,7 +146,7 @@ test "Undo leaves a hint's pins and its count, so it wins no star back" {
   expect labels(tab)[0] == "Pocket ELM 1 hint Reweave"
 }
 
-test "Undo takes that hint's letter back with the step before it, and the hint stays counted" {
+test "Undo takes a hint's unstitched letter back with the step before, and the hint stays counted" {
   tab = open_saved(saves.spa_game)
   press_keys(tab, "right up shift+left")
   tab.click("Hint")

@@ -12,7 +12,7 @@ test "the first strip isn't always the same color" {
   expect Set.of(List.filled_by(7, panel => for_panel(panel)[0].ground)).size >= 3
 }
 
-test "nor is it from one weaving of a part to the next" {
+test "the first strip's color varies from one weaving of a part to the next" {
   panel = each(0..7)
   expect Set.of(List.filled_by(7, weaving => for_panel(panel, weaving)[0].ground)).size >= 3
 }

@@ -191,7 +191,7 @@ test "a reweaving's word isn't the sewn one, any of its last five, or another pa
 }
 
 // An earlier release dealt the mottoes differently, so another part may wear one of this one's.
-test "nor is it a word that an earlier release put on another part of the robe" {
+test "a reweaving's word isn't one that an earlier release put on another part of the robe" {
   var game = hinted_game(0, 1)
   game.reweave(0)
   word = copy game.loom.puzzle.missing()
