@@ -12,7 +12,11 @@ pub fn panels_on(game: Workshop, number: Size) -> List<Panel?> {
   List.filled_by(part_count, part => game.pieces[number * part_count + part].sewn)
 }
 
-pub fn count_sewn(panels: [Panel?]) -> Size { panels.count(panel => panel is not none) }
+pub fn count_sewn(panels: [Panel?]) -> Size {
+  claim result == panels.size - panels.count(panel => panel is none)
+
+  panels.count(panel => panel is not none)
+}
 
 pub fn count_stars(panels: [Panel?]) -> Size {
   panels.count(panel => panel is some(sewn) and sewn.has_star())

@@ -19,8 +19,8 @@ pub type Move =
 // A new robe can be begun once the newest has this many panels.
 const enough_panels = 6
 
-// The rules say that a robe has seven parts. The claims count for themselves, and don't use
-// `part_count` or robe.stet's sums, so that a slip in those can't change the claims to match.
+// The rules say that a robe has seven parts. The claims about which parts make up a robe use this,
+// and not `part_count` or robe.stet's sums, so that a slip in those can't change them to match.
 const seven_parts = 7
 
 spec fn share_a_robe(panel: Int, other: Int) -> Bool { panel / seven_parts == other / seven_parts }
@@ -153,7 +153,11 @@ pub fn Workshop.hints_to_beat(self) -> Size? {
   @pieces[@panel].sewn?.hints
 }
 
-pub fn Workshop.newest_robe(self) -> Size { robe.robe_of(@pieces.size - 1) }
+pub fn Workshop.newest_robe(self) -> Size {
+  claim (result + 1) * seven_parts == @pieces.size
+
+  robe.robe_of(@pieces.size - 1)
+}
 
 // Where a part's unfinished panel is, if it has one.
 pub type Progress = idle | on_loom | set_aside
